@@ -1,0 +1,73 @@
+// Says which orders are allowed and what they cost. Nothing here depends on how an order is found.
+//
+// An order lists positions in the original queue, so [2, 0, 1] runs the third item first.
+
+// A number of places in the queue.
+pub type Places = Int where it >= 0
+
+// The cost of one switch, in any unit that the caller likes.
+pub type Cost = Int where it >= 0
+
+// An item in the queue, and how many places it may move each way.
+pub data Item<Kind> { kind: Kind, earlier: Places, later: Places }
+
+pub spec fn has_each_item_once(order: [Int], count: Int) -> Bool {
+  order.size == count
+    and (every index in order { 0 <= index < count })
+    and every place in 0..order.size {
+      every before in 0..place { order[before] != order[place] }
+    }
+}
+
+pub spec fn keeps_limits<Kind>(items: [Item<Kind>], order: [Int]) -> Bool {
+  every place, index in order {
+    items.get(index) is some(item) and index - item.earlier <= place <= index + item.later
+  }
+}
+
+pub spec fn keeps_kinds_in_order<Kind: Equal>(items: [Item<Kind>], order: [Int]) -> Bool {
+  every place in 0..order.size {
+    every before in 0..place {
+      if items.get(order[before])?.kind == items.get(order[place])?.kind {
+        order[before] < order[place]
+      }
+    }
+  }
+}
+
+pub fn is_allowed<Kind: Key + Copy>(items: [Item<Kind>], order: [Int]) -> Bool {
+  claim if result { has_each_item_once(order, items.size) }
+  claim if result { keeps_limits(items, order) }
+  claim if result { keeps_kinds_in_order(items, order) }
+
+  if order.size != items.size { return false }
+
+  // An item that's listed twice is caught too, since it doesn't come after itself.
+  var last_of_kind = Map<Kind, Int>()
+  for place, index in order {
+    invariant every before in 0..place {
+      items.get(order[before]) is some(seen)
+        and last_of_kind.get(seen.kind) is some(latest)
+        and order[before] <= latest
+    }
+
+    invariant keeps_kinds_in_order(items, order[..place])
+
+    item = items.get(index) else return false
+    if index - place > item.earlier or place - index > item.later { return false }
+    if last_of_kind.get(item.kind) is some(last) and last >= index { return false }
+    last_of_kind[item.kind] = index
+  }
+
+  true
+}
+
+// Adds up the switches in a sequence of kinds. No sum of Costs can overflow an i128.
+pub fn total_cost<Kind: Equal>(kinds: [Kind], switch_cost: pure fn(Kind, Kind) -> Cost) -> i128 {
+  var total: i128 = 0
+  for place in 1..kinds.size {
+    if kinds[place - 1] != kinds[place] { total += switch_cost(kinds[place - 1], kinds[place]) }
+  }
+
+  total
+}

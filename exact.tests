@@ -1,0 +1,52 @@
+import ./jobs { queue_of }
+import ./model { Sample, flat_cost, letters, random_items, uneven_cost }
+import ./rules { Item, is_allowed }
+
+fn solve(items: [Item<Int>], cost: pure fn(Int, Int) -> Cost, budget: Size = 2_000) -> List<Int>? {
+  queue = queue_of(items)
+  search(
+    queue.jobs,
+    (a, b) => if a == b { 0 } else { cost(queue.kinds[a], queue.kinds[b]) },
+    budget,
+  )
+}
+
+expect solve([], flat_cost) == some([])
+expect solve(letters("abab", 1, 1), flat_cost) == some([0, 2, 1, 3])
+expect solve(letters("abab", 0, 9), flat_cost) == some([0, 1, 2, 3])
+
+test "it finds the best of all the allowed orders" (sample: Sample) {
+  items = sample.items()
+  order = solve(items, (a, b) => sample.cost(a, b)) else panic("it gave up")
+  expect model.allowed_orders(items).has(order)
+  score = (model.cost_of(items, order, (a, b) => sample.cost(a, b)), model.distance_of(order))
+  expect score == model.best_score(items, (a, b) => sample.cost(a, b))
+}
+
+test "it finds the best order of a queue that's much longer than its limits" {
+  (earlier, later) = each((1, 1), (1, 2), (2, 1), (2, 2))
+  items = random_items(each(0..5), 11, 3, earlier, later)
+  order = solve(items, uneven_cost) else panic("it gave up")
+  score = (model.cost_of(items, order, uneven_cost), model.distance_of(order))
+  expect is_allowed(items, order) and score == model.best_score(items, uneven_cost)
+}
+
+test "a job can cross the widest span, and a wider one is refused" {
+  var items = letters("a" + "b".repeat(61) + "a", 1, 1)
+  items[0].later = 61
+  items[62].earlier = 62
+  expect solve(items, flat_cost).map(order => model.cost_of(items, order, flat_cost)) == 1
+
+  items = letters("a" + "b".repeat(63) + "a", 64, 64)
+  expect solve(items, flat_cost) is none
+}
+
+test "a queue of one kind is solved whatever its limits" {
+  expect solve(letters("a".repeat(500), Int.max_value(), Int.max_value()), flat_cost) is not none
+}
+
+test "it gives up when its budget runs out" {
+  items = random_items(1, 300, 6, 4, 4)
+  expect solve(items, flat_cost, budget: 1) is none
+  expect solve(items, flat_cost, budget: 100) is not none
+}

@@ -1,0 +1,78 @@
+// A slow model, written from the spec alone, and the queues that the tests share.
+
+import random
+import ./rules { Cost, Item, Places }
+
+pub type Color = Int where 0 <= it < 4
+pub type Limit = Int where 0 <= it <= 8
+
+// A queue that's small enough to try every order of. Its costs may be lopsided, zero or dearer than
+// a detour, and those from a color to itself must be ignored.
+pub data Sample { entries: List<(Color, Limit, Limit)>, costs: [u8; 16] } where entries.size <= 8
+
+pub fn Sample.items(self) -> List<Item<Int>> {
+  @entries.map(((kind, earlier, later)) => Item<Int> { kind, earlier, later })
+}
+
+pub fn Sample.cost(self, from: Int, to: Int) -> Cost { @costs[from * 4 + to] }
+
+pub fn letters(kinds: Str, earlier: Places, later: Places) -> List<Item<Int>> {
+  kinds.bytes.map(kind => Item<Int> { kind, earlier, later })
+}
+
+pub fn random_items(
+  seed: Int,
+  size: Size,
+  kinds: Size,
+  earlier: Places,
+  later: Places,
+) -> List<Item<Int>> {
+  var rng = random.new(seed)
+  List.filled_by(size, _ => Item { kind: rng.below(kinds), earlier, later })
+}
+
+pub fn flat_cost(_from: Int, _to: Int) -> Cost { 1 }
+
+pub fn uneven_cost(from: Int, to: Int) -> Cost { 1 + (from * 7 + to * 13 + from * to) % 10 }
+
+pub fn cost_of(items: [Item<Int>], order: [Int], cost: fn(Int, Int) -> Cost) -> Int {
+  var total = 0
+  for place in 1..order.size {
+    (from, to) = (items[order[place - 1]].kind, items[order[place]].kind)
+    if from != to { total += cost(from, to) }
+  }
+
+  total
+}
+
+pub fn distance_of(order: [Int]) -> Int {
+  var total = 0
+  for place, index in order { total += (place - index).abs() }
+  total
+}
+
+pub fn allowed_orders(items: [Item<Int>]) -> List<List<Int>> {
+  var orders: List<List<Int>> = [[]]
+  for place in 0..items.size {
+    var longer = List<List<Int>>()
+    for order in orders {
+      for index, item in items {
+        if order.has(index) or index - place > item.earlier or place - index > item.later {
+          continue
+        }
+
+        if order.any(other => other > index and items[other].kind == item.kind) { continue }
+        longer.push(order + [index])
+      }
+    }
+
+    orders = longer
+  }
+
+  orders
+}
+
+// The lowest cost of any allowed order, and the least movement that it can be had with.
+pub fn best_score(items: [Item<Int>], cost: fn(Int, Int) -> Cost) -> (Int, Int)? {
+  allowed_orders(items).map(order => (cost_of(items, order, cost), distance_of(order))).min()
+}

@@ -1,0 +1,78 @@
+import ./model { Sample, flat_cost, letters, random_items, uneven_cost }
+
+test "a plan has the order, its runs and the saving" {
+  colors: List<Text> = ["red", "blue", "red", "blue", "blue"]
+  found = plan(colors.map(kind => Item { kind, earlier: 1, later: 1 }), (_, _) => 10)
+  expect found.order == [0, 2, 1, 3, 4]
+  expect found.cost == 10 and found.saving == 20 and found.is_proven_best
+}
+
+test "the runs cover the new order, and arrange puts the caller's values in it" {
+  found = plan(letters("abab", 1, 1), flat_cost)
+  expect found.runs
+    == [Run<Int> { kind: 'a', start: 0, end: 2 }, Run<Int> { kind: 'b', start: 2, end: 4 }]
+  expect found.arrange([10, 11, 12, 13]) == [10, 12, 11, 13]
+}
+
+test "an empty queue has an empty plan" {
+  expect plan(letters("", 1, 1), flat_cost)
+    == Plan<Int> { order: [], runs: [], cost: 0, saving: 0, is_proven_best: true }
+}
+
+test "nothing moves unless that saves something" {
+  expect plan(letters("abab", 3, 3), (_, _) => 0, each(0, default_budget)).order == [0, 1, 2, 3]
+}
+
+test "an item that can't move stands for the kind that's already loaded" {
+  var items = letters("bab", 2, 2)
+  expect plan(items, (from, _) => if from == 'a' { 1 } else { 5 }).order == [1, 0, 2]
+  items[0].later = 0
+  expect plan(items, (from, _) => if from == 'a' { 1 } else { 5 }).order == [0, 2, 1]
+}
+
+test "every plan keeps the rules, and one that's called best is" (
+  sample: Sample,
+  is_searched: Bool,
+) {
+  items = sample.items()
+  found = plan(items, (a, b) => sample.cost(a, b), if is_searched { default_budget } else { 0 })
+  original = List.filled_by(items.size, index => index)
+
+  expect model.allowed_orders(items).has(found.order)
+  expect found.cost == model.cost_of(items, found.order, (a, b) => sample.cost(a, b))
+  expect found.cost + found.saving == model.cost_of(items, original, (a, b) => sample.cost(a, b))
+  expect found.saving > 0 or found.order == original
+  expect found.runs.flat_map(run => List.filled(run.end - run.start, run.kind))
+    == found.arrange(items).map(item => item.kind)
+
+  expect found.is_proven_best == (is_searched or items.is_empty())
+  if found.is_proven_best {
+    expect model.best_score(items, (a, b) => sample.cost(a, b))?.0 == found.cost
+  }
+}
+
+fn picky_cost(from: Int, to: Int) -> Cost {
+  if from == to { panic("asked for the cost of not switching") }
+  uneven_cost(from, to)
+}
+
+test "costs are the same whether or not there are too many kinds for a table" {
+  // The padding can't move, and switching to it or from it is free.
+  padding = List.filled_by(each(0, 300), n => Item<Int> { kind: 100 + n, earlier: 0, later: 0 })
+  items = random_items(3, 9, 4, 2, 2)
+  found =
+    plan(items + padding, (a, b) => if max(a, b) >= 100 and a != b { 0 } else { picky_cost(a, b) })
+  expect found.is_proven_best and model.best_score(items, uneven_cost)?.0 == found.cost
+}
+
+test "a huge cost can forbid a switch, as long as the original total fits" {
+  forbidden = Int.max_value()
+  found = plan(
+    letters("abcab", 4, 4),
+    (a, b) => if a > b and a - b == 1 { forbidden } else { 1 },
+    each(0, default_budget),
+  )
+  expect found.cost <= 4
+  expect plan(letters("ab", 1, 1), (_, _) => forbidden).cost == forbidden
+  expect plan(letters("aba", 1, 1), (_, _) => forbidden) fails CostOverflow {}
+}

@@ -70,6 +70,10 @@ pub fn search(jobs: [Job], cost: pure fn(Int, Int) -> Cost, budget: Size) -> Lis
     swap(edit layer, edit next)
     next.sets.clear()
     next.states.clear()
+    if trail.is_overgrown() {
+      steps = trail.prune(layer.states.map(state => state.step))
+      for at, step in steps { layer.states[at].step = step }
+    }
   }
 
   best = layer.states.min_by(state => (state.cost, state.distance))

@@ -50,3 +50,25 @@ test "it gives up when its budget runs out" {
   expect solve(items, flat_cost, budget: 1) is none
   expect solve(items, flat_cost, budget: 100) is not none
 }
+
+test "a long queue's best cost is the sum of its independent parts" {
+  // Two fixed items are a wall that limits of 2 are too small to cross.
+  wall = List.filled(2, Item<Int> { kind: 9, earlier: 0, later: 0 })
+  var items = List<Item<Int>>(), expected = 0
+  for seed in 0..4 {
+    part = wall + random_items(seed, 8, 4, 2, 2) + wall
+    (cost, _) = model.best_score(part, uneven_cost) else panic("a queue always has an order")
+    items.append(part.repeat(100))
+    expected += 100 * cost
+  }
+
+  order = solve(items, uneven_cost) else panic("it gave up")
+  expect is_allowed(items, order) and model.cost_of(items, order, uneven_cost) == expected
+}
+
+test "limits of 5 need fewer than 2,000 states for each place, even if every kind differs" {
+  // The queue is too short to use up what's saved at the start, so the budget is scaled down.
+  items = List.filled_by(100, kind => Item<Int> { kind, earlier: 5, later: 5 })
+  expect solve(items, uneven_cost, budget: 2_000 * items.size / (places_saved_up + items.size))
+    is not none
+}

@@ -76,3 +76,8 @@ test "a huge cost can forbid a switch, as long as the original total fits" {
   expect plan(letters("ab", 1, 1), (_, _) => forbidden).cost == forbidden
   expect plan(letters("aba", 1, 1), (_, _) => forbidden) fails CostOverflow {}
 }
+
+test "with no limits, each kind gets one run, though that isn't proven best" {
+  found = plan(random_items(1, 400, 12, Int.max_value(), Int.max_value()), flat_cost)
+  expect found.runs.size == 12 and not found.is_proven_best
+}

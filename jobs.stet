@@ -24,6 +24,14 @@ pub fn queue_of<Kind: Key + Copy>(items: [Item<Kind>]) -> Queue<Kind> {
   Queue { jobs, kinds: kinds.keys() }
 }
 
+// Returns the same jobs, with none allowed to move further forward than it may fall back.
+pub fn without_long_jumps(jobs: [Job]) -> List<Job> {
+  var limited =
+    jobs.map(job => Job { ..job, earliest: max(job.earliest, 2 * job.index - job.latest) })
+  narrow_windows(edit limited)
+  limited
+}
+
 // Takes out the places that a job could only reach by passing one of its own kind. Afterward, both
 // ends of the window rise strictly from each job to the next of its kind.
 fn narrow_windows(edit jobs: [Job]) {

@@ -31,6 +31,16 @@ pub fn random_items(
   List.filled_by(size, _ => Item { kind: rng.below(kinds), earlier, later })
 }
 
+// A queue whose items have limits of their own, from 0 to `max_limit`.
+pub fn mixed_items(seed: Int, size: Size, kinds: Size, max_limit: Size) -> List<Item<Int>> {
+  var rng = random.new(seed)
+  List.filled_by(size, _ => Item {
+    kind: rng.below(kinds),
+    earlier: rng.below(max_limit + 1),
+    later: rng.below(max_limit + 1),
+  })
+}
+
 pub fn flat_cost(_from: Int, _to: Int) -> Cost { 1 }
 
 pub fn uneven_cost(from: Int, to: Int) -> Cost { 1 + (from * 7 + to * 13 + from * to) % 10 }

@@ -1,0 +1,31 @@
+import ./jobs { queue_of, without_long_jumps }
+import ./model { Sample, flat_cost, letters, mixed_items, uneven_cost }
+import ./rules { is_allowed }
+
+test "a greedy order is always allowed" (sample: Sample, rule: Rule, is_limited: Bool) {
+  all = queue_of(sample.items()).jobs
+  order =
+    build(if is_limited { without_long_jumps(all) } else { all }, (a, b) => sample.cost(a, b), rule)
+  expect model.allowed_orders(sample.items()).has(order)
+}
+
+test "a greedy order of a long queue with mixed limits is allowed" {
+  items = mixed_items(1, 500, each(2, 7, 200), each(3, 40, 1_000))
+  expect is_allowed(items, build(queue_of(items).jobs, uneven_cost, each(Rule.all)))
+}
+
+test "a run lasts until another job is due, or the next of its kind isn't ready" {
+  expect build(queue_of(letters("abaaa", 9, 2)).jobs, flat_cost, :most_urgent) == [0, 2, 3, 1, 4]
+  expect build(queue_of(letters("abaca", 1, 9)).jobs, flat_cost, :most_urgent) == [0, 2, 1, 3, 4]
+}
+
+test "each rule chooses its own next kind" {
+  // The first job is fixed. From it, b costs 9, c costs 2, and d costs 3 for two jobs.
+  var items = letters("abcdd", 9, 9)
+  items[0].later = 0
+  items[1].later = 1
+  all = queue_of(items).jobs
+  costs = [0, 9, 2, 3]
+  (rule, second) = each((Rule.most_urgent, 1), (Rule.cheapest, 2), (Rule.cheapest_per_job, 3))
+  expect build(all, (_, to) => costs[to], rule)[1] == second
+}

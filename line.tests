@@ -1,0 +1,71 @@
+import random
+import ./jobs { queue_of }
+import ./model { Sample, flat_cost, letters, mixed_items, uneven_cost }
+import ./rules { is_allowed }
+
+type Reckless { rng: random.Rng }
+
+Reckless is Judge {
+  fn piece_size(edit self, run_size: Int) -> Int { 1 + @rng.below(run_size) }
+  fn score(edit self, _cost_change: i128) -> F64 { @rng.float() - 0.5 }
+}
+
+// Makes just one move, the one that's offered after `skip` others, and notes what it was told.
+type OneMove { skip: Int, cost_change: i128 = 0 }
+
+OneMove is Judge {
+  fn piece_size(edit self, run_size: Int) -> Int { run_size }
+
+  fn score(edit self, cost_change: i128) -> F64 {
+    @skip -= 1
+    if @skip != -1 { return 1.0 }
+    @cost_change = cost_change
+    0.0
+  }
+}
+
+test "any moves at all keep the order allowed" {
+  items = mixed_items(1, 200, each(2, 5, 60), each(2, 10, 300))
+  queue = queue_of(items)
+  (slots, start) = of(queue.jobs, queue.jobs.map(job => job.index))
+  var line = start, judge = Reckless { rng: random.new(2) }
+  for _ in 0..20 {
+    line.stir(slots, uneven_cost, edit judge)
+    expect is_allowed(items, line.order(slots))
+    expect line.runs.size == line.order(slots).chunks_by(index => items[index].kind).size
+  }
+
+  expect model.distance_of(line.order(slots)) > 0
+}
+
+test "a move changes the cost by what the judge was told" (
+  sample: Sample,
+  pick: u16,
+  skip: model.Limit,
+) {
+  items = sample.items()
+  orders = model.allowed_orders(items)
+  order = orders[Int(pick) % orders.size]
+  queue = queue_of(items)
+  (slots, start) = of(queue.jobs, order)
+  expect start.order(slots) == order
+
+  var line = start, judge = OneMove { skip }
+  line.stir(
+    slots,
+    (a, b) => if a == b { 0 } else { sample.cost(queue.kinds[a], queue.kinds[b]) },
+    edit judge,
+  )
+  new_cost = model.cost_of(items, line.order(slots), (a, b) => sample.cost(a, b))
+  expect orders.has(line.order(slots))
+  expect new_cost - model.cost_of(items, order, (a, b) => sample.cost(a, b)) == judge.cost_change
+  expect line.switch_costs((a, b) => sample.cost(queue.kinds[a], queue.kinds[b])).sum() == new_cost
+}
+
+test "as much of a run moves as the limits allow" {
+  queue = queue_of(letters("aaab", 2, 9))
+  (slots, start) = of(queue.jobs, [0, 1, 2, 3])
+  var line = start, judge = OneMove { skip: 0 }
+  line.stir(slots, flat_cost, edit judge)
+  expect line.order(slots) == [0, 3, 1, 2]
+}

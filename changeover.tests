@@ -81,3 +81,12 @@ test "with no limits, each kind gets one run, though that isn't proven best" {
   found = plan(random_items(1, 400, 12, Int.max_value(), Int.max_value()), flat_cost)
   expect found.runs.size == 12 and not found.is_proven_best
 }
+
+test "without the exact search, it still makes nine tenths of the best saving" {
+  (kinds, earlier, later) = each((3, 12, 12), (6, 6, 6), (5, 20, 4), (5, 4, 20))
+  items = random_items(7, 120, kinds, earlier, later)
+  best = plan(items, uneven_cost)
+  rough = plan(items, uneven_cost, budget: 0)
+  expect best.is_proven_best and not rough.is_proven_best
+  expect best.saving * 9 / 10 <= rough.saving <= best.saving
+}

@@ -2,6 +2,7 @@
 
 import ./exact
 import ./greedy
+import ./improve
 import ./jobs { Job, queue_of, without_long_jumps }
 import ./rules { Cost, Item }
 
@@ -39,7 +40,7 @@ fn cost_between<Kind>(
 
 fn solve_jobs(jobs: [Job], cost: pure fn(Int, Int) -> Cost, budget: Size) -> Solution {
   if exact.search(jobs, cost, budget) is some(order) { return Solution { order, is_exact: true } }
-  Solution { order: best_greedy_order(jobs, cost), is_exact: false }
+  Solution { order: improve.anneal(jobs, best_greedy_order(jobs, cost), cost), is_exact: false }
 }
 
 // No rule suits every queue, so this tries each. It returns the original order if none is cheaper.

@@ -1,0 +1,59 @@
+// Improves an order by simulated annealing. At first it accepts some moves that cost more, so that
+// it can get out of a local optimum, and it accepts fewer as it cools.
+
+import random
+import ./jobs { Job }
+import ./line { Judge }
+import ./rules { Cost }
+
+// A round visits every run. An order with many runs gets fewer rounds, to stay near this total.
+const run_visits = 5_000_000
+const min_rounds = 30
+const max_rounds = 1_000
+
+// The temperature at the start, as a share of a typical switch's cost. It was chosen by comparing
+// results with the exact search's.
+const first_temperature = 0.5
+
+// The seed is fixed, so that a queue always gets the same plan.
+const seed = 1
+
+type Annealer { rng: random.Rng, temperature: F64 }
+
+Annealer is Judge {
+  // Only emptying a run saves a switch, but moving part of one can make room for that.
+  fn piece_size(edit self, run_size: Int) -> Int {
+    if @rng.chance(0.5) { run_size } else { 1 + @rng.below(run_size) }
+  }
+
+  fn score(edit self, cost_change: i128) -> F64 {
+    F64(cost_change) + @temperature * (1.0 - @rng.float()).ln()
+  }
+}
+
+// Returns a cheaper order than `order` if it finds one, and otherwise `order`.
+pub fn anneal(jobs: [Job], order: [Int], cost: pure fn(Int, Int) -> Cost) -> List<Int> {
+  (slots, start) = line.of(jobs, order)
+  switch_costs = start.switch_costs(cost)
+  typical_cost = median_above_zero(switch_costs) else return order.list()
+  rounds = (run_visits / switch_costs.size).clamp(min_rounds, max_rounds)
+
+  var current = copy start, best = start, best_cost = total(switch_costs)
+  var annealer = Annealer { rng: random.new(seed), temperature: 0.0 }
+  for rounds_left in reverse 0..rounds {
+    annealer.temperature = first_temperature * F64(typical_cost) * F64(rounds_left) / F64(rounds)
+    current.stir(slots, cost, edit annealer)
+    current_cost = total(current.switch_costs(cost))
+    if current_cost < best_cost { (best, best_cost) = (current, current_cost) }
+  }
+
+  best.order(slots)
+}
+
+// Unlike a mean, this isn't thrown off by a few switches that are all but forbidden.
+fn median_above_zero(costs: [Cost]) -> Cost? {
+  paid = costs.filter(cost => cost > 0).sorted()
+  try paid.get(paid.size / 2)
+}
+
+fn total(costs: [Cost]) -> i128 { costs.sum(cost => i128(cost)) }

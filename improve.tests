@@ -1,0 +1,26 @@
+import ./greedy
+import ./jobs { queue_of }
+import ./model { flat_cost, letters, random_items, uneven_cost }
+import ./rules { is_allowed }
+
+fn between(from: Int, to: Int) -> Cost {
+  if from == to { 0 } else { uneven_cost(from, to) }
+}
+
+test "it finds a cheaper order than every greedy rule does" {
+  items = random_items(1, 120, 6, 8, 8)
+  all = queue_of(items).jobs
+  numbered = all.map(job => rules.Item<Int> { kind: job.kind, earlier: 8, later: 8 })
+  improved = anneal(all, greedy.build(all, between, :most_urgent), between)
+  expect is_allowed(items, improved)
+  for rule in greedy.Rule.all {
+    expect model.cost_of(numbered, improved, between)
+      < model.cost_of(numbered, greedy.build(all, between, rule), between)
+  }
+}
+
+test "an order that can't be beaten is left as it is" {
+  all = queue_of(letters("aabbcd", 9, 9)).jobs
+  expect anneal(all, [0, 1, 2, 3, 4, 5], (a, b) => if a == b { 0 } else { flat_cost(a, b) })
+    == [0, 1, 2, 3, 4, 5]
+}

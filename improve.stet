@@ -1,9 +1,10 @@
 // Improves an order by simulated annealing. At first it accepts some moves that cost more, so that
-// it can get out of a local optimum, and it accepts fewer as it cools.
+// it can get out of a local optimum, and it accepts fewer as it cools. A last few rounds put
+// back the jobs that it moved for nothing.
 
 import random
 import ./jobs { Job }
-import ./line { Judge }
+import ./line { Judge, Line, Slots }
 import ./rules { Cost }
 
 // A round visits every run. An order with many runs gets fewer rounds, to stay near this total.
@@ -21,22 +22,50 @@ const seed = 1
 type Annealer { rng: random.Rng, temperature: F64 }
 
 Annealer is Judge {
-  // Only emptying a run saves a switch, but moving part of one can make room for that.
-  fn piece_size(edit self, run_size: Int) -> Int {
-    if @rng.chance(0.5) { run_size } else { 1 + @rng.below(run_size) }
-  }
+  fn piece_size(edit self, run_size: Int) -> Int { random_piece(edit @rng, run_size) }
 
-  fn score(edit self, cost_change: i128) -> F64 {
+  fn score(edit self, cost_change: i128, _is_homeward: Bool) -> F64 {
     F64(cost_change) + @temperature * (1.0 - @rng.float()).ln()
   }
 }
 
-// Returns a cheaper order than `order` if it finds one, and otherwise `order`.
+// Takes any saving that's left, and undoes movement that saves nothing.
+type Tidier { rng: random.Rng }
+
+Tidier is Judge {
+  fn piece_size(edit self, run_size: Int) -> Int { random_piece(edit @rng, run_size) }
+
+  // Costs are whole numbers, so the half only decides between moves that cost the same.
+  fn score(edit self, cost_change: i128, is_homeward: Bool) -> F64 {
+    F64(cost_change) + if is_homeward { -0.5 } else { 0.5 }
+  }
+}
+
+// Only emptying a run saves a switch, but moving part of one can make room for that.
+fn random_piece(edit rng: random.Rng, run_size: Int) -> Int {
+  if rng.chance(0.5) { run_size } else { 1 + rng.below(run_size) }
+}
+
+// Returns an order that costs no more than `order`.
 pub fn anneal(jobs: [Job], order: [Int], cost: pure fn(Int, Int) -> Cost) -> List<Int> {
   (slots, start) = line.of(jobs, order)
+  run_count = start.switch_costs(cost).size + 1
+  rounds = (run_visits / run_count).clamp(min_rounds, max_rounds)
+
+  var best = cheapest_while_cooling(start, slots, cost, rounds)
+  var tidier = Tidier { rng: random.new(seed) }
+  for _ in 0..rounds / 4 { best.stir(slots, cost, edit tidier) }
+  best.order(slots)
+}
+
+fn cheapest_while_cooling(
+  start: Line,
+  slots: Slots,
+  cost: pure fn(Int, Int) -> Cost,
+  rounds: Int,
+) -> Line {
   switch_costs = start.switch_costs(cost)
-  typical_cost = median_above_zero(switch_costs) else return order.list()
-  rounds = (run_visits / switch_costs.size).clamp(min_rounds, max_rounds)
+  typical_cost = median_above_zero(switch_costs) else return start
 
   var current = copy start, best = start, best_cost = total(switch_costs)
   var annealer = Annealer { rng: random.new(seed), temperature: 0.0 }
@@ -47,7 +76,7 @@ pub fn anneal(jobs: [Job], order: [Int], cost: pure fn(Int, Int) -> Cost) -> Lis
     if current_cost < best_cost { (best, best_cost) = (current, current_cost) }
   }
 
-  best.order(slots)
+  best
 }
 
 // Unlike a mean, this isn't thrown off by a few switches that are all but forbidden.

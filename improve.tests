@@ -24,3 +24,11 @@ test "an order that can't be beaten is left as it is" {
   expect anneal(all, [0, 1, 2, 3, 4, 5], (a, b) => if a == b { 0 } else { flat_cost(a, b) })
     == [0, 1, 2, 3, 4, 5]
 }
+
+test "jobs aren't left shuffled for nothing" {
+  // The only saving is to join the two z's.
+  items = letters("abcdefghijklmnopqrstuvwxzyz", 9, 9)
+  all = queue_of(items).jobs
+  order = anneal(all, all.map(job => job.index), (a, b) => if a == b { 0 } else { 1 })
+  expect model.cost_of(items, order, flat_cost) == 25 and model.distance_of(order) == 2
+}

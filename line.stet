@@ -10,7 +10,12 @@ const max_runs_passed = 32
 // The jobs are kept in slots, by kind and then by their original order, so a run is a range of
 // slots. A job's shift is its place less its slot, and is the same for a whole run. Neither bound
 // on the shift ever falls from one job of a kind to the next.
-type Slot { index: Int, min_shift: Int, max_shift: Int }
+type Slot {
+  index: Int,
+  min_shift: Int,
+  max_shift: Int,
+  index_total: Int = 0,  // The sum of the indexes up to and including this slot's.
+}
 
 type Run { kind: Int, start: Int, end: Int }
 
@@ -30,8 +35,9 @@ pub trait Judge {
   // Chooses how many of a run's jobs to try to move, from 1 to all of them.
   piece_size(edit self, run_size: Int) -> Int
 
-  // Of a piece's moves, the one with the lowest score is made, unless that's above 0.
-  score(edit self, cost_change: i128) -> F64
+  // Of a piece's moves, the one with the lowest score is made, unless that's above 0. A move
+  // that's homeward lowers the sum of the squares of how far the jobs are from where they began.
+  score(edit self, cost_change: i128, is_homeward: Bool) -> F64
 }
 
 // `order` has to be an allowed order of `jobs`.
@@ -63,7 +69,22 @@ pub fn of(jobs: [Job], order: [Int]) -> (Slots, Line) {
     })
   }
 
-  (Slots { forward, mirrored }, Line { runs })
+  (Slots { forward: with_totals(forward), mirrored: with_totals(mirrored) }, Line { runs })
+}
+
+fn with_totals(take slots: List<Slot>) -> List<Slot> {
+  var totaled = take slots, total = 0
+  for edit slot in totaled {
+    total += slot.index
+    slot.index_total = total
+  }
+
+  totaled
+}
+
+// The range can't be empty.
+fn index_sum(slots: [Slot], start: Int, end: Int) -> i128 {
+  slots[end - 1].index_total - slots[start].index_total + slots[start].index
 }
 
 pub fn Line.order(self, slots: Slots) -> List<Int> {
@@ -126,7 +147,8 @@ fn best_move(
   edit judge: any Judge,
 ) -> Move? {
   saved_if_emptied = detour_cost(before, run.kind, rest.last()?.kind, cost)
-  var size = judge.piece_size(run.size()), passed = 0, best: Move? = none, best_score = 0.0
+  var size = judge.piece_size(run.size()), best: Move? = none, best_score = 0.0
+  var passed = 0, passed_index_sum: i128 = 0
   for at in reverse max(rest.size - max_runs_passed, 0)..rest.size {
     other = rest[at]
     if other.kind == run.kind { break }
@@ -135,12 +157,17 @@ fn best_move(
     other_shift = place + run.size() + passed - other.start
     size = min(size, other_shift - slots[other.end - 1].min_shift)
     passed += other.size()
+    passed_index_sum += index_sum(slots, other.start, other.end)
     new_shift = place - run.start + passed
     size -= slots[run.end - size..run.end].partition_point(slot => slot.max_shift < new_shift)
     if size == 0 { break }
 
     added = detour_cost(other.kind, run.kind, rest.get(at - 1)?.kind, cost)
-    score = judge.score(if size == run.size() { added - saved_if_emptied } else { added })
+    cost_change = if size == run.size() { added - saved_if_emptied } else { added }
+
+    // It's homeward if the piece's mean index is above that of the jobs that it passes.
+    is_homeward = index_sum(slots, run.end - size, run.end) * passed > passed_index_sum * size
+    score = judge.score(cost_change, is_homeward)
     if score <= best_score { (best, best_score) = (Move { size, behind: at }, score) }
   }
 

@@ -7,19 +7,20 @@ type Reckless { rng: random.Rng }
 
 Reckless is Judge {
   fn piece_size(edit self, run_size: Int) -> Int { 1 + @rng.below(run_size) }
-  fn score(edit self, _cost_change: i128) -> F64 { @rng.float() - 0.5 }
+  fn score(edit self, _cost_change: i128, _is_homeward: Bool) -> F64 { @rng.float() - 0.5 }
 }
 
 // Makes just one move, the one that's offered after `skip` others, and notes what it was told.
-type OneMove { skip: Int, cost_change: i128 = 0 }
+type OneMove { skip: Int, cost_change: i128 = 0, is_homeward: Bool = false }
 
 OneMove is Judge {
   fn piece_size(edit self, run_size: Int) -> Int { run_size }
 
-  fn score(edit self, cost_change: i128) -> F64 {
+  fn score(edit self, cost_change: i128, is_homeward: Bool) -> F64 {
     @skip -= 1
     if @skip != -1 { return 1.0 }
     @cost_change = cost_change
+    @is_homeward = is_homeward
     0.0
   }
 }
@@ -38,11 +39,11 @@ test "any moves at all keep the order allowed" {
   expect model.distance_of(line.order(slots)) > 0
 }
 
-test "a move changes the cost by what the judge was told" (
-  sample: Sample,
-  pick: u16,
-  skip: model.Limit,
-) {
+fn squared_distance(order: [Int]) -> Int {
+  List.filled_by(order.size, place => (place - order[place]).pow(2)).sum()
+}
+
+test "a move does what the judge was told" (sample: Sample, pick: u16, skip: model.Limit) {
   items = sample.items()
   orders = model.allowed_orders(items)
   order = orders[Int(pick) % orders.size]
@@ -59,6 +60,7 @@ test "a move changes the cost by what the judge was told" (
   new_cost = model.cost_of(items, line.order(slots), (a, b) => sample.cost(a, b))
   expect orders.has(line.order(slots))
   expect new_cost - model.cost_of(items, order, (a, b) => sample.cost(a, b)) == judge.cost_change
+  expect (squared_distance(line.order(slots)) < squared_distance(order)) == judge.is_homeward
   expect line.switch_costs((a, b) => sample.cost(queue.kinds[a], queue.kinds[b])).sum() == new_cost
 }
 

@@ -7,8 +7,10 @@ import ./jobs { Job }
 import ./line { Judge, Line, Slots }
 import ./rules { Cost }
 
-// A round visits every run. An order with many runs gets fewer rounds, to stay near this total.
-const run_visits = 5_000_000
+// A large order gets fewer rounds, to stay near this much work. A round takes one unit for each
+// run, and about one more for every 20 jobs, since searching a long run misses the cache.
+const total_work = 5_000_000
+const jobs_per_unit = 20
 const min_rounds = 30
 const max_rounds = 1_000
 
@@ -50,7 +52,7 @@ fn random_piece(edit rng: random.Rng, run_size: Int) -> Int {
 pub fn anneal(jobs: [Job], order: [Int], cost: pure fn(Int, Int) -> Cost) -> List<Int> {
   (slots, start) = line.of(jobs, order)
   run_count = start.switch_costs(cost).size + 1
-  rounds = (run_visits / run_count).clamp(min_rounds, max_rounds)
+  rounds = (total_work / (run_count + jobs.size / jobs_per_unit)).clamp(min_rounds, max_rounds)
 
   var best = cheapest_while_cooling(start, slots, cost, rounds)
   var tidier = Tidier { rng: random.new(seed) }

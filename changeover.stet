@@ -3,6 +3,7 @@
 
 pub module
 
+import ./exact
 import ./rules
 import ./solver
 
@@ -51,6 +52,26 @@ pub fn plan<Kind: Key + Copy>(
   switch_cost: pure fn(Kind, Kind) -> Cost,
   budget: Size = default_budget,
 ) -> Plan<Kind> fails CostOverflow {
+  spec as_given = rules.switching_cost(items.map(item => item.kind), switch_cost)
+
+  claim fails == (as_given > Int.max_value())
+  claim if succeeds { rules.has_each_item_once(result.order, items.size) }
+  claim if succeeds { rules.keeps_limits(items, result.order) }
+  claim if succeeds { rules.keeps_kinds_in_order(items, result.order) }
+  claim if succeeds {
+    result.cost <= as_given and result.saving == as_given - result.cost
+  }
+
+  claim if succeeds {
+    kinds_run = result.order.map(index => items[index].kind)
+    result.cost == rules.switching_cost(kinds_run, switch_cost)
+      and are_runs_of(result.runs, kinds_run)
+  }
+
+  claim if succeeds and result.is_proven_best {
+    last exact.search returned found and found == some(result.order)
+  }
+
   original_cost = Int.of(rules.total_cost(items.map(item => item.kind), switch_cost))
     else fail CostOverflow {}
 
@@ -80,9 +101,32 @@ pub fn Plan.arrange<Kind, Value: Copy>(self, queue: [Value]) -> List<Value> {
   @order.map(index => queue[index])
 }
 
+// The runs follow one another from the first place to the last. Each has items of its kind alone,
+// and the next has another kind.
+spec fn are_runs_of<Kind: Equal>(runs: [Run<Kind>], kinds: [Kind]) -> Bool {
+  (runs.last()?.end else 0) == kinds.size and every at, run in runs {
+    0 <= run.start < run.end <= kinds.size
+      and (every place in run.start..run.end { kinds[place] == run.kind })
+      and if at == 0 {
+        run.start == 0
+      } else {
+        run.start == runs[at - 1].end and run.kind != runs[at - 1].kind
+      }
+  }
+}
+
 fn runs_of<Kind: Equal + Copy>(kinds: [Kind]) -> List<Run<Kind>> {
+  claim are_runs_of(result, kinds)
+
   var runs = List<Run<Kind>>(), start = 0
   for place, kind in kinds {
+    invariant 0 <= start <= place and are_runs_of(runs, kinds[..start])
+    invariant every earlier in start..place {
+      place < kinds.size and kinds[earlier] == kinds[place]
+    }
+
+    invariant if runs.last() is some(last) and start < kinds.size { last.kind != kinds[start] }
+
     if place + 1 == kinds.size or kinds[place + 1] != kind {
       runs.push(Run { kind, start, end: place + 1 })
       start = place + 1

@@ -62,8 +62,20 @@ pub fn is_allowed<Kind: Key + Copy>(items: [Item<Kind>], order: [Int]) -> Bool {
   true
 }
 
-// Adds up the switches in a sequence of kinds. No sum of Costs can overflow an i128.
+// The cost of running some kinds one after another.
+pub spec fn switching_cost<Kind: Equal>(
+  kinds: [Kind],
+  switch_cost: pure fn(Kind, Kind) -> Cost,
+) -> Int {
+  range_list(1, kinds.size).sum(place => {
+    if kinds[place - 1] == kinds[place] { 0 } else { switch_cost(kinds[place - 1], kinds[place]) }
+  })
+}
+
+// No sum of Costs can overflow an i128.
 pub fn total_cost<Kind: Equal>(kinds: [Kind], switch_cost: pure fn(Kind, Kind) -> Cost) -> i128 {
+  claim result == switching_cost(kinds, switch_cost)
+
   var total: i128 = 0
   for place in 1..kinds.size {
     if kinds[place - 1] != kinds[place] { total += switch_cost(kinds[place - 1], kinds[place]) }

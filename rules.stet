@@ -36,9 +36,10 @@ pub spec fn keeps_kinds_in_order<Kind: Equal>(items: [Item<Kind>], order: [Int])
 }
 
 pub fn is_allowed<Kind: Key + Copy>(items: [Item<Kind>], order: [Int]) -> Bool {
-  claim if result { has_each_item_once(order, items.size) }
-  claim if result { keeps_limits(items, order) }
-  claim if result { keeps_kinds_in_order(items, order) }
+  claim result
+    == (has_each_item_once(order, items.size)
+      and keeps_limits(items, order)
+      and keeps_kinds_in_order(items, order))
 
   if order.size != items.size { return false }
 
@@ -49,6 +50,12 @@ pub fn is_allowed<Kind: Key + Copy>(items: [Item<Kind>], order: [Int]) -> Bool {
       items.get(order[before]) is some(seen)
         and last_of_kind.get(seen.kind) is some(latest)
         and order[before] <= latest
+    }
+
+    invariant every kind, latest in last_of_kind {
+      any before in 0..place {
+        order[before] == latest and items.get(latest)?.kind == some(kind)
+      }
     }
 
     invariant keeps_kinds_in_order(items, order[..place])

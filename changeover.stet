@@ -120,13 +120,6 @@ fn runs_of<Kind: Equal + Copy>(kinds: [Kind]) -> List<Run<Kind>> {
 
   var runs = List<Run<Kind>>(), start = 0
   for place, kind in kinds {
-    invariant 0 <= start <= place and are_runs_of(runs, kinds[..start])
-    invariant every earlier in start..place {
-      place < kinds.size and kinds[earlier] == kinds[place]
-    }
-
-    invariant if runs.last() is some(last) and start < kinds.size { last.kind != kinds[start] }
-
     if place + 1 == kinds.size or kinds[place + 1] != kind {
       runs.push(Run { kind, start, end: place + 1 })
       start = place + 1

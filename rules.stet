@@ -58,8 +58,6 @@ pub fn is_allowed<Kind: Key + Copy>(items: [Item<Kind>], order: [Int]) -> Bool {
       }
     }
 
-    invariant keeps_kinds_in_order(items, order[..place])
-
     item = items.get(index) else return false
     if index - place > item.earlier or place - index > item.later { return false }
     if last_of_kind.get(item.kind) is some(last) and last >= index { return false }

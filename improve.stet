@@ -3,14 +3,12 @@
 // back the jobs that it moved for nothing.
 
 import random
-import ./jobs { Job }
+import ./jobs { Job, kind_count }
 import ./line { Judge, Line, Slots }
 import ./rules { Cost }
 
-// A large order gets fewer rounds, to stay near this much work. A round takes one unit for each
-// run, and about one more for every 20 jobs, since searching a long run misses the cache.
-const total_work = 5_000_000
-const jobs_per_unit = 20
+// A large order gets fewer rounds, to stay near this much work.
+const total_work = 40_000_000
 const min_rounds = 30
 const max_rounds = 1_000
 
@@ -51,13 +49,18 @@ fn random_piece(edit rng: random.Rng, run_size: Int) -> Int {
 // Returns an order that costs no more than `order`.
 pub fn anneal(jobs: [Job], order: [Int], cost: pure fn(Int, Int) -> Cost) -> List<Int> {
   (slots, start) = line.of(jobs, order)
-  run_count = start.switch_costs(cost).size + 1
-  rounds = (total_work / (run_count + jobs.size / jobs_per_unit)).clamp(min_rounds, max_rounds)
+  rounds = (total_work / work_per_round(jobs, start)).clamp(min_rounds, max_rounds)
 
   var best = cheapest_while_cooling(start, slots, cost, rounds)
   var tidier = Tidier { rng: random.new(seed) }
   for _ in 0..rounds / 4 { best.stir(slots, cost, edit tidier) }
   best.order(slots)
+}
+
+// Each run is tried behind about one run of each other kind. Long runs count for more, since
+// searching them misses the cache.
+fn work_per_round(jobs: [Job], start: Line) -> Int {
+  1 + start.run_count() * min(kind_count(jobs), line.max_runs_passed) + jobs.size / 3
 }
 
 fn cheapest_while_cooling(

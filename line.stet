@@ -5,7 +5,7 @@ import ./jobs { Job }
 import ./rules { Cost }
 
 // A move passes at most this many runs, so that a sweep takes linear time.
-const max_runs_passed = 32
+pub const max_runs_passed = 32
 
 // The jobs are kept in slots, by kind and then by their original order, so a run is a range of
 // slots. A job's shift is its place less its slot, and is the same for a whole run. Neither bound
@@ -95,6 +95,8 @@ pub fn Line.order(self, slots: Slots) -> List<Int> {
 
   order
 }
+
+pub fn Line.run_count(self) -> Int { @runs.size }
 
 pub fn Line.switch_costs(self, cost: pure fn(Int, Int) -> Cost) -> List<Cost> {
   List.filled_by(max(@runs.size - 1, 0), at => cost(@runs[at + 1].kind, @runs[at].kind))

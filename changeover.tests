@@ -1,4 +1,4 @@
-import ./model { Sample, flat_cost, letters, random_items, uneven_cost }
+import ./model { Sample, flat_cost, letters, mixed_items, random_items, uneven_cost }
 
 test "a plan has the order, its runs and the saving" {
   colors: List<Text> = ["red", "blue", "red", "blue", "blue"]
@@ -89,4 +89,17 @@ test "without the exact search, it still makes nine tenths of the best saving" {
   rough = plan(items, uneven_cost, budget: 0)
   expect best.is_proven_best and not rough.is_proven_best
   expect best.saving * 9 / 10 <= rough.saving <= best.saving
+}
+
+// A switch is free, cheap or all but forbidden.
+fn extreme_cost(from: Int, to: Int) -> Cost {
+  [0, 1, 7, Int.max_value() / 100][(from * 5 + to * 3) % 4]
+}
+
+test "mixed limits and extreme costs never make the greedy side beat the exact one" {
+  items = mixed_items(each(0..4), 60, each(2, 5, 40), each(1, 6))
+  best = plan(items, extreme_cost)
+  rough = plan(items, extreme_cost, budget: 0)
+  expect best.is_proven_best and best.cost <= rough.cost
+  expect plan(items, extreme_cost, budget: 0) == rough
 }

@@ -103,3 +103,38 @@ test "mixed limits and extreme costs never make the greedy side beat the exact o
   expect best.is_proven_best and best.cost <= rough.cost
   expect plan(items, extreme_cost, budget: 0) == rough
 }
+
+// The cost is worked out from the order, so this doesn't rest on what the plan says that it is.
+fn score_of(items: [Item<Int>], found: Plan<Int>, cost: fn(Int, Int) -> Cost) -> (Int, Int) {
+  (model.cost_of(items, found.order, cost), model.distance_of(found.order))
+}
+
+test "a long queue with few kinds and wide limits gets the best order there is" {
+  (kinds, earlier, later) =
+    each((2, 31, 31), (3, 10, 10), (3, 20, 20), (3, 31, 31), (3, 10, 31), (3, 31, 10), (4, 10, 10))
+  items = random_items(earlier + later, 200, kinds, earlier, later)
+  found = plan(items, uneven_cost)
+  expect found.is_proven_best
+  expect score_of(items, found, uneven_cost) == model.best_score_by_counts(items, uneven_cost)
+}
+
+test "so does one whose items have limits of their own, whatever the costs" (
+  seed: u32,
+  costs: [u8; 9],
+) {
+  items = mixed_items(Int(seed), 150, 3, 31)
+  found = plan(items, (a, b) => costs[a * 3 + b])
+  expect found.is_proven_best
+  expect score_of(items, found, (a, b) => costs[a * 3 + b])
+    == model.best_score_by_counts(items, (a, b) => costs[a * 3 + b])
+}
+
+test "so does one in which a rare kind fills the widest span" {
+  // The common kind's windows are hardly narrowed, so the search uses the top bits of its sets.
+  items = random_items(each(0..3), 600, 12, 31, 31)
+    .map(item => Item<Int> { ..item, kind: max(item.kind - 9, 0) })
+
+  found = plan(items, uneven_cost)
+  expect found.is_proven_best
+  expect score_of(items, found, uneven_cost) == model.best_score_by_counts(items, uneven_cost)
+}

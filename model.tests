@@ -86,3 +86,40 @@ pub fn allowed_orders(items: [Item<Int>]) -> List<List<Int>> {
 pub fn best_score(items: [Item<Int>], cost: fn(Int, Int) -> Cost) -> (Int, Int)? {
   allowed_orders(items).map(order => (cost_of(items, order, cost), distance_of(order))).min()
 }
+
+// The same answer for a long queue with few kinds. Since items of one kind keep their order, a
+// partial order is known by how many of each kind it has, and by its last kind. Kinds start at 0.
+pub fn best_score_by_counts(items: [Item<Int>], cost: fn(Int, Int) -> Cost) -> (Int, Int)? {
+  kinds = (items.map(item => item.kind).max() else -1) + 1
+  var of_kind = List.filled_by(kinds, _ => List<Int>())
+  for index, item in items { of_kind[item.kind].push(index) }
+
+  var scores = Map<(List<Int>, Int?), (Int, Int)>()
+  scores[(List.filled(kinds, 0), none)] = (0, 0)
+  for place in 0..items.size {
+    var longer = Map<(List<Int>, Int?), (Int, Int)>()
+    for (counts, last), (paid, moved) in scores {
+      next = List.filled_by(kinds, kind => of_kind[kind].get(counts[kind]))
+      if next.any(head => head is some(index) and place - index > items[index].later) { continue }
+      for kind, head in next {
+        index = head else continue
+        if index - place > items[index].earlier { continue }
+        price = if last is some(from) and from != kind { cost(from, kind) } else { 0 }
+        score = (paid + price, moved + (place - index).abs())
+        var more = copy counts
+        more[kind] += 1
+        edit best = longer.get_or_insert((more, kind), score)
+        if score < best { best = score }
+      }
+    }
+
+    scores = longer
+  }
+
+  scores.values().min()
+}
+
+test "the two ways to find the best score agree" (sample: Sample) {
+  expect best_score_by_counts(sample.items(), (a, b) => sample.cost(a, b))
+    == best_score(sample.items(), (a, b) => sample.cost(a, b))
+}

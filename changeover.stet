@@ -96,7 +96,9 @@ pub fn plan<Kind: Key + Copy>(
 
 // Returns your own values in the new order. `queue` has one for each item that was planned.
 pub fn Plan.arrange<Kind, Value: Copy>(self, queue: [Value]) -> List<Value> {
-  require queue.size == @order.size
+  require queue.size == @order.size, @order.all(index => 0 <= index < queue.size)
+  claim result.size == queue.size
+  claim every place, index in @order { identical(result[place], queue[index]) }
 
   @order.map(index => queue[index])
 }

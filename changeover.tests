@@ -1,3 +1,5 @@
+import sim
+import tasks
 import ./model { Sample, flat_cost, letters, mixed_items, random_items, uneven_cost }
 
 test "a plan has the order, its runs and the saving" {
@@ -12,6 +14,13 @@ test "the runs cover the new order, and arrange puts the caller's values in it" 
   expect found.runs
     == [Run<Int> { kind: 'a', start: 0, end: 2 }, Run<Int> { kind: 'b', start: 2, end: 4 }]
   expect found.arrange([10, 11, 12, 13]) == [10, 12, 11, 13]
+}
+
+test "arrange refuses a list that the plan wasn't made for" {
+  sim.allow_panics(2)
+  found = plan(letters("abab", 1, 1), flat_cost)
+  expect tasks.isolated(() => found.arrange([10, 11, 12, 13, 14])) fails
+  expect tasks.isolated(() => found.arrange([10, 11, 12])) fails
 }
 
 test "an empty queue has an empty plan" {

@@ -10,3 +10,19 @@ pub fn plan_numbers(items: [Item<Int>], costs: Map<(Int, Int), Cost>, budget: Si
 pub fn plan_texts(items: [Item<Text>], costs: Map<(Text, Text), Cost>, budget: Size) -> Plan<Text> {
   changeover.plan(items, (from, to) => costs.get((from, to)) else 0, budget)
 }
+
+// Arranging a caller's values by a plan loses none of them, and takes none beyond its limits.
+pub fn plan_and_arrange(items: [Item<Int>], names: [Text], budget: Size) -> List<Text> {
+  require names.size == items.size
+  claim if succeeds {
+    result.size == names.size and every index, item in items {
+      any place, name in result {
+        name == names[index] and index - item.earlier <= place <= index + item.later
+      }
+    }
+  }
+
+  plan = changeover.plan(items, (_, _) => 1, budget)
+  proof pigeonhole_in_range(plan.order, index => index, 0, items.size)
+  plan.arrange(names)
+}

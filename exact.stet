@@ -5,7 +5,7 @@
 // all been placed, and those far ahead can't have been, so a set of jobs fits in one word. With
 // limits of e and l, a place has at most C(e + l, e) * (l + 1) states, however long the queue is.
 
-import ./jobs { Job, previous_of_kind }
+import ./jobs { Job, is_queue, previous_of_kind }
 import ./rules { Cost }
 import ./trail { Trail }
 
@@ -31,6 +31,8 @@ type Layer { sets: Map<u64, Int?> = Map(), states: List<State> = [] }
 // Returns a cheapest order, and among those, one that moves the jobs least. Returns none if that
 // takes more than `budget` states for each place, or if the limits are too wide to try.
 pub fn search(jobs: [Job], cost: pure fn(Int, Int) -> Cost, budget: Size) -> List<Int>? {
+  proved require is_queue(jobs)
+
   first_open = first_open_jobs(jobs)
   span = jobs.map(job => job.index - first_open[job.earliest] + 1).max() else 0
   if span > max_span { return none }

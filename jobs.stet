@@ -1,17 +1,64 @@
 // Turns the caller's items into the plain numbers that the searches work on.
 
+part proofs/jobs
+
 import ./rules { Item }
 
 // An item's position in the original queue, the number of its kind, and the first and last places
-// that it may take. Every job's window includes its original position.
+// that it may take.
 pub data Job { index: Int, kind: Int, earliest: Int, latest: Int }
 
 // A job's kind is a position in `kinds`.
 pub data Queue<Kind> { jobs: List<Job>, kinds: List<Kind> }
 
+// Every job's window is inside the queue, and includes its original position.
+pub spec fn is_queue(jobs: [Job]) -> Bool {
+  every index, job in jobs {
+    job.index == index
+      and 0 <= job.earliest <= index <= job.latest < jobs.size
+      and 0 <= job.kind < jobs.size
+  }
+}
+
+// Both ends of the window rise strictly from each job to the next of its kind.
+pub spec fn is_narrowed(jobs: [Job]) -> Bool {
+  every index in 0..jobs.size {
+    every before in 0..index {
+      if jobs[before].kind == jobs[index].kind {
+        jobs[before].earliest < jobs[index].earliest and jobs[before].latest < jobs[index].latest
+      }
+    }
+  }
+}
+
+// The jobs that are placed so far are in their windows, and those of one kind are in order.
+pub spec fn fits_so_far(jobs: [Job], order: [Int]) -> Bool {
+  (every place, index in order {
+    0 <= index < jobs.size and jobs[index].earliest <= place <= jobs[index].latest
+  })
+    and every place in 0..order.size {
+      every before in 0..place {
+        if jobs[order[before]].kind == jobs[order[place]].kind { order[before] < order[place] }
+      }
+    }
+}
+
+pub spec fn fits(jobs: [Job], order: [Int]) -> Bool {
+  order.size == jobs.size and fits_so_far(jobs, order)
+}
+
 pub fn queue_of<Kind: Key + Copy>(items: [Item<Kind>]) -> Queue<Kind> {
+  claim never panics
+  claim is_queue(result.jobs) and is_narrowed(result.jobs)
+  claim has_kinds_of(result.jobs, result.kinds, items)
+  claim every order: List<Int> { fits(result.jobs, order) == rules.keeps_rules(items, order) }
+
   var kinds = Map<Kind, Bool>(), jobs = List<Job>()
   for index, item in items {
+    invariant kinds.size <= index
+    invariant has_kinds_of(jobs, kinds.keys(), items[..index])
+    invariant every at, job in jobs { has_window_of(job, items, at) }
+
     jobs.push(Job {
       index,
       kind: kinds.position_or_insert(item.kind, true),
@@ -20,41 +67,144 @@ pub fn queue_of<Kind: Key + Copy>(items: [Item<Kind>]) -> Queue<Kind> {
     })
   }
 
+  prove every order: List<Int> { fits(jobs, order) == rules.keeps_rules(items, order) } by {
+    same_orders(jobs, kinds.keys(), items, order)
+  }
+
   narrow_windows(edit jobs)
   Queue { jobs, kinds: kinds.keys() }
 }
 
+// Each kind is listed once, and each job has the number of its item's.
+pub spec fn has_kinds_of<Kind: Equal>(jobs: [Job], kinds: [Kind], items: [Item<Kind>]) -> Bool {
+  jobs.size == items.size
+    and kinds.size <= items.size
+    and (every index, job in jobs {
+      0 <= job.kind < kinds.size and kinds[job.kind] == items[index].kind
+    })
+    and every kind in 0..kinds.size {
+      every before in 0..kind { kinds[before] != kinds[kind] }
+    }
+}
+
 // Returns the same jobs, with none allowed to move further forward than it may fall back.
 pub fn without_long_jumps(jobs: [Job]) -> List<Job> {
+  proved require is_queue(jobs)
+  claim never panics
+  claim is_queue(result) and is_narrowed(result) and is_tighter(result, jobs)
+
   var limited =
     jobs.map(job => Job { ..job, earliest: max(job.earliest, 2 * job.index - job.latest) })
   narrow_windows(edit limited)
   limited
 }
 
-// Takes out the places that a job could only reach by passing one of its own kind. Afterward, both
-// ends of the window rise strictly from each job to the next of its kind.
-fn narrow_windows(edit jobs: [Job]) {
-  previous = previous_of_kind(jobs)
-  for index in 0..jobs.size {
-    before = previous[index] else continue
-    jobs[index].earliest = max(jobs[index].earliest, jobs[before].earliest + 1)
-  }
-
-  for index in reverse 0..jobs.size {
-    before = previous[index] else continue
-    jobs[before].latest = min(jobs[before].latest, jobs[index].latest - 1)
+// They're the same jobs, and no window has grown.
+pub spec fn is_tighter(jobs: [Job], wider: [Job]) -> Bool {
+  jobs.size == wider.size and every index, job in jobs {
+    job.kind == wider[index].kind
+      and wider[index].earliest <= job.earliest
+      and job.latest <= wider[index].latest
   }
 }
 
-pub fn kind_count(jobs: [Job]) -> Int { (jobs.max_by(job => job.kind)?.kind else -1) + 1 }
+// Takes out the places that a job could only reach by passing one of its own kind.
+fn narrow_windows(edit jobs: [Job]) {
+  proved require is_queue(jobs)
+  claim never panics
+  claim is_queue(jobs) and is_narrowed(jobs) and is_tighter(jobs, old jobs)
+  claim every order: List<Int> { fits(jobs, order) == fits(old jobs, order) }
+
+  previous = previous_of_kind(jobs)
+  for index in 0..jobs.size {
+    invariant is_queue(jobs) and is_tighter(jobs, old jobs)
+    invariant every order: List<Int> {
+      if fits(old jobs, order) { fits(jobs, order) }
+    }
+
+    invariant every later in 0..index {
+      every at in 0..later {
+        if jobs[at].kind == jobs[later].kind { jobs[at].earliest < jobs[later].earliest }
+      }
+    }
+
+    before = previous[index] else continue
+    spec wider = jobs
+    jobs[index].earliest = max(jobs[index].earliest, jobs[before].earliest + 1)
+    prove every order: List<Int> {
+      if fits(wider, order) { fits(jobs, order) }
+    } by {
+      if fits(wider, order) { keeps_apart(wider, order, before, index) }
+    }
+  }
+
+  spec raised = jobs
+  for index in reverse 0..jobs.size {
+    invariant is_queue(jobs) and is_tighter(jobs, old jobs)
+    invariant every at, job in jobs { job.earliest == raised[at].earliest }
+    invariant every order: List<Int> {
+      if fits(old jobs, order) { fits(jobs, order) }
+    }
+
+    invariant every later in index..jobs.size {
+      if previous[later] is some(at) { jobs[at].latest < jobs[later].latest }
+    }
+
+    before = previous[index] else continue
+    spec wider = jobs
+    jobs[before].latest = min(jobs[before].latest, jobs[index].latest - 1)
+    prove every order: List<Int> {
+      if fits(wider, order) { fits(jobs, order) }
+    } by {
+      if fits(wider, order) { keeps_apart(wider, order, before, index) }
+    }
+  }
+
+  prove every later in 0..jobs.size {
+    every at in 0..later {
+      if jobs[at].kind == jobs[later].kind { jobs[at].latest < jobs[later].latest }
+    }
+  }
+}
+
+pub fn kind_count(jobs: [Job]) -> Int {
+  claim if is_queue(jobs) { 0 <= result <= jobs.size }
+  claim every job in jobs { job.kind < result }
+
+  (jobs.max_by(job => job.kind)?.kind else -1) + 1
+}
 
 // For each job, finds the position of the last one before it that has the same kind.
 pub fn previous_of_kind(jobs: [Job]) -> List<Int?> {
+  proved require is_queue(jobs)
+  claim never panics
+  claim result.size == jobs.size
+  claim every index, job in jobs { is_last_of_kind(jobs, job.kind, index, result[index]) }
+
   var last_of_kind = List<Int?>.filled(kind_count(jobs), none), previous = List<Int?>()
   for position, job in jobs {
+    invariant every kind, last in last_of_kind { is_last_of_kind(jobs, kind, position, last) }
+    invariant every index, last in previous { is_last_of_kind(jobs, jobs[index].kind, index, last) }
+
     previous.push(replace(edit last_of_kind[job.kind], position))
   }
 
   previous
+}
+
+// `last` is the last job of this kind that comes before `end`, or none if there's no such job.
+pub spec fn is_last_of_kind(jobs: [Job], kind: Int, end: Int, last: Int?) -> Bool {
+  0 <= end <= jobs.size
+    and (if last is some(at) { 0 <= at < end and jobs[at].kind == kind })
+    and every index in 0..end {
+      if jobs[index].kind == kind { last is some(at) and index <= at }
+    }
+}
+
+// An order that fits leaves no job out.
+pub proof fn has_every_job(jobs: [Job], order: [Int]) {
+  require fits(jobs, order)
+  claim every index in 0..jobs.size { order.has(index) }
+
+  pigeonhole_in_range(order, index => index, 0, jobs.size)
 }

@@ -35,11 +35,14 @@ pub spec fn keeps_kinds_in_order<Kind: Equal>(items: [Item<Kind>], order: [Int])
   }
 }
 
+pub spec fn keeps_rules<Kind: Equal>(items: [Item<Kind>], order: [Int]) -> Bool {
+  has_each_item_once(order, items.size)
+    and keeps_limits(items, order)
+    and keeps_kinds_in_order(items, order)
+}
+
 pub fn is_allowed<Kind: Key + Copy>(items: [Item<Kind>], order: [Int]) -> Bool {
-  claim result
-    == (has_each_item_once(order, items.size)
-      and keeps_limits(items, order)
-      and keeps_kinds_in_order(items, order))
+  claim result == keeps_rules(items, order)
 
   if order.size != items.size { return false }
 

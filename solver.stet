@@ -3,7 +3,7 @@
 import ./exact
 import ./greedy
 import ./improve
-import ./jobs { Job, queue_of, without_long_jumps }
+import ./jobs { Job, is_queue, queue_of, without_long_jumps }
 import ./rules { Cost, Item }
 
 // With more kinds than this, a table of every switch would take longer to fill than it saves.
@@ -39,12 +39,16 @@ fn cost_between<Kind>(
 }
 
 fn solve_jobs(jobs: [Job], cost: pure fn(Int, Int) -> Cost, budget: Size) -> Solution {
+  proved require is_queue(jobs)
+
   if exact.search(jobs, cost, budget) is some(order) { return Solution { order, is_exact: true } }
   Solution { order: improve.anneal(jobs, best_greedy_order(jobs, cost), cost), is_exact: false }
 }
 
 // No rule suits every queue, so this tries each. It returns the original order if none is cheaper.
 fn best_greedy_order(jobs: [Job], cost: pure fn(Int, Int) -> Cost) -> List<Int> {
+  proved require is_queue(jobs)
+
   // A job that's pulled far forward delays all those that it passes. That can leave a long stretch
   // with no room to move, so a greedy order is often better with less freedom.
   limited = without_long_jumps(jobs)

@@ -4,22 +4,53 @@
 // A Trail with fewer steps than this isn't worth pruning.
 const min_steps_to_prune = 10_000
 
-// A step's `before` is always an earlier step.
-type Step { before: Int?, index: Int }
+// `order` is the whole order that ends with this step.
+type Step { before: Int?, index: Int, order: ProofOnly<List<Int>> }
 
 pub type Trail { steps: List<Step>, prune_at: Int }
+  claim every at in 0..@steps.size { is_linked(@steps, at) }
+
+// A step adds its index to the order of an earlier step.
+spec fn is_linked(steps: [Step], at: Int) -> Bool {
+  steps.get(at) is some(step) and match step.before {
+    none => step.order == [step.index]
+    some(before) => 0 <= before < at and step.order == steps[before].order + [step.index]
+  }
+}
+
+// The order that has this number, if there is one.
+pub spec fn Trail.order_of(self, last: Int?) -> List<Int>? {
+  at = last else return some([])
+  step = try @steps.get(at)
+  some(step.order)
+}
 
 pub fn Trail.new() -> Trail { Trail { steps: [], prune_at: min_steps_to_prune } }
 
 // Returns the order that is `before` followed by `index`.
 pub fn Trail.add(edit self, before: Int?, index: Int) -> Int {
-  @steps.push(Step { before, index })
+  proved require @order_of(before) is not none
+  claim (old self).order_of(before) is some(order) and @order_of(result) == some(order + [index])
+  claim every last: Int? {
+    if (old self).order_of(last) is some(order) { @order_of(last) == some(order) }
+  }
+
+  spec order = @order_of(before) else []
+  @steps.push(Step { before, index, order: proof_only(order + [index]) })
   @steps.size - 1
 }
 
 pub fn Trail.order_up_to(self, last: Int?) -> List<Int> {
+  proved require @order_of(last) is not none
+  claim never panics
+  claim terminates
+  claim @order_of(last) == some(result)
+
   var order = List<Int>(), rest = last
   while rest is some(at) {
+    invariant @order_of(rest) is some(start) and @order_of(last) == some(start + order.reversed())
+    decreases (rest else -1) + 1
+
     order.push(@steps[at].index)
     rest = @steps[at].before
   }
@@ -34,19 +65,28 @@ pub fn Trail.is_overgrown(self) -> Bool { @steps.size >= @prune_at }
 // Forgets all but the orders that end at `ends`, and returns their new numbers. The orders that a
 // search still wants usually differ only near their ends, so little more than one order is left.
 pub fn Trail.prune(edit self, ends: [Int?]) -> List<Int?> {
-  var is_wanted = List.filled(@steps.size, false)
-  for end in ends {
-    var rest = end
-    while rest is some(at) and not is_wanted[at] {
-      is_wanted[at] = true
-      rest = @steps[at].before
-    }
-  }
+  proved require every end in ends { @order_of(end) is not none }
+  claim never panics
+  claim terminates
+  claim result.size == ends.size
+  claim every at, end in ends { @order_of(result[at]) == (old self).order_of(end) }
 
+  is_wanted = @steps_of(ends)
+  spec all = @steps
   var new_number = List.filled(@steps.size, 0), kept = 0
   for at in 0..@steps.size {
+    invariant 0 <= kept <= at and @steps.size == all.size
+    invariant every later in at..all.size { identical(@steps[later], all[later]) }
+    invariant every done in 0..kept { is_linked(@steps, done) }
+    invariant every done in 0..at {
+      if is_wanted[done] {
+        0 <= new_number[done] < kept and @steps[new_number[done]].order == all[done].order
+      }
+    }
+
     if not is_wanted[at] { continue }
     step = @steps[at]
+    prove is_linked(all, at)
     @steps[kept] = Step { ..step, before: step.before.map(before => new_number[before]) }
     new_number[at] = kept
     kept += 1
@@ -55,4 +95,50 @@ pub fn Trail.prune(edit self, ends: [Int?]) -> List<Int?> {
   @steps.truncate(kept)
   @prune_at = max(2 * kept, min_steps_to_prune)
   ends.map(end => end.map(at => new_number[at]))
+}
+
+// Says of each step whether it's in one of the orders that end at `ends`.
+fn Trail.steps_of(self, ends: [Int?]) -> List<Bool> {
+  proved require every end in ends { @order_of(end) is not none }
+  claim never panics
+  claim terminates
+  claim result.size == @steps.size
+  claim every end in ends {
+    if end is some(at) { result[at] }
+  }
+
+  claim every at, step in @steps {
+    if result[at] and step.before is some(before) { result[before] }
+  }
+
+  var is_wanted = List.filled(@steps.size, false)
+  for done, end in ends {
+    invariant every other in ends[..done] {
+      if other is some(at) { is_wanted[at] }
+    }
+
+    invariant every at, step in @steps {
+      if is_wanted[at] and step.before is some(before) { is_wanted[before] }
+    }
+
+    var rest = end
+    while rest is some(at) and not is_wanted[at] {
+      invariant @order_of(rest) is not none
+      invariant every other in ends[..done] {
+        if other is some(last) { is_wanted[last] }
+      }
+
+      invariant if end is some(last) { rest == end or is_wanted[last] }
+      invariant every later, step in @steps {
+        if is_wanted[later] and step.before is some(before) { is_wanted[before] or rest == before }
+      }
+
+      decreases (rest else -1) + 1
+
+      is_wanted[at] = true
+      rest = @steps[at].before
+    }
+  }
+
+  is_wanted
 }

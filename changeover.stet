@@ -96,9 +96,11 @@ pub fn plan<Kind: Key + Copy>(
 
 // Returns your own values in the new order. `queue` has one for each item that was planned.
 pub fn Plan.arrange<Kind, Value: Copy>(self, queue: [Value]) -> List<Value> {
-  require queue.size == @order.size, @order.all(index => 0 <= index < queue.size)
+  require queue.size == @order.size
   claim result.size == queue.size
-  claim every place, index in @order { identical(result[place], queue[index]) }
+  claim every place, index in @order {
+    queue.get(index) is some(value) and identical(result[place], value)
+  }
 
   @order.map(index => queue[index])
 }

@@ -5,8 +5,13 @@
 // all been placed, and those far ahead can't have been, so a set of jobs fits in one word. With
 // limits of e and l, a place has at most C(e + l, e) * (l + 1) states, however long the queue is.
 
-import ./jobs { Job, is_queue, previous_of_kind }
-import ./rules { Cost }
+part proofs/exact
+
+import ./jobs {
+  Job, cost_after, fits, fits_so_far, has_every_job, is_last_of_kind, is_queue, last_kind,
+  order_cost, previous_of_kind,
+}
+import ./rules { Cost, movement }
 import ./trail { Trail }
 
 // The most jobs that a set can span. One bit of a u64 is spare, so that a shift can drop them all.
@@ -22,16 +27,41 @@ type State {
   kind: Int?,
   step: Int?,     // Its last step in the Trail.
   sibling: Int?,  // Another state with the same set of jobs.
+  placed: ProofOnly<u64>,
+  order: ProofOnly<List<Int>>,
+  source: ProofOnly<Int>,  // The state that it extends, in the layer before.
 }
 
 // All the states that have filled the same number of places. Bit i of a set stands for the job
 // that's i after the first open one. `sets` leads to one state, and its siblings to the rest.
 type Layer { sets: Map<u64, Int?> = Map(), states: List<State> = [] }
+  claim every state in @states { @sets.has(state.placed) }
+  claim every set, last in @sets {
+    last is not none and is_last_with(@states, set, @states.size, last)
+  }
+  claim every at, state in @states { is_last_with(@states, state.placed, at, state.sibling) }
+
+// What's the same for all the states that are about to fill one place. `first` is the first open
+// job, and `closing` is how many stop being open once the place is filled.
+type Frame { place: Int, first: Int, closing: Int, ready: u64, due: u64 }
+
+// No order that fits is cheaper than this one, or is as cheap and moves the jobs less.
+pub spec fn is_best(jobs: [Job], order: [Int], cost: pure fn(Int, Int) -> Cost) -> Bool {
+  every other: List<Int> {
+    if fits(jobs, other) {
+      (order_cost(jobs, order, cost), movement(order))
+        <= (order_cost(jobs, other, cost), movement(other))
+    }
+  }
+}
 
 // Returns a cheapest order, and among those, one that moves the jobs least. Returns none if that
 // takes more than `budget` states for each place, or if the limits are too wide to try.
-pub fn search(jobs: [Job], cost: pure fn(Int, Int) -> Cost, budget: Size) -> List<Int>? {
+internal fn search(jobs: [Job], cost: pure fn(Int, Int) -> Cost, budget: Size) -> List<Int>? {
   proved require is_queue(jobs)
+  claim never panics
+  claim terminates
+  claim if result is some(order) { fits(jobs, order) and is_best(jobs, order, cost) }
 
   first_open = first_open_jobs(jobs)
   span = jobs.map(job => job.index - first_open[job.earliest] + 1).max() else 0
@@ -40,44 +70,58 @@ pub fn search(jobs: [Job], cost: pure fn(Int, Int) -> Cost, budget: Size) -> Lis
   previous = previous_of_kind(jobs)
   max_allowance = budget.saturating_mul(places_saved_up)
   var allowance = max_allowance, trail = Trail.new(), layer = Layer {}, next = Layer {}
-  layer.add(0, State { cost: 0, distance: 0, kind: none, step: none, sibling: none })
+  layer.add(0, State {
+    cost: 0,
+    distance: 0,
+    kind: none,
+    step: none,
+    sibling: none,
+    placed: proof_only(0),
+    order: proof_only([]),
+    source: proof_only(0),
+  })
 
+  proof starts_well(layer.states, jobs, cost)
   for place in 0..jobs.size {
-    first = first_open[place]
-    window = jobs[first..min(first + span, jobs.size)]
-    ready = set_of(window, job => job.earliest <= place)
-    due = set_of(window, job => job.latest == place)
+    invariant allowance >= 0 and next.states.size == 0
+    invariant are_sound(layer.states, jobs, place, first_open[place], cost)
+    invariant are_in_trail(layer.states, trail)
+    invariant beat_all(layer.states, jobs, place, first_open[place], cost)
 
+    frame = frame_at(jobs, first_open, span, place)
     for placed, states in layer.sets {
-      var choices = choices_after(placed, ready, due)
-      while choices != 0 {
-        bit = choices.trailing_zeros()
-        choices &= choices - 1
-        job = window[bit]
-        if previous[job.index] is some(before) and before >= first {
-          if not has_bit(placed, before - first) { continue }
-        }
+      invariant next.states.size <= allowance
+      invariant are_sound(next.states, jobs, place + 1, frame.first + frame.closing, cost)
+      invariant are_in_trail(layer.states, trail) and are_in_trail(next.states, trail)
+      invariant every set, _ in layer.sets {
+        _rest.has(set) or is_extended(next.states, layer.states, set, jobs, frame, cost)
+      }
 
-        // A set and its last kind say which job came last, so no state is reached twice.
-        var state = layer.best_before(states, job.kind, cost)
-        state.distance += (place - job.index).abs()
-        state.step = trail.add(state.step, job.index)
-        next.add((placed | (u64(1) << bit)) >> (first_open[place + 1] - first), state)
+      spec before = next.states
+      next.extend(layer, placed, states, jobs, previous, frame, cost, edit trail)
+      prove every set, _ in layer.sets {
+        if is_extended(before, layer.states, set, jobs, frame, cost) {
+          is_extended(next.states, layer.states, set, jobs, frame, cost)
+        }
+      } by {
+        stays_extended(before, next.states, layer.states, set, jobs, frame, cost)
       }
 
       if next.states.size > allowance { return none }
     }
 
+    proof still_beat_all(layer.states, next.states, jobs, frame, cost)
     allowance = min((allowance - next.states.size).saturating_add(budget), max_allowance)
     swap(edit layer, edit next)
-    next.sets.clear()
-    next.states.clear()
+    next.clear()
     if trail.is_overgrown() {
-      steps = trail.prune(layer.states.map(state => state.step))
-      for at, step in steps { layer.states[at].step = step }
+      spec unpruned = layer.states
+      layer.prune(edit trail)
+      proof ignore_steps(unpruned, layer.states, jobs, place + 1, first_open[place + 1], cost)
     }
   }
 
+  proof ends_well(layer.states, jobs, first_open[jobs.size], cost)
   best = layer.states.min_by(state => (state.cost, state.distance))
     else panic("the original order is always allowed")
   trail.order_up_to(best.step)
@@ -85,23 +129,84 @@ pub fn search(jobs: [Job], cost: pure fn(Int, Int) -> Cost, budget: Size) -> Lis
 
 // For each place, and for the end of the queue, finds the first job that may still be waiting.
 fn first_open_jobs(jobs: [Job]) -> List<Int> {
-  var first = 0
-  List.filled_by(jobs.size + 1, place => {
+  proved require is_queue(jobs)
+  claim never panics
+  claim terminates
+  claim result.size == jobs.size + 1
+  claim every place, first in result { is_first_open(jobs, place, first) }
+
+  var firsts = List<Int>(), first = 0
+  for place in 0..jobs.size + 1 {
+    invariant 0 <= first <= jobs.size and every index in 0..first { jobs[index].latest < place }
+    invariant every done, found in firsts { is_first_open(jobs, done, found) }
+
     while first < jobs.size and jobs[first].latest < place { first += 1 }
-    first
-  })
+    firsts.push(first)
+  }
+
+  firsts
+}
+
+inline fn frame_at(jobs: [Job], first_open: [Int], span: Int, place: Int) -> Frame {
+  proved require is_queue(jobs), 0 <= place < jobs.size, first_open.size == jobs.size + 1
+  proved require every at, first in first_open { is_first_open(jobs, at, first) }
+  proved require span <= max_span, every job in jobs { job.index - first_open[job.earliest] < span }
+  claim never panics
+  claim is_frame(result, jobs) and result.place == place and result.first == first_open[place]
+  claim result.first + result.closing == first_open[place + 1]
+
+  first = first_open[place]
+  prove every job in jobs {
+    if job.earliest <= place { first_open[job.earliest] <= first }
+  }
+
+  prove every index, job in jobs {
+    if job.earliest <= place { index - first < span }
+  }
+
+  prove first <= place < first + span
+  prove first <= first_open[place + 1] <= first + span
+  window = jobs[first..min(first + span, jobs.size)]
+  Frame {
+    place,
+    first,
+    closing: first_open[place + 1] - first,
+    ready: set_of(window, job => job.earliest <= place),
+    due: set_of(window, job => job.latest == place),
+  }
 }
 
 fn set_of(window: [Job], is_member: fn(Job) -> Bool) -> u64 {
+  proved require window.size <= max_span
+  claim never panics
+  claim every bit in 0..64 {
+    has_bit(result, bit) == (bit < window.size and is_member(window[bit]))
+  }
+
   var set: u64 = 0
-  for bit, job in window { set |= u64(is_member(job)) << bit }
+  for bit, job in window {
+    invariant every other in 0..64 {
+      has_bit(set, other) == (other < bit and is_member(window[other]))
+    }
+
+    proof set_bit_if(set, bit, is_member(job))
+    set |= u64(is_member(job)) << bit
+  }
+
   set
 }
 
-fn has_bit(set: u64, bit: Int) -> Bool { ((set >> bit) & 1) == 1 }
-
 // A job that's due has to go now, so two of them are a dead end.
 fn choices_after(placed: u64, ready: u64, due: u64) -> u64 {
+  claim every bit in 0..64 {
+    if has_bit(ready, bit) or not has_bit(due, bit) {
+      has_bit(result, bit)
+        == (has_bit(ready, bit) and not has_bit(placed, bit) and every other in 0..64 {
+          other == bit or not has_bit(due, other) or has_bit(placed, other)
+        })
+    }
+  }
+
   overdue = due & ~placed
   match overdue.count_ones() {
     0 => ready & ~placed
@@ -110,20 +215,154 @@ fn choices_after(placed: u64, ready: u64, due: u64) -> u64 {
   }
 }
 
+// Adds a state for each job that can follow the set `placed`, whose states in `layer` start at
+// `states`.
+inline fn Layer.extend(
+  edit self,
+  layer: Layer,
+  placed: u64,
+  states: Int?,
+  jobs: [Job],
+  previous: [Int?],
+  frame: Frame,
+  cost: pure fn(Int, Int) -> Cost,
+  edit trail: Trail,
+) {
+  proved require is_queue(jobs), is_frame(frame, jobs), are_previous(previous, jobs)
+  proved require states is not none, is_last_with(layer.states, placed, layer.states.size, states)
+  proved require are_sound(layer.states, jobs, frame.place, frame.first, cost)
+  proved require are_sound(@states, jobs, frame.place + 1, frame.first + frame.closing, cost)
+  proved require are_in_trail(layer.states, trail), are_in_trail(@states, trail)
+  claim never panics
+  claim terminates
+  claim are_sound(@states, jobs, frame.place + 1, frame.first + frame.closing, cost)
+  claim are_in_trail(layer.states, trail) and are_in_trail(@states, trail)
+  claim grew_from(@states, old @states)
+  claim is_extended(@states, layer.states, placed, jobs, frame, cost)
+
+  var choices = choices_after(placed, frame.ready, frame.due)
+  spec all = choices
+  proof lists_choices(all, placed, jobs, frame)
+  while choices != 0 {
+    invariant every bit in 0..64 {
+      if has_bit(choices, bit) { has_bit(all, bit) }
+    }
+
+    invariant are_sound(@states, jobs, frame.place + 1, frame.first + frame.closing, cost)
+    invariant are_in_trail(layer.states, trail) and are_in_trail(@states, trail)
+    invariant grew_from(@states, old @states)
+    invariant every index in 0..jobs.size {
+      if can_follow(placed, index, jobs, frame) and not has_bit(choices, index - frame.first) {
+        any state in @states {
+          follows(state, layer.states, placed, index, jobs, frame, cost)
+        }
+      }
+    }
+
+    decreases choices
+
+    proof takes_lowest(choices)
+    bit = choices.trailing_zeros()
+    choices &= choices - 1
+    job = jobs[frame.first + bit]
+    spec sample = layer.states[states else 0]
+    proof previous_decides(sample, job.index, jobs, previous, frame, cost)
+    if previous[job.index] is some(before) and before >= frame.first {
+      if ((placed >> (before - frame.first)) & 1) == 0 { continue }
+    }
+
+    prove can_follow(placed, job.index, jobs, frame)
+
+    // A set and its last kind say which job came last, so no state is reached twice.
+    var state = layer.best_before(states, job.kind, cost)
+    spec from = layer.states[state.source]
+    state.distance += (frame.place - job.index).abs()
+    state.step = trail.add(state.step, job.index)
+    state.order = proof_only(state.order + [job.index])
+    proof places_bit(placed, bit, frame.closing)
+    @add((placed | (u64(1) << bit)) >> frame.closing, state)
+    proof stays_sound(from, @states[@states.size - 1], job.index, jobs, frame, cost)
+    prove follows(@states[@states.size - 1], layer.states, placed, job.index, jobs, frame, cost)
+  }
+}
+
 fn Layer.add(edit self, placed: u64, state: State) {
+  claim @states.size == old @states.size + 1 and grew_from(@states, old @states)
+  claim identical(@states[@states.size - 1], State {
+    ..state,
+    sibling: @states[@states.size - 1].sibling,
+    placed: proof_only(placed),
+  })
+
   sibling = replace(edit @sets.get_or_insert(placed, none), @states.size)
-  @states.push(State { ..state, sibling })
+  @states.push(State { ..state, sibling, placed: proof_only(placed) })
+}
+
+fn Layer.clear(edit self) {
+  @sets.clear()
+  @states.clear()
+}
+
+// Has the trail forget every order that isn't one of these states'.
+fn Layer.prune(edit self, edit trail: Trail) {
+  proved require are_in_trail(@states, trail)
+  claim never panics
+  claim terminates
+  claim are_in_trail(@states, trail) and differ_in_steps(@states, old @states)
+
+  steps = trail.prune(@states.map(state => state.step))
+  for at, step in steps {
+    invariant differ_in_steps(@states, old @states)
+    invariant every done in 0..at { @states[done].step == steps[done] }
+
+    @states[at].step = step
+  }
 }
 
 // Returns the best of one set's states to switch to `kind` from, with that switch paid for.
 fn Layer.best_before(self, states: Int?, kind: Int, cost: pure fn(Int, Int) -> Cost) -> State {
+  spec placed = @states[states else 0].placed
+
+  proved require states is some(last) and 0 <= last < @states.size
+  proved require is_last_with(@states, placed, @states.size, states)
+  proved require every state in @states { 0 <= state.cost <= 1 << 120 }
+  claim never panics
+  claim terminates
+  claim result.kind == kind and has_source(result, @states, placed, cost)
+  claim every state in @states {
+    if state.placed == placed {
+      (result.cost, result.distance)
+        <= (state.cost + cost_after(state.kind, kind, cost), state.distance)
+    }
+  }
+
   var best: State? = none, rest = states
   while rest is some(at) {
+    invariant if rest is some(next) { 0 <= next < @states.size and @states[next].placed == placed }
+    invariant if best is none { rest == states }
+    invariant if best is some(found) {
+      found.kind == kind and has_source(found, @states, placed, cost)
+    }
+
+    invariant every done, state in @states {
+      if state.placed == placed and done > (rest else -1) {
+        best is some(found)
+          and (found.cost, found.distance)
+            <= (state.cost + cost_after(state.kind, kind, cost), state.distance)
+      }
+    }
+
+    decreases (rest else -1) + 1
+
     state = @states[at]
     rest = state.sibling
     total = state.cost + if state.kind is some(last) { cost(last, kind) } else { 0 }
+    prove total == state.cost + cost_after(state.kind, kind, cost) by {
+      unfold cost_after(state.kind, kind, cost)
+    }
+
     if best is some(other) and (other.cost, other.distance) <= (total, state.distance) { continue }
-    best = State { ..state, cost: total, kind }
+    best = State { ..state, cost: total, kind, source: proof_only(at) }
   }
 
   best else panic("every set has a state")

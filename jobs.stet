@@ -2,7 +2,7 @@
 
 part proofs/jobs
 
-import ./rules { Item }
+import ./rules { Cost, Item }
 
 // An item's position in the original queue, the number of its kind, and the first and last places
 // that it may take.
@@ -47,6 +47,27 @@ pub spec fn fits(jobs: [Job], order: [Int]) -> Bool {
   order.size == jobs.size and fits_so_far(jobs, order)
 }
 
+// What it costs to run some jobs in this order.
+pub spec fn order_cost(jobs: [Job], order: [Int], cost: pure fn(Int, Int) -> Cost) -> Int {
+  claim 0 <= result <= order.size * Int.max_value()
+
+  if order.size == 0 { return 0 }
+  start = order[..order.size - 1]
+  order_cost(jobs, start, cost) + cost_after(last_kind(jobs, start), last_kind(jobs, order), cost)
+}
+
+pub spec fn last_kind(jobs: [Job], order: [Int]) -> Int? { jobs.get(try order.last())?.kind }
+
+pub spec fn cost_after(from: Int?, to: Int?, cost: pure fn(Int, Int) -> Cost) -> Int {
+  opaque
+
+  claim 0 <= result <= Int.max_value()
+
+  if from is some(a) and to is some(b) and fits_int(a) and fits_int(b) { cost(a, b) } else { 0 }
+}
+
+spec fn fits_int(n: Int) -> Bool { Int.min_value() <= n <= Int.max_value() }
+
 pub fn queue_of<Kind: Key + Copy>(items: [Item<Kind>]) -> Queue<Kind> {
   claim never panics
   claim is_queue(result.jobs) and is_narrowed(result.jobs)
@@ -88,7 +109,7 @@ pub spec fn has_kinds_of<Kind: Equal>(jobs: [Job], kinds: [Kind], items: [Item<K
 }
 
 // Returns the same jobs, with none allowed to move further forward than it may fall back.
-pub fn without_long_jumps(jobs: [Job]) -> List<Job> {
+internal fn without_long_jumps(jobs: [Job]) -> List<Job> {
   proved require is_queue(jobs)
   claim never panics
   claim is_queue(result) and is_narrowed(result) and is_tighter(result, jobs)
@@ -175,7 +196,7 @@ pub fn kind_count(jobs: [Job]) -> Int {
 }
 
 // For each job, finds the position of the last one before it that has the same kind.
-pub fn previous_of_kind(jobs: [Job]) -> List<Int?> {
+internal fn previous_of_kind(jobs: [Job]) -> List<Int?> {
   proved require is_queue(jobs)
   claim never panics
   claim result.size == jobs.size

@@ -70,6 +70,14 @@ pub fn is_allowed<Kind: Key + Copy>(items: [Item<Kind>], order: [Int]) -> Bool {
   true
 }
 
+// How many places the items have moved in all.
+pub spec fn movement(order: [Int]) -> Int {
+  claim result >= 0
+
+  last = order.last() else return 0
+  movement(order[..order.size - 1]) + (order.size - 1 - last).abs()
+}
+
 // The cost of running some kinds one after another.
 pub spec fn switching_cost<Kind: Equal>(
   kinds: [Kind],

@@ -1,13 +1,11 @@
 // Chooses between the searches.
 
+import ./costs { Costs }
 import ./exact
 import ./greedy
 import ./improve
 import ./jobs { Job, is_queue, queue_of, without_long_jumps }
 import ./rules { Cost, Item }
-
-// With more kinds than this, a table of every switch would take longer to fill than it saves.
-const max_tabled_kinds = 256
 
 pub data Solution { order: List<Int>, is_exact: Bool }
 
@@ -17,25 +15,8 @@ pub fn solve<Kind: Key + Copy>(
   budget: Size,
 ) -> Solution {
   queue = queue_of(items)
-  kinds = queue.kinds
-  if kinds.size > max_tabled_kinds {
-    return solve_jobs(queue.jobs, (from, to) => cost_between(kinds, from, to, switch_cost), budget)
-  }
-
-  costs = List.filled_by(kinds.size * kinds.size, cell => {
-    cost_between(kinds, cell / kinds.size, cell % kinds.size, switch_cost)
-  })
-
-  solve_jobs(queue.jobs, (from, to) => costs[from * kinds.size + to], budget)
-}
-
-fn cost_between<Kind>(
-  kinds: [Kind],
-  from: Int,
-  to: Int,
-  switch_cost: pure fn(Kind, Kind) -> Cost,
-) -> Cost {
-  if from == to { 0 } else { switch_cost(kinds[from], kinds[to]) }
+  costs = Costs.new(queue.kinds, switch_cost)
+  solve_jobs(queue.jobs, (from, to) => costs.between(from, to, switch_cost), budget)
 }
 
 fn solve_jobs(jobs: [Job], cost: pure fn(Int, Int) -> Cost, budget: Size) -> Solution {

@@ -28,7 +28,7 @@ pub spec fn Trail.order_of(self, last: Int?) -> List<Int>? {
 pub fn Trail.new() -> Trail { Trail { steps: [], prune_at: min_steps_to_prune } }
 
 // Returns the order that is `before` followed by `index`.
-pub fn Trail.add(edit self, before: Int?, index: Int) -> Int {
+internal fn Trail.add(edit self, before: Int?, index: Int) -> Int {
   proved require @order_of(before) is not none
   claim (old self).order_of(before) is some(order) and @order_of(result) == some(order + [index])
   claim every last: Int? {
@@ -40,7 +40,7 @@ pub fn Trail.add(edit self, before: Int?, index: Int) -> Int {
   @steps.size - 1
 }
 
-pub fn Trail.order_up_to(self, last: Int?) -> List<Int> {
+internal fn Trail.order_up_to(self, last: Int?) -> List<Int> {
   proved require @order_of(last) is not none
   claim never panics
   claim terminates
@@ -64,7 +64,7 @@ pub fn Trail.is_overgrown(self) -> Bool { @steps.size >= @prune_at }
 
 // Forgets all but the orders that end at `ends`, and returns their new numbers. The orders that a
 // search still wants usually differ only near their ends, so little more than one order is left.
-pub fn Trail.prune(edit self, ends: [Int?]) -> List<Int?> {
+internal fn Trail.prune(edit self, ends: [Int?]) -> List<Int?> {
   proved require every end in ends { @order_of(end) is not none }
   claim never panics
   claim terminates

@@ -12,7 +12,11 @@ const cases = [
   Case { size: 20_000, kinds: 20_000, limit: 20_000, is_exact: false, min_percent_saved: 60 },
 ]
 
-fn switch_cost(from: Int, to: Int) -> Cost { 1 + (from * 7 + to * 13 + from * to) % 10 }
+// Only the last digits count, so no kind can make this overflow.
+fn switch_cost(from: Int, to: Int) -> Cost {
+  (a, b) = (from.floor_mod(10), to.floor_mod(10))
+  1 + (a * 7 + b * 13 + a * b) % 10
+}
 
 fn main() -> u8 {
   var rng = random.new(1)

@@ -1,0 +1,33 @@
+#!/bin/sh
+# Releases a program that imports the package, and whose costs may panic or overflow. That fails if
+# the package leaves its importers something to prove, as a `proved require` on a `pub fn` does.
+set -eu
+
+package=$(pwd)
+project=$(mktemp -d)
+trap 'rm -rf "$project"' EXIT
+cd "$project"
+
+stet new . tool empty > /dev/null
+stet add "$package" shop/changeover
+rm -f src/main.tests
+cat > src/main.stet <<'END'
+import shop/changeover { Cost, Item }
+
+data Paint { name: Text, shade: Int }
+
+fn purge_seconds(from: Paint, to: Paint) -> Cost {
+  if to.name == "mud" { panic("nothing is painted with mud") }
+  7 * (from.shade - to.shade).abs()
+}
+
+fn main() {
+  shades = Env.args().map(arg => arg.to_int() else 0)
+  items = shades.map(shade => Item { kind: Paint { name: "gray", shade }, earlier: 1, later: 1 })
+  plan = changeover.plan(items, purge_seconds)
+  Console.print("{plan.arrange(shades)} saves {plan.saving}")
+}
+END
+
+stet release
+test "$(out/main 1 2 1 2)" = "[1, 1, 2, 2] saves 14"

@@ -62,6 +62,8 @@ pub fn plan<Kind: Key + Copy>(
     result.cost <= as_given and result.saving == as_given - result.cost
   }
 
+  claim if succeeds and result.saving == 0 { rules.is_original(result.order) }
+
   claim if succeeds {
     kinds_run = result.order.map(index => items[index].kind)
     result.cost == rules.switching_cost(kinds_run, switch_cost)
@@ -71,6 +73,8 @@ pub fn plan<Kind: Key + Copy>(
   claim if succeeds and result.is_proven_best {
     last exact.search returned found and found == some(result.order)
   }
+
+  claim if succeeds and result.is_proven_best { rules.is_best(items, result.order, switch_cost) }
 
   original_cost = Int.of(rules.total_cost(items.map(item => item.kind), switch_cost))
     else fail CostOverflow {}

@@ -41,6 +41,10 @@ pub spec fn keeps_rules<Kind: Equal>(items: [Item<Kind>], order: [Int]) -> Bool 
     and keeps_kinds_in_order(items, order)
 }
 
+pub spec fn is_original(order: [Int]) -> Bool {
+  every place, index in order { index == place }
+}
+
 pub fn is_allowed<Kind: Key + Copy>(items: [Item<Kind>], order: [Int]) -> Bool {
   claim result == keeps_rules(items, order)
 
@@ -86,6 +90,31 @@ pub spec fn switching_cost<Kind: Equal>(
   range_list(1, kinds.size).sum(place => {
     if kinds[place - 1] == kinds[place] { 0 } else { switch_cost(kinds[place - 1], kinds[place]) }
   })
+}
+
+pub spec fn cost_of_order<Kind: Equal>(
+  items: [Item<Kind>],
+  order: [Int],
+  switch_cost: pure fn(Kind, Kind) -> Cost,
+) -> Int {
+  require every index in order { 0 <= index < items.size }
+
+  switching_cost(order.map(index => items[index].kind), switch_cost)
+}
+
+// The order keeps the rules. No other that does is cheaper, or is as cheap and moves the items
+// less.
+pub spec fn is_best<Kind: Equal>(
+  items: [Item<Kind>],
+  order: [Int],
+  switch_cost: pure fn(Kind, Kind) -> Cost,
+) -> Bool {
+  keeps_rules(items, order) and every other: List<Int> {
+    if keeps_rules(items, other) {
+      (cost_of_order(items, order, switch_cost), movement(order))
+        <= (cost_of_order(items, other, switch_cost), movement(other))
+    }
+  }
 }
 
 // No sum of Costs can overflow an i128.

@@ -1,29 +1,81 @@
 // Chooses between the searches.
 
+part proofs/solver
+
 import ./costs { Costs }
 import ./exact
 import ./greedy
 import ./improve
-import ./jobs { Job, is_queue, queue_of, without_long_jumps }
-import ./rules { Cost, Item }
+import ./jobs {
+  Job, Queue, cost_after, fits, has_kinds_of, is_narrowed, is_queue, last_kind, order_cost,
+  queue_of, without_long_jumps,
+}
+import ./rules { Cost, Item, is_original }
 
 pub data Solution { order: List<Int>, is_exact: Bool }
+
+// An exact solution is a best one, and any other saves something or leaves the queue alone.
+pub spec fn is_answer<Kind: Equal>(
+  items: [Item<Kind>],
+  solution: Solution,
+  switch_cost: pure fn(Kind, Kind) -> Cost,
+) -> Bool {
+  order = solution.order
+  (if solution.is_exact { rules.is_best(items, order, switch_cost) })
+    and if rules.keeps_rules(items, order) {
+      is_original(order)
+        or rules.cost_of_order(items, order, switch_cost)
+          < rules.switching_cost(items.map(item => item.kind), switch_cost)
+    }
+}
 
 pub fn solve<Kind: Key + Copy>(
   items: [Item<Kind>],
   switch_cost: pure fn(Kind, Kind) -> Cost,
   budget: Size,
 ) -> Solution {
-  queue = queue_of(items)
-  costs = Costs.new(queue.kinds, switch_cost)
-  solve_jobs(queue.jobs, (from, to) => costs.between(from, to, switch_cost), budget)
+  claim is_answer(items, result, switch_cost)
+
+  Queue { jobs, kinds } = queue_of(items)
+  costs = Costs.new(kinds, switch_cost)
+  solve_for(items, switch_cost, jobs, (from, to) => costs.between(from, to, switch_cost), budget)
+}
+
+// Only the proof reads the caller's items and costs. It shows that solving the jobs solves those.
+fn solve_for<Kind: Key + Copy>(
+  items: [Item<Kind>],
+  switch_cost: pure fn(Kind, Kind) -> Cost,
+  jobs: [Job],
+  cost: pure fn(Int, Int) -> Cost,
+  budget: Size,
+) -> Solution {
+  proved require is_queue(jobs), are_priced_alike(jobs, items, cost, switch_cost)
+  proved require every order: List<Int> { fits(jobs, order) == rules.keeps_rules(items, order) }
+  claim is_answer(items, result, switch_cost)
+
+  solution = solve_jobs(jobs, cost, budget)
+  proof same_answer(jobs, items, solution, cost, switch_cost)
+  solution
 }
 
 fn solve_jobs(jobs: [Job], cost: pure fn(Int, Int) -> Cost, budget: Size) -> Solution {
   proved require is_queue(jobs)
+  claim if result.is_exact {
+    fits(jobs, result.order) and exact.is_best(jobs, result.order, cost)
+  }
 
-  if exact.search(jobs, cost, budget) is some(order) { return Solution { order, is_exact: true } }
-  Solution { order: improve.anneal(jobs, best_greedy_order(jobs, cost), cost), is_exact: false }
+  claim is_worth_it(jobs, result.order, cost)
+
+  if exact.search(jobs, cost, budget) is some(order) {
+    proof best_is_worth_it(jobs, order, cost)
+    return Solution { order, is_exact: true }
+  }
+
+  order = improve.anneal(jobs, best_greedy_order(jobs, cost), cost)
+  original = jobs.map(job => job.index)
+  proof original_fits(jobs)
+  is_cheaper = cost_of(jobs, order, cost) < cost_of(jobs, original, cost)
+  Solution { order: if is_cheaper { order } else { original }, is_exact: false }
 }
 
 // No rule suits every queue, so this tries each. It returns the original order if none is cheaper.
@@ -40,8 +92,8 @@ fn best_greedy_order(jobs: [Job], cost: pure fn(Int, Int) -> Cost) -> List<Int> 
   for variant in variants {
     for rule in greedy.Rule.all {
       order = greedy.build(variant, cost, rule)
-      order_cost = cost_of(jobs, order, cost)
-      if order_cost < best_cost { (best, best_cost) = (order, order_cost) }
+      new_cost = cost_of(jobs, order, cost)
+      if new_cost < best_cost { (best, best_cost) = (order, new_cost) }
     }
   }
 
@@ -49,5 +101,19 @@ fn best_greedy_order(jobs: [Job], cost: pure fn(Int, Int) -> Cost) -> List<Int> 
 }
 
 fn cost_of(jobs: [Job], order: [Int], cost: pure fn(Int, Int) -> Cost) -> i128 {
-  rules.total_cost(order.map(index => jobs[index].kind), cost)
+  claim result == order_cost(jobs, order, cost)
+
+  var total: i128 = 0, last: Int? = none
+  for place, index in order {
+    invariant total == order_cost(jobs, order[..place], cost)
+    invariant last == last_kind(jobs, order[..place])
+
+    kind = jobs[index].kind
+    proof unfold cost_after(last, kind, cost)
+    prove order[..place + 1][..place] == order[..place]
+    if last is some(from) { total += cost(from, kind) }
+    last = kind
+  }
+
+  total
 }

@@ -1,0 +1,108 @@
+// Carries what's proved of the jobs back to the caller's items and costs.
+
+part of solver
+
+spec fn original_of(jobs: [Job]) -> [Int] { jobs.map(job => job.index) }
+
+// The order saves something, or else leaves the queue alone.
+spec fn is_worth_it(jobs: [Job], order: [Int], cost: pure fn(Int, Int) -> Cost) -> Bool {
+  is_original(order) or order_cost(jobs, order, cost) < order_cost(jobs, original_of(jobs), cost)
+}
+
+// Going from one job to another costs what going from the one item to the other does.
+spec fn are_priced_alike<Kind: Equal>(
+  jobs: [Job],
+  items: [Item<Kind>],
+  cost: pure fn(Int, Int) -> Cost,
+  switch_cost: pure fn(Kind, Kind) -> Cost,
+) -> Bool {
+  jobs.size == items.size and every a, from in items {
+    every b, to in items {
+      cost_after(jobs[a].kind, jobs[b].kind, cost)
+        == if from.kind == to.kind { 0 } else { switch_cost(from.kind, to.kind) }
+    }
+  }
+}
+
+proof fn original_fits(jobs: [Job]) {
+  require is_queue(jobs)
+  claim fits(jobs, original_of(jobs)) and is_original(original_of(jobs))
+}
+
+proof fn only_original_is_still(order: [Int]) {
+  claim (rules.movement(order) == 0) == is_original(order)
+
+  if order.size > 0 { only_original_is_still(order[..order.size - 1]) }
+}
+
+proof fn best_is_worth_it(jobs: [Job], order: [Int], cost: pure fn(Int, Int) -> Cost) {
+  require is_queue(jobs), jobs.size <= 1 << 48, exact.is_best(jobs, order, cost)
+  claim is_worth_it(jobs, order, cost)
+
+  original_fits(jobs)
+  only_original_is_still(original_of(jobs))
+  only_original_is_still(order)
+}
+
+proof fn same_cost<Kind: Equal>(
+  jobs: [Job],
+  items: [Item<Kind>],
+  order: [Int],
+  cost: pure fn(Int, Int) -> Cost,
+  switch_cost: pure fn(Kind, Kind) -> Cost,
+) {
+  require are_priced_alike(jobs, items, cost, switch_cost)
+  require every index in order { 0 <= index < items.size }
+  claim order_cost(jobs, order, cost) == rules.cost_of_order(items, order, switch_cost)
+
+  if order.size > 0 {
+    start = order[..order.size - 1]
+    same_cost(jobs, items, start, cost, switch_cost)
+    one_more_switch(order.map(index => items[index].kind), switch_cost)
+    prove order.map(index => items[index].kind)[..order.size - 1]
+      == start.map(index => items[index].kind)
+    unfold cost_after(none, last_kind(jobs, order), cost)
+  }
+}
+
+proof fn one_more_switch<Kind: Equal>(kinds: [Kind], switch_cost: pure fn(Kind, Kind) -> Cost) {
+  require kinds.size > 0
+
+  spec last = kinds.size - 1
+  claim rules.switching_cost(kinds, switch_cost)
+    == rules.switching_cost(kinds[..last], switch_cost)
+      + if last == 0 or kinds[last - 1] == kinds[last] {
+        0
+      } else {
+        switch_cost(kinds[last - 1], kinds[last])
+      }
+}
+
+proof fn same_answer<Kind: Equal>(
+  jobs: [Job],
+  items: [Item<Kind>],
+  solution: Solution,
+  cost: pure fn(Int, Int) -> Cost,
+  switch_cost: pure fn(Kind, Kind) -> Cost,
+) {
+  spec order = solution.order
+
+  require is_queue(jobs),
+    are_priced_alike(jobs, items, cost, switch_cost),
+    is_worth_it(jobs, order, cost)
+  require every other: List<Int> { fits(jobs, other) == rules.keeps_rules(items, other) }
+  require if solution.is_exact { fits(jobs, order) and exact.is_best(jobs, order, cost) }
+
+  claim is_answer(items, solution, switch_cost)
+
+  prove every other: List<Int> {
+    if rules.keeps_rules(items, other) {
+      order_cost(jobs, other, cost) == rules.cost_of_order(items, other, switch_cost)
+    }
+  } by {
+    same_cost(jobs, items, other, cost, switch_cost)
+  }
+
+  same_cost(jobs, items, original_of(jobs), cost, switch_cost)
+  prove original_of(jobs).map(index => items[index].kind) == items.map(item => item.kind)
+}

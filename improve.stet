@@ -3,7 +3,7 @@
 // back the jobs that it moved for nothing.
 
 import random
-import ./jobs { Job, kind_count }
+import ./jobs { Job, fits, is_narrowed, is_queue, kind_count }
 import ./line { Judge, Line, Slots }
 import ./rules { Cost }
 
@@ -43,17 +43,29 @@ Tidier is Judge {
 
 // Only emptying a run saves a switch, but moving part of one can make room for that.
 fn random_piece(edit rng: random.Rng, run_size: Int) -> Int {
+  require run_size >= 1
+
   if rng.chance(0.5) { run_size } else { 1 + rng.below(run_size) }
 }
 
 // Returns an order that costs no more than `order`.
-pub fn anneal(jobs: [Job], order: [Int], cost: pure fn(Int, Int) -> Cost) -> List<Int> {
+internal fn anneal(jobs: [Job], order: [Int], cost: pure fn(Int, Int) -> Cost) -> List<Int> {
+  proved require is_queue(jobs), is_narrowed(jobs), fits(jobs, order)
+  claim never panics
+  claim terminates
+  claim fits(jobs, result)
+
   (slots, start) = line.of(jobs, order)
   rounds = (total_work / work_per_round(jobs, start)).clamp(min_rounds, max_rounds)
 
   var best = cheapest_while_cooling(start, slots, cost, rounds)
   var tidier = Tidier { rng: random.new(seed) }
-  for _ in 0..rounds / 4 { best.stir(slots, cost, edit tidier) }
+  for _ in 0..rounds / 4 {
+    invariant best.is_in(slots)
+
+    best.stir(slots, cost, edit tidier)
+  }
+
   best.order(slots)
 }
 
@@ -69,12 +81,19 @@ fn cheapest_while_cooling(
   cost: pure fn(Int, Int) -> Cost,
   rounds: Int,
 ) -> Line {
+  proved require start.is_in(slots)
+  claim never panics
+  claim terminates
+  claim result.is_in(slots)
+
   switch_costs = start.switch_costs(cost)
   typical_cost = median_above_zero(switch_costs) else return start
 
   var current = copy start, best = start, best_cost = total(switch_costs)
   var annealer = Annealer { rng: random.new(seed), temperature: 0.0 }
   for rounds_left in reverse 0..rounds {
+    invariant current.is_in(slots) and best.is_in(slots)
+
     annealer.temperature = first_temperature * F64(typical_cost) * F64(rounds_left) / F64(rounds)
     current.stir(slots, cost, edit annealer)
     current_cost = total(current.switch_costs(cost))

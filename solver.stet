@@ -49,7 +49,7 @@ fn solve_for<Kind: Key + Copy>(
   cost: pure fn(Int, Int) -> Cost,
   budget: Size,
 ) -> Solution {
-  proved require is_queue(jobs), are_priced_alike(jobs, items, cost, switch_cost)
+  proved require is_queue(jobs), is_narrowed(jobs), are_priced_alike(jobs, items, cost, switch_cost)
   proved require every order: List<Int> { fits(jobs, order) == rules.keeps_rules(items, order) }
   claim is_answer(items, result, switch_cost)
 
@@ -59,7 +59,7 @@ fn solve_for<Kind: Key + Copy>(
 }
 
 fn solve_jobs(jobs: [Job], cost: pure fn(Int, Int) -> Cost, budget: Size) -> Solution {
-  proved require is_queue(jobs)
+  proved require is_queue(jobs), is_narrowed(jobs)
   claim if result.is_exact {
     fits(jobs, result.order) and exact.is_best(jobs, result.order, cost)
   }
@@ -80,7 +80,8 @@ fn solve_jobs(jobs: [Job], cost: pure fn(Int, Int) -> Cost, budget: Size) -> Sol
 
 // No rule suits every queue, so this tries each. It returns the original order if none is cheaper.
 fn best_greedy_order(jobs: [Job], cost: pure fn(Int, Int) -> Cost) -> List<Int> {
-  proved require is_queue(jobs)
+  proved require is_queue(jobs), is_narrowed(jobs)
+  claim fits(jobs, result)
 
   // A job that's pulled far forward delays all those that it passes. That can leave a long stretch
   // with no room to move, so a greedy order is often better with less freedom.

@@ -72,6 +72,8 @@ internal fn anneal(jobs: [Job], order: [Int], cost: pure fn(Int, Int) -> Cost) -
 // Each run is tried behind about one run of each other kind. Long runs count for more, since
 // searching them misses the cache.
 fn work_per_round(jobs: [Job], start: Line) -> Int {
+  proved require is_queue(jobs)
+
   1 + start.run_count() * min(kind_count(jobs), line.max_runs_passed) + jobs.size / 3
 }
 

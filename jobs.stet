@@ -188,8 +188,10 @@ fn narrow_windows(edit jobs: [Job]) {
   }
 }
 
-pub fn kind_count(jobs: [Job]) -> Int {
-  claim if is_queue(jobs) { 0 <= result <= jobs.size }
+internal fn kind_count(jobs: [Job]) -> Int {
+  proved require is_queue(jobs)
+  claim never panics
+  claim 0 <= result <= jobs.size
   claim every job in jobs { job.kind < result }
 
   (jobs.max_by(job => job.kind)?.kind else -1) + 1

@@ -90,8 +90,13 @@ fn best_greedy_order(jobs: [Job], cost: pure fn(Int, Int) -> Cost) -> List<Int> 
   if limited != jobs { variants.push(limited) }
 
   var best = jobs.map(job => job.index), best_cost = cost_of(jobs, best, cost)
+  proof original_fits(jobs)
   for variant in variants {
+    invariant fits(jobs, best)
+
     for rule in greedy.Rule.all {
+      invariant fits(jobs, best)
+
       order = greedy.build(variant, cost, rule)
       new_cost = cost_of(jobs, order, cost)
       if new_cost < best_cost { (best, best_cost) = (order, new_cost) }

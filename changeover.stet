@@ -54,6 +54,8 @@ pub fn plan<Kind: Key + Copy>(
 ) -> Plan<Kind> fails CostOverflow {
   spec as_given = rules.switching_cost(items.map(item => item.kind), switch_cost)
 
+  claim never panics
+  claim terminates
   claim fails == (as_given > Int.max_value())
   claim if succeeds { rules.has_each_item_once(result.order, items.size) }
   claim if succeeds { rules.keeps_limits(items, result.order) }
@@ -81,7 +83,8 @@ pub fn plan<Kind: Key + Copy>(
 
   solver.Solution { order, is_exact } = solver.solve(items, switch_cost, budget)
 
-  // The searches aren't proved, so what they found is checked against the caller's own data.
+  // These two checks are proved to pass. They stay for the callers whom the proofs don't cover,
+  // such as one whose kinds have a faulty `==` of their own.
   if not rules.is_allowed(items, order) { panic("the search found an order that isn't allowed") }
   kinds = order.map(index => items[index].kind)
   cost = rules.total_cost(kinds, switch_cost)

@@ -14,6 +14,7 @@ pub fn plan_texts(items: [Item<Text>], costs: Map<(Text, Text), Cost>, budget: S
 // Arranging a caller's values by a plan loses none of them, and takes none beyond its limits.
 pub fn plan_and_arrange(items: [Item<Int>], names: [Text], budget: Size) -> List<Text> {
   require names.size == items.size
+  claim never panics
   claim if succeeds {
     result.size == names.size and every index, item in items {
       any place, name in result {

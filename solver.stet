@@ -14,19 +14,19 @@ import ./rules { Cost, Item, is_original }
 
 pub data Solution { order: List<Int>, is_exact: Bool }
 
-// An exact solution is a best one, and any other saves something or leaves the queue alone.
+// The order keeps the rules, and saves something or else leaves the queue alone. An exact one is
+// best.
 pub spec fn is_answer<Kind: Equal>(
   items: [Item<Kind>],
   solution: Solution,
   switch_cost: pure fn(Kind, Kind) -> Cost,
 ) -> Bool {
   order = solution.order
-  (if solution.is_exact { rules.is_best(items, order, switch_cost) })
-    and if rules.keeps_rules(items, order) {
-      is_original(order)
-        or rules.cost_of_order(items, order, switch_cost)
-          < rules.switching_cost(items.map(item => item.kind), switch_cost)
-    }
+  rules.keeps_rules(items, order)
+    and (is_original(order)
+      or rules.cost_of_order(items, order, switch_cost)
+        < rules.switching_cost(items.map(item => item.kind), switch_cost))
+    and if solution.is_exact { rules.is_best(items, order, switch_cost) }
 }
 
 pub fn solve<Kind: Key + Copy>(
@@ -34,6 +34,8 @@ pub fn solve<Kind: Key + Copy>(
   switch_cost: pure fn(Kind, Kind) -> Cost,
   budget: Size,
 ) -> Solution {
+  claim never panics
+  claim terminates
   claim is_answer(items, result, switch_cost)
 
   Queue { jobs, kinds } = queue_of(items)
@@ -51,6 +53,8 @@ fn solve_for<Kind: Key + Copy>(
 ) -> Solution {
   proved require is_queue(jobs), is_narrowed(jobs), are_priced_alike(jobs, items, cost, switch_cost)
   proved require every order: List<Int> { fits(jobs, order) == rules.keeps_rules(items, order) }
+  claim never panics
+  claim terminates
   claim is_answer(items, result, switch_cost)
 
   solution = solve_jobs(jobs, cost, budget)
@@ -81,6 +85,8 @@ fn solve_jobs(jobs: [Job], cost: pure fn(Int, Int) -> Cost, budget: Size) -> Sol
 // No rule suits every queue, so this tries each. It returns the original order if none is cheaper.
 fn best_greedy_order(jobs: [Job], cost: pure fn(Int, Int) -> Cost) -> List<Int> {
   proved require is_queue(jobs), is_narrowed(jobs)
+  claim never panics
+  claim terminates
   claim fits(jobs, result)
 
   // A job that's pulled far forward delays all those that it passes. That can leave a long stretch
@@ -107,6 +113,8 @@ fn best_greedy_order(jobs: [Job], cost: pure fn(Int, Int) -> Cost) -> List<Int> 
 }
 
 fn cost_of(jobs: [Job], order: [Int], cost: pure fn(Int, Int) -> Cost) -> i128 {
+  proved require fits(jobs, order)
+  claim never panics
   claim result == order_cost(jobs, order, cost)
 
   var total: i128 = 0, last: Int? = none

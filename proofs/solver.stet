@@ -91,7 +91,7 @@ proof fn same_answer<Kind: Equal>(
     are_priced_alike(jobs, items, cost, switch_cost),
     is_worth_it(jobs, order, cost)
   require every other: List<Int> { fits(jobs, other) == rules.keeps_rules(items, other) }
-  require if solution.is_exact { fits(jobs, order) and exact.is_best(jobs, order, cost) }
+  require fits(jobs, order), if solution.is_exact { exact.is_best(jobs, order, cost) }
 
   claim is_answer(items, solution, switch_cost)
 

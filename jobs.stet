@@ -63,8 +63,19 @@ pub spec fn cost_after(from: Int?, to: Int?, cost: pure fn(Int, Int) -> Cost) ->
 
   claim 0 <= result <= Int.max_value()
 
-  if from is some(a) and to is some(b) and fits_int(a) and fits_int(b) { cost(a, b) } else { 0 }
+  // Asking whether it returns keeps the claims provable for an importer whose costs may panic.
+  if from is some(a)
+      and to is some(b)
+      and fits_int(a)
+      and fits_int(b)
+      and ask(cost, a, b) returns _ {
+    ask(cost, a, b)
+  } else {
+    0
+  }
 }
+
+fn ask(cost: pure fn(Int, Int) -> Cost, from: Int, to: Int) -> Cost { cost(from, to) }
 
 spec fn fits_int(n: Int) -> Bool { Int.min_value() <= n <= Int.max_value() }
 

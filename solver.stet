@@ -29,6 +29,20 @@ pub spec fn is_answer<Kind: Equal>(
     and if solution.is_exact { rules.is_best(items, order, switch_cost) }
 }
 
+// `switch_cost` doesn't panic for any two of these kinds.
+pub spec fn always_returns<Kind: Equal>(
+  kinds: [Kind],
+  switch_cost: pure fn(Kind, Kind) -> Cost,
+) -> Bool {
+  every from in kinds {
+    every to in kinds { from == to or ask(switch_cost, from, to) returns _ }
+  }
+}
+
+fn ask<Kind>(switch_cost: pure fn(Kind, Kind) -> Cost, from: Kind, to: Kind) -> Cost {
+  switch_cost(from, to)
+}
+
 pub fn solve<Kind: Key + Copy>(
   items: [Item<Kind>],
   switch_cost: pure fn(Kind, Kind) -> Cost,
@@ -36,7 +50,9 @@ pub fn solve<Kind: Key + Copy>(
 ) -> Solution {
   claim never panics
   claim terminates
-  claim is_answer(items, result, switch_cost)
+  claim if always_returns(items.map(item => item.kind), switch_cost) {
+    is_answer(items, result, switch_cost)
+  }
 
   Queue { jobs, kinds } = queue_of(items)
   costs = Costs.new(kinds, switch_cost)
@@ -51,14 +67,19 @@ fn solve_for<Kind: Key + Copy>(
   cost: pure fn(Int, Int) -> Cost,
   budget: Size,
 ) -> Solution {
-  proved require is_queue(jobs), is_narrowed(jobs), are_priced_alike(jobs, items, cost, switch_cost)
+  proved require is_queue(jobs), is_narrowed(jobs)
   proved require every order: List<Int> { fits(jobs, order) == rules.keeps_rules(items, order) }
   claim never panics
   claim terminates
-  claim is_answer(items, result, switch_cost)
+  claim if are_priced_alike(jobs, items, cost, switch_cost) {
+    is_answer(items, result, switch_cost)
+  }
 
   solution = solve_jobs(jobs, cost, budget)
-  proof same_answer(jobs, items, solution, cost, switch_cost)
+  proof if are_priced_alike(jobs, items, cost, switch_cost) {
+    same_answer(jobs, items, solution, cost, switch_cost)
+  }
+
   solution
 }
 

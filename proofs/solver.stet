@@ -16,12 +16,14 @@ spec fn are_priced_alike<Kind: Equal>(
   cost: pure fn(Int, Int) -> Cost,
   switch_cost: pure fn(Kind, Kind) -> Cost,
 ) -> Bool {
-  jobs.size == items.size and every a, from in items {
-    every b, to in items {
-      cost_after(jobs[a].kind, jobs[b].kind, cost)
-        == if from.kind == to.kind { 0 } else { switch_cost(from.kind, to.kind) }
+  jobs.size == items.size
+    and always_returns(items.map(item => item.kind), switch_cost)
+    and every a, from in items {
+      every b, to in items {
+        cost_after(jobs[a].kind, jobs[b].kind, cost)
+          == if from.kind == to.kind { 0 } else { switch_cost(from.kind, to.kind) }
+      }
     }
-  }
 }
 
 proof fn original_fits(jobs: [Job]) {
@@ -66,7 +68,7 @@ proof fn same_cost<Kind: Equal>(
 }
 
 proof fn one_more_switch<Kind: Equal>(kinds: [Kind], switch_cost: pure fn(Kind, Kind) -> Cost) {
-  require kinds.size > 0
+  require kinds.size > 0, always_returns(kinds, switch_cost)
 
   spec last = kinds.size - 1
   claim rules.switching_cost(kinds, switch_cost)

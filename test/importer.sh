@@ -1,6 +1,7 @@
 #!/bin/sh
 # Releases a program that imports the package, and whose costs may panic or overflow. That fails if
 # the package leaves its importers something to prove, as a `proved require` on a `pub fn` does.
+# Any argument is added to the program.
 set -eu
 
 package=$(pwd)
@@ -28,6 +29,7 @@ fn main() {
   Console.print("{plan.arrange(shades)} saves {plan.saving}")
 }
 END
+printf '%s\n' "${1:-}" >> src/main.stet
 
 stet release
 test "$(out/main 1 2 1 2)" = "[1, 1, 2, 2] saves 14"

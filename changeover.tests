@@ -65,6 +65,19 @@ fn picky_cost(from: Int, to: Int) -> Cost {
   uneven_cost(from, to)
 }
 
+test "switch_cost is only asked about two different kinds that are in the queue" {
+  // No kind is a small number, so a kind's own number can't be mistaken for one.
+  items = random_items(1, 400, each(5, 1_000), 2, 2)
+    .map(item => Item<Int> { ..item, kind: 5_000 + 2 * item.kind })
+  kinds = Set.of(items.map(item => item.kind))
+  found = plan(items, (from, to) => {
+    if not (kinds.has(from) and kinds.has(to)) { panic("asked about a kind that isn't there") }
+    picky_cost(from, to)
+  }, each(0, default_budget))
+
+  expect found.saving > 0
+}
+
 test "costs are the same whether or not there are too many kinds for a table" {
   // The padding can't move, and switching to it or from it is free.
   padding = List.filled_by(each(0, 300), n => Item<Int> { kind: 100 + n, earlier: 0, later: 0 })

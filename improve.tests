@@ -1,6 +1,6 @@
 import ./greedy
 import ./jobs { queue_of }
-import ./model { flat_cost, letters, random_items, uneven_cost }
+import ./model { Sample, flat_cost, letters, random_items, uneven_cost }
 import ./rules { is_allowed }
 
 fn between(from: Int, to: Int) -> Cost {
@@ -31,4 +31,21 @@ test "jobs aren't left shuffled for nothing" {
   all = queue_of(items).jobs
   order = anneal(all, all.map(job => job.index), (a, b) => if a == b { 0 } else { 1 })
   expect model.cost_of(items, order, flat_cost) == 25 and model.distance_of(order) == 2
+}
+
+// The solver falls back on the original order, which would hide it if annealing made things worse.
+test "it never returns a dearer order than it was given" (sample: Sample, pick: u16) {
+  items = sample.items()
+  orders = model.allowed_orders(items)
+  order = orders[Int(pick) % orders.size]
+  queue = queue_of(items)
+  improved = anneal(queue.jobs, order, (a, b) => if a == b {
+    0
+  } else {
+    sample.cost(queue.kinds[a], queue.kinds[b])
+  })
+
+  expect orders.has(improved)
+  expect model.cost_of(items, improved, (a, b) => sample.cost(a, b))
+    <= model.cost_of(items, order, (a, b) => sample.cost(a, b))
 }

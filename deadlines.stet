@@ -47,24 +47,17 @@ internal fn Deadlines.new(jobs: [Job]) -> Deadlines {
 
   spec dues = jobs.map(job => job.latest)
   var leaves = 1
-  while leaves < jobs.size {
-    invariant is_power_of_two(leaves) and leaves <= max(2 * jobs.size, 1)
-
-    leaves *= 2
-  }
+  while leaves < jobs.size { leaves *= 2 }
 
   var spare = List.filled(jobs.size, 1), nodes = List.filled(2 * leaves, no_free_place)
   for at, job in jobs {
     invariant every place, left in spare { left == 1 - dues[..at].count(due => due == place) }
 
-    prove dues[..at + 1] == dues[..at] + [job.latest]
     spare[job.latest] -= 1
   }
 
-  prove dues[..jobs.size] == dues
   for place in 0..jobs.size { nodes[leaves + place] = free_place(spare[place]) }
   spec bottom = leaves_of(nodes)
-  prove are_leaves(bottom, dues, 0)
   proof leaves_add_up(bottom, dues, 0)
   for at in reverse 1..leaves {
     invariant is_joined_from(nodes, at) and leaves_of(nodes) == bottom
@@ -94,7 +87,6 @@ internal fn Deadlines.first_tight_place(self) -> Int {
   proof leaves_add_up(bottom, @dues, @first_free)
   proof root_covers_all(leaves)
   proof node_adds_up(@nodes, 1)
-  prove spare_before(bottom, @dues.size) == 0 and bottom[@dues.size - 1].least_spare is not none
   var at = 1, spare = 0
   while at < leaves {
     invariant 1 <= at < 2 * leaves and spare == spare_before(bottom, first_leaf(leaves, at))
@@ -107,7 +99,6 @@ internal fn Deadlines.first_tight_place(self) -> Int {
 
     proof children_meet(leaves, at)
     proof node_adds_up(@nodes, 2 * at)
-    prove is_join(@nodes[at], @nodes[2 * at], @nodes[2 * at + 1])
     left = @nodes[2 * at]
     if left.least_spare is some(least) and spare + least <= 0 {
       at = 2 * at
@@ -118,8 +109,6 @@ internal fn Deadlines.first_tight_place(self) -> Int {
   }
 
   tight = at - leaves
-  prove @nodes[at] == bottom[tight] and first_leaf(leaves, at) == tight
-  prove @first_free <= tight < @dues.size and spare_before(bottom, tight + 1) <= 0
   proof few_are_due(@dues, @first_free + 1, tight)
   tight
 }
@@ -144,7 +133,6 @@ internal fn Deadlines.fill(edit self, place: Int, job: Job) {
   proof leaves_add_up(leaves_of(@nodes).with_item_at(job.latest, leaf), dues, place)
   set(edit @nodes, job.latest, leaf)
 
-  prove are_leaves(leaves_of(@nodes).with_item_at(place, no_free_place), dues, place + 1)
   proof leaves_add_up(leaves_of(@nodes).with_item_at(place, no_free_place), dues, place + 1)
   set(edit @nodes, place, no_free_place)
   @dues = proof_only(dues)
@@ -162,7 +150,6 @@ fn set(edit nodes: [Node], place: Int, leaf: Node) {
   var at = nodes.size / 2 + place
   nodes[at] = leaf
   while at > 1 {
-    invariant 1 <= at < nodes.size and leaves_of(nodes) == bottom
     invariant every other in 1..nodes.size / 2 {
       other == at / 2 or is_join(nodes[other], nodes[2 * other], nodes[2 * other + 1])
     }

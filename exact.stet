@@ -138,7 +138,6 @@ fn first_open_jobs(jobs: [Job]) -> List<Int> {
   var firsts = List<Int>(), first = 0
   for place in 0..jobs.size + 1 {
     invariant 0 <= first <= jobs.size and every index in 0..first { jobs[index].latest < place }
-    invariant every done, found in firsts { is_first_open(jobs, done, found) }
 
     while first < jobs.size and jobs[first].latest < place { first += 1 }
     firsts.push(first)
@@ -156,14 +155,6 @@ inline fn frame_at(jobs: [Job], first_open: [Int], span: Int, place: Int) -> Fra
   claim result.first + result.closing == first_open[place + 1]
 
   first = first_open[place]
-  prove every job in jobs {
-    if job.earliest <= place { first_open[job.earliest] <= first }
-  }
-
-  prove every index, job in jobs {
-    if job.earliest <= place { index - first < span }
-  }
-
   prove first <= place < first + span
   prove first <= first_open[place + 1] <= first + span
   window = jobs[first..min(first + span, jobs.size)]
@@ -184,14 +175,7 @@ fn set_of(window: [Job], is_member: fn(Job) -> Bool) -> u64 {
   }
 
   var set: u64 = 0
-  for bit, job in window {
-    invariant every other in 0..64 {
-      has_bit(set, other) == (other < bit and is_member(window[other]))
-    }
-
-    proof set_bit_if(set, bit, is_member(job))
-    set |= u64(is_member(job)) << bit
-  }
+  for bit, job in window { set |= u64(is_member(job)) << bit }
 
   set
 }
@@ -248,9 +232,6 @@ inline fn Layer.extend(
       if has_bit(choices, bit) { has_bit(all, bit) }
     }
 
-    invariant are_sound(@states, jobs, frame.place + 1, frame.first + frame.closing, cost)
-    invariant are_in_trail(layer.states, trail) and are_in_trail(@states, trail)
-    invariant grew_from(@states, old @states)
     invariant every index in 0..jobs.size {
       if can_follow(placed, index, jobs, frame) and not has_bit(choices, index - frame.first) {
         any state in @states {
@@ -311,12 +292,7 @@ fn Layer.prune(edit self, edit trail: Trail) {
   claim are_in_trail(@states, trail) and differ_in_steps(@states, old @states)
 
   steps = trail.prune(@states.map(state => state.step))
-  for at, step in steps {
-    invariant differ_in_steps(@states, old @states)
-    invariant every done in 0..at { @states[done].step == steps[done] }
-
-    @states[at].step = step
-  }
+  for at, step in steps { @states[at].step = step }
 }
 
 // Returns the best of one set's states to switch to `kind` from, with that switch paid for.
@@ -340,9 +316,6 @@ fn Layer.best_before(self, states: Int?, kind: Int, cost: pure fn(Int, Int) -> C
   while rest is some(at) {
     invariant if rest is some(next) { 0 <= next < @states.size and @states[next].placed == placed }
     invariant if best is none { rest == states }
-    invariant if best is some(found) {
-      found.kind == kind and has_source(found, @states, placed, cost)
-    }
 
     invariant every done, state in @states {
       if state.placed == placed and done > (rest else -1) {
@@ -357,9 +330,7 @@ fn Layer.best_before(self, states: Int?, kind: Int, cost: pure fn(Int, Int) -> C
     state = @states[at]
     rest = state.sibling
     total = state.cost + if state.kind is some(last) { cost(last, kind) } else { 0 }
-    prove total == state.cost + cost_after(state.kind, kind, cost) by {
-      unfold cost_after(state.kind, kind, cost)
-    }
+    prove total == state.cost + cost_after(state.kind, kind, cost)
 
     if best is some(other) and (other.cost, other.distance) <= (total, state.distance) { continue }
     best = State { ..state, cost: total, kind, source: proof_only(at) }

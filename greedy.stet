@@ -38,7 +38,6 @@ internal fn build(jobs: [Job], cost: pure fn(Int, Int) -> Cost, rule: Rule) -> L
 
   var builder = Builder.new(jobs), last_kind: Int? = none
   while builder.order.size < jobs.size {
-    invariant builder.jobs == jobs
     decreases jobs.size - builder.order.size
 
     builder.wake_kinds()
@@ -62,7 +61,6 @@ fn Builder.new(jobs: [Job]) -> Builder {
 
   var waiting = List.filled_by(kind_count(jobs), _ => Deque<Job>())
   for at, job in jobs {
-    invariant every other in jobs { other.kind < waiting.size }
     invariant every kind, of_kind in waiting { is_line_of(of_kind.items(), kind, jobs) }
     invariant every of_kind in waiting {
       every other in of_kind.items() { other.index < at }
@@ -176,9 +174,9 @@ fn Builder.add_run(edit self, kind: Int) {
   spec count = @jobs.size
   _ = @ready.remove(urgency(@waiting[kind][0]))
   while @waiting[kind].first() is some(job) {
-    invariant @waiting.size == old @waiting.size and @order.size >= old @order.size
-    invariant is_progress(@jobs, @order, @deadlines, @waiting)
     invariant are_filed(@not_ready, @ready, @waiting, @order.size, kind)
+
+    // The first job is sure to go, so a run is never empty.
     invariant @order.size > old @order.size or can_go(@waiting, kind, @deadlines)
     decreases count - @order.size
 

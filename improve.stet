@@ -60,11 +60,7 @@ internal fn anneal(jobs: [Job], order: [Int], cost: pure fn(Int, Int) -> Cost) -
 
   var best = cheapest_while_cooling(start, slots, cost, rounds)
   var tidier = Tidier { rng: random.new(seed) }
-  for _ in 0..rounds / 4 {
-    invariant best.is_in(slots)
-
-    best.stir(slots, cost, edit tidier)
-  }
+  for _ in 0..rounds / 4 { best.stir(slots, cost, edit tidier) }
 
   best.order(slots)
 }
@@ -94,8 +90,6 @@ fn cheapest_while_cooling(
   var current = copy start, best = start, best_cost = total(switch_costs)
   var annealer = Annealer { rng: random.new(seed), temperature: 0.0 }
   for rounds_left in reverse 0..rounds {
-    invariant current.is_in(slots) and best.is_in(slots)
-
     annealer.temperature = first_temperature * F64(typical_cost) * F64(rounds_left) / F64(rounds)
     current.stir(slots, cost, edit annealer)
     current_cost = total(current.switch_costs(cost))

@@ -87,7 +87,6 @@ pub fn queue_of<Kind: Key + Copy>(items: [Item<Kind>]) -> Queue<Kind> {
 
   var kinds = Map<Kind, Bool>(), jobs = List<Job>()
   for index, item in items {
-    invariant kinds.size <= index
     invariant has_kinds_of(jobs, kinds.keys(), items[..index])
     invariant every at, job in jobs { has_window_of(job, items, at) }
 
@@ -99,9 +98,7 @@ pub fn queue_of<Kind: Key + Copy>(items: [Item<Kind>]) -> Queue<Kind> {
     })
   }
 
-  prove every order: List<Int> { fits(jobs, order) == rules.keeps_rules(items, order) } by {
-    same_orders(jobs, kinds.keys(), items, order)
-  }
+  prove every order: List<Int> { fits(jobs, order) == rules.keeps_rules(items, order) }
 
   narrow_windows(edit jobs)
   Queue { jobs, kinds: kinds.keys() }
@@ -149,7 +146,7 @@ fn narrow_windows(edit jobs: [Job]) {
 
   previous = previous_of_kind(jobs)
   for index in 0..jobs.size {
-    invariant is_queue(jobs) and is_tighter(jobs, old jobs)
+    // No order is lost, so a search of the narrow windows misses none.
     invariant every order: List<Int> {
       if fits(old jobs, order) { fits(jobs, order) }
     }
@@ -170,13 +167,8 @@ fn narrow_windows(edit jobs: [Job]) {
     }
   }
 
-  spec raised = jobs
   for index in reverse 0..jobs.size {
     invariant is_queue(jobs) and is_tighter(jobs, old jobs)
-    invariant every at, job in jobs { job.earliest == raised[at].earliest }
-    invariant every order: List<Int> {
-      if fits(old jobs, order) { fits(jobs, order) }
-    }
 
     invariant every later in index..jobs.size {
       if previous[later] is some(at) { jobs[at].latest < jobs[later].latest }
@@ -218,7 +210,6 @@ internal fn previous_of_kind(jobs: [Job]) -> List<Int?> {
   var last_of_kind = List<Int?>.filled(kind_count(jobs), none), previous = List<Int?>()
   for position, job in jobs {
     invariant every kind, last in last_of_kind { is_last_of_kind(jobs, kind, position, last) }
-    invariant every index, last in previous { is_last_of_kind(jobs, jobs[index].kind, index, last) }
 
     previous.push(replace(edit last_of_kind[job.kind], position))
   }

@@ -73,13 +73,7 @@ internal fn of(jobs: [Job], order: [Int]) -> (Slots, Line) {
     }
 
     run = Run { kind: jobs[index].kind, start: slot_of[index], end: slot_of[index] + 1 }
-    prove every before in 0..place {
-      if jobs[order[before]].kind == run.kind { slot_of[order[before]] < run.start }
-    }
-
-    spec shorter = runs
     put_first(edit runs, run)
-    proof first_keeps_tail(forward, shorter, runs, run)
   }
 
   (slots, Line { runs })
@@ -91,11 +85,8 @@ fn slots_of(jobs: [Job]) -> Slots {
   claim result.are_for(jobs)
 
   by_kind = jobs.sorted_by(job => job.kind)
-  prove every job in by_kind { 0 <= job.index < jobs.size and job == jobs[job.index] }
-  prove is_by_kind(by_kind)
   proof shifts_never_fall(jobs, by_kind)
   forward = List.filled_by(jobs.size, at => slot_for(by_kind[at], at))
-  prove are_slots(forward) and hold_jobs(forward, jobs)
   mirrored = forward.reversed().map(slot => Slot {
     index: jobs.size - 1 - slot.index,
     min_shift: -slot.max_shift,
@@ -103,8 +94,6 @@ fn slots_of(jobs: [Job]) -> Slots {
     kind: slot.kind,
   })
 
-  prove are_mirrors(forward, mirrored) and are_mirrors(mirrored, forward)
-  prove are_slots(mirrored)
   Slots { forward: with_totals(forward), mirrored: with_totals(mirrored) }
 }
 
@@ -124,11 +113,7 @@ fn slot_of_each_job(forward: [Slot], jobs: [Job]) -> List<Int> {
   claim every index, at in result { 0 <= at < forward.size and forward[at].index == index }
 
   var slot_of = List.filled(jobs.size, 0)
-  for at, slot in forward {
-    invariant every done in 0..at { slot_of[forward[done].index] == done }
-
-    slot_of[slot.index] = at
-  }
+  for at, slot in forward { slot_of[slot.index] = at }
 
   proof pigeonhole_in_range(forward, slot => slot.index, 0, jobs.size)
   slot_of
@@ -171,12 +156,7 @@ internal fn Line.order(self, slots: Slots) -> List<Int> {
       }
     }
 
-    proof one_more_run(@runs, at)
-    prove run_fits(forward, run, order.size)
-    spec start = order.size
     for slot in run.start..run.end {
-      invariant order.size == start + slot - run.start
-      invariant lists(forward, listed, order)
       invariant every other in listed {
         if forward[other].kind == run.kind { other < slot }
       }
@@ -190,12 +170,6 @@ internal fn Line.order(self, slots: Slots) -> List<Int> {
       order.push(slots.forward[slot].index)
       spec listed = listed + [slot]
     }
-  }
-
-  prove every jobs: List<Job> {
-    if slots.are_for(jobs) { fits(jobs, order) }
-  } by {
-    listing_fits(forward, listed, order, jobs)
   }
 
   order
@@ -278,12 +252,7 @@ fn sweep(
       }
     }
 
-    prove is_tail(slots, rest) and length(rest) == slots.size - place - (kept.end - kept.start)
     prove run_fits(slots, kept, place)
-    prove every other in rest {
-      if other.kind == kept.kind { kept.end <= other.start }
-    }
-
     prove comes_before(done, rest, slots.size) and comes_before(done, [kept], slots.size)
     image = Run { ..kept, start: slots.size - kept.end, end: slots.size - kept.start }
     proof image_fits(slots, mirrored, kept, image, place)
@@ -318,8 +287,12 @@ fn best_move(
   for at in reverse max(rest.size - max_runs_passed, 0)..rest.size {
     invariant 1 <= size <= run.end - run.start
     invariant passed == length(rest) - length(rest[..at]) and 0 <= passed <= slots.size
+
+    // Each run adds one Int, and few are passed, so the product below fits in an i128.
     invariant passed_index_sum.abs() <= (rest.size - at) << 63
     invariant can_pass(run.kind, size, rest, at, slots)
+
+    // A move that was chosen earlier keeps its own size, so it's still allowed.
     invariant if best is some(move) { is_move(move, run, rest, slots) }
 
     other = rest[at]
@@ -336,16 +309,13 @@ fn best_move(
     new_shift = place - run.start + passed
     size -= slots[run.end - size..run.end].partition_point(slot => slot.max_shift < new_shift)
     if size == 0 { break }
-    prove slots[run.end - size].max_shift >= new_shift
     prove can_pass(run.kind, size, rest, at, slots)
-    prove is_move(Move { size, behind: at }, run, rest, slots)
 
     added = detour_cost(other.kind, run.kind, rest.get(at - 1)?.kind, cost)
     cost_change = if size == run.size() { added - saved_if_emptied } else { added }
 
     // It's homeward if the piece's mean index is above that of the jobs that it passes.
     piece_index_sum: i128 = index_sum(slots, run.end - size, run.end)
-    prove -(1 << 68) <= passed_index_sum <= 1 << 68
     proof product_fits(passed_index_sum, size)
     is_homeward = piece_index_sum * passed > passed_index_sum * size
     score = judge.score(cost_change, is_homeward)

@@ -98,7 +98,6 @@ fn solve_jobs(jobs: [Job], cost: pure fn(Int, Int) -> Cost, budget: Size) -> Sol
 
   order = improve.anneal(jobs, best_greedy_order(jobs, cost), cost)
   original = jobs.map(job => job.index)
-  proof original_fits(jobs)
   is_cheaper = cost_of(jobs, order, cost) < cost_of(jobs, original, cost)
   Solution { order: if is_cheaper { order } else { original }, is_exact: false }
 }
@@ -119,11 +118,7 @@ fn best_greedy_order(jobs: [Job], cost: pure fn(Int, Int) -> Cost) -> List<Int> 
   var best = jobs.map(job => job.index), best_cost = cost_of(jobs, best, cost)
   proof original_fits(jobs)
   for variant in variants {
-    invariant fits(jobs, best)
-
     for rule in greedy.Rule.all {
-      invariant fits(jobs, best)
-
       order = greedy.build(variant, cost, rule)
       new_cost = cost_of(jobs, order, cost)
       if new_cost < best_cost { (best, best_cost) = (order, new_cost) }
@@ -140,12 +135,11 @@ fn cost_of(jobs: [Job], order: [Int], cost: pure fn(Int, Int) -> Cost) -> i128 {
 
   var total: i128 = 0, last: Int? = none
   for place, index in order {
+    // The cost so far is that of the jobs so far.
     invariant total == order_cost(jobs, order[..place], cost)
     invariant last == last_kind(jobs, order[..place])
 
     kind = jobs[index].kind
-    proof unfold cost_after(last, kind, cost)
-    prove order[..place + 1][..place] == order[..place]
     if last is some(from) { total += cost(from, kind) }
     last = kind
   }

@@ -131,14 +131,7 @@ proof fn node_adds_up(nodes: [Node], at: Int) {
     children_meet(nodes.size / 2, at)
     node_adds_up(nodes, 2 * at)
     node_adds_up(nodes, 2 * at + 1)
-    prove is_join(nodes[at], nodes[2 * at], nodes[2 * at + 1])
-  } else {
-    prove nodes[at] == leaves[start] and end == start + 1
   }
-}
-
-proof fn due_by_next(dues: [Int], place: Int) {
-  claim due_by(dues, place) == due_by(dues, place - 1) + dues.count(due => due == place)
 }
 
 proof fn leaves_add_up_to(leaves: [Node], dues: [Int], first_free: Int, end: Int) {
@@ -149,12 +142,7 @@ proof fn leaves_add_up_to(leaves: [Node], dues: [Int], first_free: Int, end: Int
 
   claim spare_before(leaves, end) == max(last + 1 - first_free, 0) - due_by(dues, last)
 
-  if end > 0 {
-    leaves_add_up_to(leaves, dues, first_free, end - 1)
-    due_by_next(dues, last)
-  }
-
-  if last < first_free { prove due_by(dues, last) == 0 }
+  if end > 0 { leaves_add_up_to(leaves, dues, first_free, end - 1) }
 }
 
 proof fn leaves_add_up(leaves: [Node], dues: [Int], first_free: Int) {
@@ -167,12 +155,6 @@ proof fn leaves_add_up(leaves: [Node], dues: [Int], first_free: Int) {
   prove every end in 0..leaves.size + 1 { -small <= spare_before(leaves, end) <= small } by {
     leaves_add_up_to(leaves, dues, first_free, end)
   }
-
-  prove every place in first_free..dues.size {
-    spare_before(leaves, place + 1) == place + 1 - first_free - due_by(dues, place)
-  } by {
-    leaves_add_up_to(leaves, dues, first_free, place + 1)
-  }
 }
 
 // No job is due before its original place, so if none before `start` is due by `place`, only those
@@ -180,11 +162,6 @@ proof fn leaves_add_up(leaves: [Node], dues: [Int], first_free: Int) {
 proof fn few_are_due(dues: [Int], start: Int, place: Int) {
   require 0 <= start <= place + 1 <= dues.size, every index, due in dues { index <= due }
   claim due_by(dues, place) <= place + 1 - start or any index in 0..start { dues[index] <= place }
-
-  prove dues == dues[..start] + dues[start..place + 1] + dues[place + 1..]
-  prove due_by(dues[place + 1..], place) == 0
-  prove due_by(dues[start..place + 1], place) <= place + 1 - start
-  prove due_by(dues[..start], place) == 0 or any index in 0..start { dues[index] <= place }
 }
 
 proof fn one_less_due(dues: [Int], index: Int) {

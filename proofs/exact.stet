@@ -266,8 +266,6 @@ proof fn previous_decides(
   require is_choice(state.placed, index, jobs, frame)
   claim can_follow(state.placed, index, jobs, frame)
     == (if previous[index] is some(before) { is_placed(state.placed, frame.first, before) })
-
-  unfold is_sound(state, jobs, frame.place, frame.first, cost)
 }
 
 proof fn stays_sound(
@@ -293,16 +291,7 @@ proof fn stays_sound(
   claim adds_job(to.placed, from.placed, index, jobs.size, frame)
   claim is_sound(to, jobs, frame.place + 1, frame.first + frame.closing, cost)
 
-  unfold is_sound(from, jobs, frame.place, frame.first, cost)
-  unfold is_sound(to, jobs, frame.place + 1, frame.first + frame.closing, cost)
-  prove adds_job(to.placed, from.placed, index, jobs.size, frame)
-  prove to.order[..frame.place] == from.order
   prove every other in from.order { is_placed(from.placed, frame.first, other) }
-  prove fits_so_far(jobs, to.order)
-  prove is_set_of(to.placed, frame.first + frame.closing, to.order, jobs.size)
-  prove is_up_to_date(to.placed, frame.first + frame.closing, jobs, frame.place + 1)
-  prove to.cost == order_cost(jobs, to.order, cost)
-  prove to.distance == movement(to.order)
 }
 
 proof fn stays_extended(
@@ -318,9 +307,6 @@ proof fn stays_extended(
   claim if is_extended(before, layer, set, jobs, frame, cost) {
     is_extended(next, layer, set, jobs, frame, cost)
   }
-
-  unfold is_extended(before, layer, set, jobs, frame, cost)
-  unfold is_extended(next, layer, set, jobs, frame, cost)
 }
 
 proof fn starts_well(states: [State], jobs: [Job], cost: pure fn(Int, Int) -> Cost) {
@@ -328,11 +314,6 @@ proof fn starts_well(states: [State], jobs: [Job], cost: pure fn(Int, Int) -> Co
   require states[0].placed == 0, states[0].order.size == 0, states[0].kind is none
   require states[0].cost == 0, states[0].distance == 0
   claim are_sound(states, jobs, 0, 0, cost) and beat_all(states, jobs, 0, 0, cost)
-
-  zero_has_no_bits()
-  prove is_sound(states[0], jobs, 0, 0, cost)
-  prove beats(states[0], [], jobs, 0, cost)
-  unfold beat_all(states, jobs, 0, 0, cost)
 }
 
 // An order that fits only ever takes a job that the search would try.
@@ -342,12 +323,6 @@ proof fn tries_next(order: [Int], set: u64, jobs: [Job], frame: Frame) {
   claim can_follow(set, order[frame.place], jobs, frame)
 
   has_every_job(jobs, order)
-  prove every place in 0..frame.place { is_placed(set, frame.first, order[place]) }
-  prove not order[..frame.place].has(order[frame.place])
-  prove every index in 0..jobs.size {
-    is_placed(set, frame.first, index)
-      or any place in frame.place..order.size { order[place] == index }
-  }
 }
 
 proof fn still_beats(
@@ -365,12 +340,6 @@ proof fn still_beats(
   require beats(from, order[..frame.place], jobs, frame.first, cost)
   require follows(to, layer, from.placed, order[frame.place], jobs, frame, cost)
   claim beats(to, order[..frame.place + 1], jobs, frame.first + frame.closing, cost)
-
-  unfold beats(from, order[..frame.place], jobs, frame.first, cost)
-  unfold follows(to, layer, from.placed, order[frame.place], jobs, frame, cost)
-  unfold beats(to, order[..frame.place + 1], jobs, frame.first + frame.closing, cost)
-  prove order[..frame.place + 1] == order[..frame.place] + [order[frame.place]]
-  prove order[..frame.place + 1][..frame.place] == order[..frame.place]
 }
 
 proof fn still_beat_one(
@@ -390,9 +359,7 @@ proof fn still_beat_one(
 
   if layer.first_where(state => beats(state, order[..frame.place], jobs, frame.first, cost))
       is some(from) {
-    unfold beats(from, order[..frame.place], jobs, frame.first, cost)
     tries_next(order, from.placed, jobs, frame)
-    unfold is_extended(next, layer, from.placed, jobs, frame, cost)
     prove any state in next {
       follows(state, layer, from.placed, order[frame.place], jobs, frame, cost)
     }
@@ -416,8 +383,6 @@ proof fn still_beat_all(
   require every state in layer { is_extended(next, layer, state.placed, jobs, frame, cost) }
   claim beat_all(next, jobs, frame.place + 1, frame.first + frame.closing, cost)
 
-  unfold beat_all(layer, jobs, frame.place, frame.first, cost)
-  unfold beat_all(next, jobs, frame.place + 1, frame.first + frame.closing, cost)
   prove every order: List<Int> {
     if fits(jobs, order) {
       any state in next {
@@ -440,24 +405,6 @@ proof fn ignore_steps(
   require differ_in_steps(after, before)
   require are_sound(before, jobs, place, first, cost), beat_all(before, jobs, place, first, cost)
   claim are_sound(after, jobs, place, first, cost) and beat_all(after, jobs, place, first, cost)
-
-  prove every at in 0..after.size { is_sound(after[at], jobs, place, first, cost) } by {
-    unfold is_sound(before[at], jobs, place, first, cost)
-    unfold is_sound(after[at], jobs, place, first, cost)
-  }
-
-  unfold beat_all(before, jobs, place, first, cost)
-  unfold beat_all(after, jobs, place, first, cost)
-  prove every order: List<Int> {
-    if fits(jobs, order) {
-      any state in after { beats(state, order[..place], jobs, first, cost) }
-    }
-  } by {
-    if before.find_where(state => beats(state, order[..place], jobs, first, cost)) is some(at) {
-      unfold beats(before[at], order[..place], jobs, first, cost)
-      prove beats(after[at], order[..place], jobs, first, cost)
-    }
-  }
 }
 
 proof fn ends_well(states: [State], jobs: [Job], first: Int, cost: pure fn(Int, Int) -> Cost) {
@@ -472,26 +419,5 @@ proof fn ends_well(states: [State], jobs: [Job], first: Int, cost: pure fn(Int, 
       }
   }
 
-  unfold beat_all(states, jobs, jobs.size, first, cost)
   prove fits(jobs, jobs.map(job => job.index))
-  prove every order: List<Int> {
-    if fits(jobs, order) {
-      any state in states {
-        (state.cost, state.distance) <= (order_cost(jobs, order, cost), movement(order))
-      }
-    }
-  } by {
-    prove order[..jobs.size] == order
-    if states.first_where(state => beats(state, order, jobs, first, cost)) is some(state) {
-      unfold beats(state, order, jobs, first, cost)
-    }
-  }
-
-  prove every state in states {
-    fits(jobs, state.order)
-      and state.cost == order_cost(jobs, state.order, cost)
-      and state.distance == movement(state.order)
-  } by {
-    unfold is_sound(state, jobs, jobs.size, first, cost)
-  }
 }

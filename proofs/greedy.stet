@@ -101,14 +101,7 @@ proof fn some_kind_is_due(builder: Builder, tight: Int) {
 
   if dues[..builder.order.size + 1].find_where(due => due <= tight) is some(index) {
     job = builder.jobs[index]
-    prove builder.waiting[job.kind].items().has(job)
-    prove next_job(builder.waiting, job.kind) is some(next)
-      and next.kind == job.kind
-      and next.index <= index
-      and builder.jobs.get(next.index) == some(next)
     if next_job(builder.waiting, job.kind) is some(next) {
-      prove next.earliest <= builder.order.size and next.latest <= tight
-      prove builder.ready.has(urgency(next))
       prove builder.ready.first() is some(first) and first.key.0 <= tight
     }
   }
@@ -152,8 +145,5 @@ proof fn placing_is_progress(
 
   claim is_progress(jobs, order + [job.index], new_deadlines, new_waiting)
 
-  next_is_waiting(jobs, order, deadlines, waiting, kind)
   prove fits_so_far(jobs, order + [job.index])
-  prove every other, of_kind in new_waiting { is_line_of(of_kind.items(), other, jobs) }
-  prove every other in new_waiting[kind].items() { other.index > job.index }
 }

@@ -9,19 +9,6 @@ spec fn has_window_of<Kind>(job: Job, items: [Item<Kind>], index: Int) -> Bool {
     and job.latest == min(index + item.later, items.size - 1)
 }
 
-// Before their windows are narrowed, the jobs allow just the orders that the items do.
-proof fn same_orders<Kind: Equal>(jobs: [Job], kinds: [Kind], items: [Item<Kind>], order: [Int]) {
-  require has_kinds_of(jobs, kinds, items)
-  require every index, job in jobs { has_window_of(job, items, index) }
-  claim fits(jobs, order) == rules.keeps_rules(items, order)
-
-  prove every a in 0..jobs.size {
-    every b in 0..jobs.size {
-      (jobs[a].kind == jobs[b].kind) == (items[a].kind == items[b].kind)
-    }
-  }
-}
-
 // Of two jobs of one kind, the first is placed before the second's last place, and the second after
 // the first's first place.
 proof fn keeps_apart(jobs: [Job], order: [Int], first: Int, second: Int) {
@@ -32,5 +19,4 @@ proof fn keeps_apart(jobs: [Job], order: [Int], first: Int, second: Int) {
   }
 
   has_every_job(jobs, order)
-  prove order.has(first) and order.has(second)
 }

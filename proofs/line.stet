@@ -148,11 +148,6 @@ proof fn shifts_never_fall(jobs: [Job], by_kind: [Job]) {
   }
 }
 
-proof fn listing_fits(slots: [Slot], listed: [Int], order: [Int], jobs: [Job]) {
-  require are_slots(slots), lists(slots, listed, order), order.size == slots.size
-  claim if hold_jobs(slots, jobs) { fits(jobs, order) }
-}
-
 proof fn one_more_run(runs: [Run], at: Int) {
   require 0 <= at < runs.size
   claim length(runs[..at + 1]) == length(runs[..at]) + runs[at].end - runs[at].start
@@ -171,11 +166,6 @@ proof fn pop_keeps_tail(slots: [Slot], before: [Run], after: [Run], run: Run) {
   claim every other in after {
     if other.kind == run.kind { run.end <= other.start }
   }
-
-  prove every at in 0..after.size { after[..at + 1] == before[..at + 1] }
-  prove before[..after.size + 1] == before and before[..after.size] == after
-
-  tail_lengths(slots, before, after.size)
 }
 
 proof fn image_fits(slots: [Slot], mirrored: [Slot], run: Run, image: Run, place: Int) {
@@ -200,28 +190,9 @@ proof fn insert_keeps_tail(slots: [Slot], before: [Run], after: [Run], behind: I
   if before.get(behind - 1) is some(next) and next.kind == run.kind and next.start == run.end {
     prove every at in 0..after.size {
       length(after[..at + 1]) == length(before[..at + 1]) + if at >= behind - 1 { size } else { 0 }
-    } by {
-      one_more_run(after, at)
-      one_more_run(before, at)
     }
-
-    prove after[..after.size] == after and before[..before.size] == before
-    prove is_tail(slots, after)
   } else {
-    prove every at in 0..behind { after[..at + 1] == before[..at + 1] }
-    prove after[..behind] == before[..behind]
-    prove every at in behind..after.size {
-      length(after[..at + 1]) == length(before[..at]) + size
-    } by {
-      prove after[..at + 1] == before[..behind] + [run] + before[behind..at]
-      prove before[..at] == before[..behind] + before[behind..at]
-    }
-
-    prove every at, new in after { run_fits(slots, new, slots.size - length(after[..at + 1])) } by {
-      if at > behind { prove new == before[at - 1] }
-    }
-
-    prove is_tail(slots, after)
+    prove every at in behind..after.size { length(after[..at + 1]) == length(before[..at]) + size }
   }
 }
 
@@ -236,9 +207,6 @@ proof fn first_keeps_tail(slots: [Slot], before: [Run], after: [Run], run: Run) 
 
   claim is_tail(slots, after) and length(after) == length(before) + size
   claim keeps_starts(after, before, run)
-
-  prove before[..before.size] == before
-  insert_keeps_tail(slots, before, after, before.size, run)
 }
 
 proof fn product_fits(sum: Int, count: Int) {

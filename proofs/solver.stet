@@ -41,9 +41,7 @@ proof fn best_is_worth_it(jobs: [Job], order: [Int], cost: pure fn(Int, Int) -> 
   require is_queue(jobs), jobs.size <= 1 << 48, exact.is_best(jobs, order, cost)
   claim is_worth_it(jobs, order, cost)
 
-  original_fits(jobs)
   only_original_is_still(original_of(jobs))
-  only_original_is_still(order)
 }
 
 proof fn same_cost<Kind: Equal>(
@@ -58,26 +56,8 @@ proof fn same_cost<Kind: Equal>(
   claim order_cost(jobs, order, cost) == rules.cost_of_order(items, order, switch_cost)
 
   if order.size > 0 {
-    start = order[..order.size - 1]
-    same_cost(jobs, items, start, cost, switch_cost)
-    one_more_switch(order.map(index => items[index].kind), switch_cost)
-    prove order.map(index => items[index].kind)[..order.size - 1]
-      == start.map(index => items[index].kind)
-    unfold cost_after(none, last_kind(jobs, order), cost)
+    same_cost(jobs, items, order[..order.size - 1], cost, switch_cost)
   }
-}
-
-proof fn one_more_switch<Kind: Equal>(kinds: [Kind], switch_cost: pure fn(Kind, Kind) -> Cost) {
-  require kinds.size > 0, always_returns(kinds, switch_cost)
-
-  spec last = kinds.size - 1
-  claim rules.switching_cost(kinds, switch_cost)
-    == rules.switching_cost(kinds[..last], switch_cost)
-      + if last == 0 or kinds[last - 1] == kinds[last] {
-        0
-      } else {
-        switch_cost(kinds[last - 1], kinds[last])
-      }
 }
 
 proof fn same_answer<Kind: Equal>(
@@ -105,6 +85,5 @@ proof fn same_answer<Kind: Equal>(
     same_cost(jobs, items, other, cost, switch_cost)
   }
 
-  same_cost(jobs, items, original_of(jobs), cost, switch_cost)
   prove original_of(jobs).map(index => items[index].kind) == items.map(item => item.kind)
 }

@@ -7,8 +7,8 @@ import ./exact
 import ./greedy
 import ./improve
 import ./jobs {
-  Job, Queue, cost_after, fits, has_kinds_of, is_narrowed, is_queue, last_kind, order_cost,
-  queue_of, without_long_jumps,
+  Job, Queue, cost_after, fits, is_narrowed, is_queue, last_kind, order_cost, queue_of,
+  without_long_jumps,
 }
 import ./rules { Cost, Item, is_original }
 
@@ -85,11 +85,10 @@ fn solve_for<Kind: Key + Copy>(
 
 fn solve_jobs(jobs: [Job], cost: pure fn(Int, Int) -> Cost, budget: Size) -> Solution {
   proved require is_queue(jobs), is_narrowed(jobs)
-  claim if result.is_exact {
-    fits(jobs, result.order) and exact.is_best(jobs, result.order, cost)
-  }
-
-  claim is_worth_it(jobs, result.order, cost)
+  claim never panics
+  claim terminates
+  claim fits(jobs, result.order) and is_worth_it(jobs, result.order, cost)
+  claim if result.is_exact { exact.is_best(jobs, result.order, cost) }
 
   if exact.search(jobs, cost, budget) is some(order) {
     proof best_is_worth_it(jobs, order, cost)

@@ -12,6 +12,7 @@
 4. The new order never costs more than the original.
 5. An order is called best only when the exact search finished, and then no allowed order is cheaper.
 6. The runs, the cost and the saving that I'm told are those of the order that I'm given.
+7. `plan` always ends, and doesn't panic unless my `switch_cost` does.
 
 ## Other rules
 - If nothing is saved, the order is the original one.
@@ -20,3 +21,4 @@
 - An order that the exact search didn't finish on isn't called best, even if it plainly is, as when it costs nothing.
 - `switch_cost` is only asked about two different kinds that are both in the queue, but may be asked about any such pair, and more than once.
 - A limit that reaches past an end of the queue is fine, so `Int.max_value()` means no limit.
+- `arrange` panics if its list isn't the size of the plan, or if the plan was built by hand with a position outside the list.

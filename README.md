@@ -55,20 +55,30 @@ Otherwise it builds several greedy orders, and improves the best by simulated an
 | 1,000,000 | 630,000 | none | no | 40 s | 290 MB |
 
 ## What's proved, checked and tested
-The proofs are for kinds that are Ints or Texts, with any table of costs.
-
-**Checked on every call.** The searches aren't proved, so `plan` checks their answer, and would panic rather than return a bad one. It's proved that no plan gets past that check unless:
-- Every item is in it exactly once.
-- No item moves beyond its limits.
-- Items of one kind keep their order.
-- It costs no more than the original order.
-
-**Proved,** for every call that returns:
+**Proved,** for every queue, limit and budget:
+- Every item comes back exactly once, none moves beyond its limits, and items of one kind keep their order. This is proved of the searches themselves, and doesn't rest on a check of their answer.
+- The order costs no more than the original. If nothing is saved, it is the original.
+- An order is called best only if a finished exact search returned it. Then no order that your limits allow is cheaper by your costs, and none that's as cheap moves the items fewer places in all.
 - The runs, the cost and the saving are those of the order that's returned.
-- An order is called best only if it's the one that a finished exact search returned.
 - `CostOverflow` is reported exactly when the original cost doesn't fit.
+- `plan` always ends, and never panics.
+- `arrange` puts each value where the order says. It doesn't panic on a plan from `plan` and a list of the right size, which is proved for a list of Texts, Int kinds and a flat cost.
+
+**Where the proofs stop:**
+- They're for kinds that are Ints or Texts, with any table of costs. The same code serves other kinds and cost functions, but it's only proved for those if a claim of your own relies on it. That takes about a minute the first time.
+- A `switch_cost` that panics or never ends does the same to `plan`, and a long enough queue runs out of memory. They say nothing about how long a call takes.
+- They assume what Stet's own libraries claim.
+
+`stet add` still counts this package's panics, guards and loops, since it doesn't read claims. Within the bounds above, none of those in `plan` can stop or hang a program.
+
+**Also checked on every call,** whatever the kinds and costs: that the order has each item once, keeps the limits and the order of each kind, and costs no more than the original. `plan` would panic otherwise. Nothing checks at run time that an order is the best.
 
 **Only tested:**
-- That the exact search's order really is the cheapest. It's compared with trying every order of small queues.
-- That the searches never trip the check or panic, and that limits of 5 are always solved exactly.
-- How good the other orders are, and `arrange`.
+- That the exact search finishes when it should, as with limits of up to 5, and how much the other search saves. A `plan` that never moved anything, and called nothing best, would meet the proofs.
+- That `switch_cost` is only asked about two different kinds that are in the queue.
+- That the same call gives the same plan.
+
+The tests also compare plans with two slow models. One tries every order of a short queue, and the other solves queues of hundreds of items with few kinds and limits of up to 31.
+
+## Changing it
+The rules are stated in rules.stet and in `plan`'s claims, and the lemmas are in proofs/. An importer has to prove a `proved require` again if it's on a `pub fn`, so such functions are `internal`. For the same reason the package has no `must not panic` line, which no importer whose costs might overflow could meet. test/importer.sh releases an importing program. After changing a claim, also run slow/importer_with_claim.sh, which the gate leaves out.

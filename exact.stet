@@ -258,7 +258,7 @@ inline fn Layer.extend(
     var state = layer.best_before(states, job.kind, cost)
     spec from = layer.states[state.source]
     state.distance += (frame.place - job.index).abs()
-    state.step = trail.add(state.step, job.index)
+    state.step = trail.add(state.step, frame.place, job.index)
     state.order = proof_only(state.order + [job.index])
     proof places_bit(placed, bit, frame.closing)
     @add((placed | (u64(1) << bit)) >> frame.closing, state)

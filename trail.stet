@@ -1,21 +1,39 @@
 // Holds many partial orders at once, as a tree in which they share their beginnings. An order is
 // known by the number of its last step, and the empty one by none.
+//
+// Orders needn't share much: if a queue repeats a pattern, dozens can differ from start to end. So
+// a place is kept in one byte, and a step holds many places.
 
 // A Trail with fewer steps than this isn't worth pruning.
 const min_steps_to_prune = 10_000
 
-// `order` is the whole order that ends with this step.
-type Step { before: Int?, index: Int, order: ProofOnly<List<Int>> }
+// How many places a step can hold. With their count, that makes 32 bytes.
+const max_shifts = 31
+
+// An index less its place in the order.
+type Shift = i8
+
+// The last `size` places of an order. `before` has the places before those, and `order` has all.
+type Step { before: Int?, shifts: [Shift; max_shifts], size: u8, order: ProofOnly<List<Int>> }
 
 pub type Trail { steps: List<Step>, prune_at: Int }
   claim every at in 0..@steps.size { is_linked(@steps, at) }
 
-// A step adds its index to the order of an earlier step.
+// A step adds its indexes to the order of an earlier step.
 spec fn is_linked(steps: [Step], at: Int) -> Bool {
   steps.get(at) is some(step) and match step.before {
-    none => step.order == [step.index]
-    some(before) => 0 <= before < at and step.order == steps[before].order + [step.index]
+    none => adds_to([], step)
+    some(before) => 0 <= before < at and adds_to(steps[before].order, step)
   }
+}
+
+spec fn adds_to(start: [Int], step: Step) -> Bool {
+  step.size <= max_shifts
+    and step.order.size == start.size + step.size
+    and step.order[..start.size] == start
+    and every at in 0..step.size {
+      step.order[start.size + at] == start.size + at + step.shifts[at]
+    }
 }
 
 // The order that has this number, if there is one.
@@ -27,16 +45,29 @@ pub spec fn Trail.order_of(self, last: Int?) -> List<Int>? {
 
 pub fn Trail.new() -> Trail { Trail { steps: [], prune_at: min_steps_to_prune } }
 
-// Returns the order that is `before` followed by `index`.
-internal fn Trail.add(edit self, before: Int?, index: Int) -> Int {
-  proved require @order_of(before) is not none
+// Returns the order that is `before`, which fills the places up to `place`, followed by `index`.
+internal fn Trail.add(edit self, before: Int?, place: Int, index: Int) -> Int {
+  proved require @order_of(before)?.size == place, Shift.of(index - place) is not none
+  claim never panics
   claim (old self).order_of(before) is some(order) and @order_of(result) == some(order + [index])
   claim every last: Int? {
     if (old self).order_of(last) is some(order) { @order_of(last) == some(order) }
   }
 
+  // A step that has room is copied and not linked to, so pruning can drop it.
   spec order = @order_of(before) else []
-  @steps.push(Step { before, index, order: proof_only(order + [index]) })
+  @steps.push(
+    if before is some(at) and @steps[at].size < max_shifts {
+      @steps[at]
+    } else {
+      Step { before, shifts: [0; max_shifts], size: 0, order: proof_only(order) }
+    }
+  )
+
+  edit step = @steps[@steps.size - 1]
+  step.shifts[step.size] = Shift(index - place)
+  step.size += 1
+  step.order = proof_only(order + [index])
   @steps.size - 1
 }
 
@@ -46,24 +77,31 @@ internal fn Trail.order_up_to(self, last: Int?) -> List<Int> {
   claim terminates
   claim @order_of(last) == some(result)
 
-  var order = List<Int>(), rest = last
+  spec order = @order_of(last) else []
+  var from_end = List<Shift>(), rest = last
   while rest is some(at) {
-    invariant @order_of(rest) is some(start) and @order_of(last) == some(start + order.reversed())
+    invariant @order_of(rest) is some(start)
+      and start.size + from_end.size == order.size
+      and order[..start.size] == start
+    invariant every back, shift in from_end {
+      order[order.size - 1 - back] == order.size - 1 - back + shift
+    }
+
     decreases (rest else -1) + 1
 
-    order.push(@steps[at].index)
-    rest = @steps[at].before
+    step = @steps[at]
+    prove is_linked(@steps, at)
+    from_end.append(step.shifts[..step.size].reversed())
+    rest = step.before
   }
 
-  order.reverse()
-  order
+  List.filled_by(from_end.size, place => place + from_end[from_end.size - 1 - place])
 }
 
 // Pruning only when this is true takes constant time for each step that was added.
 pub fn Trail.is_overgrown(self) -> Bool { @steps.size >= @prune_at }
 
-// Forgets all but the orders that end at `ends`, and returns their new numbers. The orders that a
-// search still wants usually differ only near their ends, so little more than one order is left.
+// Forgets all but the orders that end at `ends`, and returns their new numbers.
 internal fn Trail.prune(edit self, ends: [Int?]) -> List<Int?> {
   proved require every end in ends { @order_of(end) is not none }
   claim never panics

@@ -76,7 +76,9 @@ spec fn is_sound(
   opaque
 
   claim if result {
-    0 <= state.cost <= place * Int.max_value() and 0 <= state.distance <= place * max_span
+    state.order.size == place
+      and 0 <= state.cost <= place * Int.max_value()
+      and 0 <= state.distance <= place * max_span
   }
 
   state.order.size == place

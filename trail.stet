@@ -150,32 +150,21 @@ fn Trail.steps_of(self, ends: [Int?]) -> List<Bool> {
   }
 
   var is_wanted = List.filled(@steps.size, false)
-  for done, end in ends {
-    invariant every other in ends[..done] {
-      if other is some(at) { is_wanted[at] }
+  for end in ends {
+    if end is some(at) { is_wanted[at] = true }
+  }
+
+  // One pass over the steps is kinder to the cache than following each order back.
+  for at, step in reverse @steps {
+    invariant every end in ends {
+      if end is some(last) { is_wanted[last] }
     }
 
-    invariant every at, step in @steps {
-      if is_wanted[at] and step.before is some(before) { is_wanted[before] }
+    invariant every done in at..@steps.size {
+      if is_wanted[done] and @steps[done].before is some(before) { is_wanted[before] }
     }
 
-    var rest = end
-    while rest is some(at) and not is_wanted[at] {
-      invariant @order_of(rest) is not none
-      invariant every other in ends[..done] {
-        if other is some(last) { is_wanted[last] }
-      }
-
-      invariant if end is some(last) { rest == end or is_wanted[last] }
-      invariant every later, step in @steps {
-        if is_wanted[later] and step.before is some(before) { is_wanted[before] or rest == before }
-      }
-
-      decreases (rest else -1) + 1
-
-      is_wanted[at] = true
-      rest = @steps[at].before
-    }
+    if is_wanted[at] and step.before is some(before) { is_wanted[before] = true }
   }
 
   is_wanted

@@ -5,7 +5,7 @@ import random
 import tasks
 
 const size = 50_000
-const max_slowdown = 5
+const max_slowdown = 8
 
 fn queue(kinds: Size, limit: Places) -> List<Item<Int>> {
   var rng = random.new(1)
@@ -46,8 +46,35 @@ fn is_planned_in(time: Duration, items: [Item<Int>], costs: Costs) -> Bool {
   true
 }
 
+type Pattern = within_a_family | to_a_darker_color | to_most_colors | at_random
+
+// Some switches are free or nearly so, and the rest are dear.
+fn is_drawn_queue_planned_in(time: Duration, seed: Int) -> Bool {
+  var rng = random.new(seed)
+  kinds = 16 + rng.below(25)
+  limit = [200, 2_000, Int.max_value()][rng.below(3)]
+  cheap = if rng.chance(0.7) { 0 } else { 1 }
+  groups = 2 + rng.below(3)
+  costs = costs_by(kinds, (from, to) => {
+    is_cheap = match Pattern.all[seed % Pattern.all.size] {
+      :within_a_family => from % groups == to % groups
+      :to_a_darker_color => from < to
+      :to_most_colors => to >= groups
+      :at_random => rng.below(groups) > 0
+    }
+
+    if is_cheap { cheap } else { 100 }
+  })
+
+  is_planned_in(time, queue(kinds, limit), costs)
+}
+
 fn main() -> u8 {
   time = ordinary_time() * max_slowdown
   only_white_needs_a_purge = costs_by(30, (_, to) => if to == 0 { 90 } else { 0 })
-  if is_planned_in(time, queue(30, 2_000), only_white_needs_a_purge) { 0 } else { 1 }
+  if not is_planned_in(time, queue(30, 2_000), only_white_needs_a_purge) { return 1 }
+
+  failed = List.filled_by(8, seed => seed).filter(seed => not is_drawn_queue_planned_in(time, seed))
+  Console.print("seeds that failed: {failed}")
+  if failed.is_empty() { 0 } else { 1 }
 }

@@ -7,7 +7,7 @@ import ./jobs { Job, fits, is_narrowed, is_queue, kind_count }
 import ./line { Judge, Line, Slots }
 import ./rules { Cost }
 
-// A large order gets fewer rounds, to stay near this much work.
+// An order with many runs gets fewer rounds, to stay near this much work.
 const total_work = 40_000_000
 const min_rounds = 30
 const max_rounds = 1_000
@@ -18,6 +18,9 @@ const first_temperature = 0.5
 
 // The seed is fixed, so that a queue always gets the same plan.
 const seed = 1
+
+// How many jobs and kinds a queue has.
+type Counts { jobs: Size, kinds: Size }
 
 type Annealer { rng: random.Rng, temperature: F64 }
 
@@ -56,28 +59,33 @@ internal fn anneal(jobs: [Job], order: [Int], cost: pure fn(Int, Int) -> Cost) -
   claim fits(jobs, result)
 
   (slots, start) = line.of(jobs, order)
-  rounds = (total_work / work_per_round(jobs, start)).clamp(min_rounds, max_rounds)
+  counts = Counts { jobs: jobs.size, kinds: kind_count(jobs) }
 
-  var best = cheapest_while_cooling(start, slots, cost, rounds)
-  var tidier = Tidier { rng: random.new(seed) }
-  for _ in 0..rounds / 4 { best.stir(slots, cost, edit tidier) }
+  var best = cheapest_while_cooling(start, slots, counts, cost)
+  var tidier = Tidier { rng: random.new(seed) }, work_left = total_work / 4
+  while work_left > 0 {
+    decreases work_left
+
+    work_left -= work_of_round(best, counts)
+    best.stir(slots, cost, edit tidier)
+  }
 
   best.order(slots)
 }
 
 // Each run is tried behind about one run of each other kind. Long runs count for more, since
-// searching them misses the cache.
-fn work_per_round(jobs: [Job], start: Line) -> Int {
-  proved require is_queue(jobs)
-
-  1 + start.run_count() * min(kind_count(jobs), line.max_runs_passed) + jobs.size / 3
+// searching them misses the cache. This has to be asked before every round, since free switches can
+// split a few runs into thousands.
+fn work_of_round(current: Line, counts: Counts) -> Int {
+  work = current.run_count() * min(counts.kinds, line.max_runs_passed) + counts.jobs / 3
+  work.clamp(total_work / max_rounds, total_work.ceil_div(min_rounds))
 }
 
 fn cheapest_while_cooling(
   start: Line,
   slots: Slots,
+  counts: Counts,
   cost: pure fn(Int, Int) -> Cost,
-  rounds: Int,
 ) -> Line {
   proved require start.is_in(slots)
   claim never panics
@@ -88,9 +96,12 @@ fn cheapest_while_cooling(
   typical_cost = median_above_zero(switch_costs) else return start
 
   var current = copy start, best = start, best_cost = total(switch_costs)
-  var annealer = Annealer { rng: random.new(seed), temperature: 0.0 }
-  for rounds_left in reverse 0..rounds {
-    annealer.temperature = first_temperature * F64(typical_cost) * F64(rounds_left) / F64(rounds)
+  var annealer = Annealer { rng: random.new(seed), temperature: 0.0 }, work_left = total_work
+  while work_left > 0 {
+    decreases work_left
+
+    work_left = max(work_left - work_of_round(current, counts), 0)
+    annealer.temperature = first_temperature * F64(typical_cost) * F64(work_left) / F64(total_work)
     current.stir(slots, cost, edit annealer)
     current_cost = total(current.switch_costs(cost))
     if current_cost < best_cost { (best, best_cost) = (current, current_cost) }

@@ -40,19 +40,26 @@ demo/main.stet is a longer example, with a rush order.
 It fails only with `CostOverflow`, if the original order's cost doesn't fit in an Int.
 
 ## How it searches
-It tries an exact search first, which may keep `budget` partial orders for each item, on average, and a thousand times that in one burst. With the default, it always finishes if no limit is above 5, however long the queue. With a short queue or few kinds it often finishes with limits of 10 or 20. Whatever the budget, it isn't tried if the items that may still be waiting or may go next at some place span more than 63 positions, as they do in a long, mixed queue with limits above 31 each way.
+It tries an exact search first, which may keep `budget` partial orders for each item, on average, and a thousand times that in one burst. With the default, it always finishes if no limit is above 5, however long the queue. With a short queue or few kinds it often finishes with limits of 10 or 20. Whatever the budget, it isn't tried if the items that may still be waiting or may go next at some place span more than 63 positions, as they do in a long, mixed queue with limits above 31 each way. One item that may move that far can be enough.
 
-Otherwise it builds several greedy orders, and improves the best by simulated annealing. On twelve random queues that could also be solved exactly, that made at least 96% of the best saving, and cost at most 18% more than the best order.
+Otherwise it builds several greedy orders, and improves the best by simulated annealing. On 185 varied queues that could also be solved exactly, that made at least 90% of the best saving nine times in ten, and two thirds of it at worst. It does least well with hundreds of kinds and no limits, where an order can cost many times what the best does.
+
+So **looser limits can give a dearer plan,** if they put the exact search out of reach. One queue with 100 kinds cost 15% more with limits of 6 than with 5. If a plan isn't proven best, try a larger `budget`, or also plan with every limit cut to 5 and keep the cheaper one.
+
+These queues are random, except where it says otherwise.
 
 | Items | Kinds | Limits | Proven best | Time | Memory |
 |-:|-:|-:|-|-:|-:|
+| 60 | 60 | none | no | 0.5 s | 250 MB |
 | 1,000 | 8 | 5 | yes | 0.01 s | under 15 MB |
-| 1,000 | 8 | 50 | no | 0.03 s | under 15 MB |
-| 1,000,000 | 8 | 3 | yes | 1.4 s | 120 MB |
-| 1,000,000 | 8 | 5 | yes | 10 s | 125 MB |
-| 1,000,000 | 8 | 50 | no | 3 s | 190 MB |
-| 1,000,000 | 630,000 | 5 | yes | 45 s | 130 MB |
-| 1,000,000 | 630,000 | none | no | 40 s | 290 MB |
+| 1,000 | 8 | 20 | no | 0.6 s | 90 MB |
+| 1,000 | 8 | 50 | no | 0.06 s | under 15 MB |
+| 1,000,000 | 8 | 3 | yes | 1.6 s | 80 MB |
+| 1,000,000 | 8 | 5 | yes | 10 s | 80 MB |
+| 1,000,000 | 10, in rotation | 5 | yes | 50 s | 460 MB |
+| 1,000,000 | 8 | 50 | no | 4 s | 190 MB |
+| 1,000,000 | 630,000 | 5 | yes | 60 s | 100 MB |
+| 1,000,000 | 630,000 | none | no | 70 s | 300 MB |
 
 ## What's proved, checked and tested
 **Proved,** for every queue, limit and budget:
@@ -77,6 +84,7 @@ Otherwise it builds several greedy orders, and improves the best by simulated an
 - That the exact search finishes when it should, as with limits of up to 5, and how much the other search saves. A `plan` that never moved anything, and called nothing best, would meet the proofs.
 - That `switch_cost` is only asked about two different kinds that are in the queue.
 - That the same call gives the same plan.
+- That a repeating queue takes under 1 KB an item to solve exactly, and that free switches don't make the other search many times slower.
 
 The tests also compare plans with two slow models. One tries every order of a short queue, and the other solves queues of hundreds of items with few kinds and limits of up to 31.
 

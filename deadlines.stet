@@ -124,12 +124,9 @@ internal fn Deadlines.fill(edit self, place: Int, job: Job) {
   claim @first_free == place + 1 and @dues == (old @dues).with_item_at(job.index, old @dues.size)
 
   spec dues = @dues.with_item_at(job.index, @dues.size)
-  proof one_less_due(@dues, job.index)
   prove due_by(dues, place) == 0
-  prove every due in dues { due > place }
 
   leaf = free_place(@nodes[@nodes.size / 2 + job.latest].spare + 1)
-  prove are_leaves(leaves_of(@nodes).with_item_at(job.latest, leaf), dues, place)
   proof leaves_add_up(leaves_of(@nodes).with_item_at(job.latest, leaf), dues, place)
   set(edit @nodes, job.latest, leaf)
 

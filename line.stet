@@ -161,12 +161,6 @@ internal fn Line.order(self, slots: Slots) -> List<Int> {
         if forward[other].kind == run.kind { other < slot }
       }
 
-      invariant every other in listed {
-        every later in 0..at {
-          if forward[other].kind == @runs[later].kind { other < @runs[later].start }
-        }
-      }
-
       order.push(slots.forward[slot].index)
       spec listed = listed + [slot]
     }

@@ -90,7 +90,6 @@ internal fn Trail.order_up_to(self, last: Int?) -> List<Int> {
     decreases (rest else -1) + 1
 
     step = @steps[at]
-    prove is_linked(@steps, at)
     from_end.append(step.shifts[..step.size].reversed())
     rest = step.before
   }

@@ -163,15 +163,3 @@ proof fn few_are_due(dues: [Int], start: Int, place: Int) {
   require 0 <= start <= place + 1 <= dues.size, every index, due in dues { index <= due }
   claim due_by(dues, place) <= place + 1 - start or any index in 0..start { dues[index] <= place }
 }
-
-proof fn one_less_due(dues: [Int], index: Int) {
-  spec after = dues.with_item_at(index, dues.size)
-
-  require 0 <= index < dues.size
-
-  claim every place in 0..dues.size {
-    due_by(after, place) == due_by(dues, place) - Int(dues[index] <= place)
-      and after.count(due => due == place)
-        == dues.count(due => due == place) - Int(dues[index] == place)
-  }
-}

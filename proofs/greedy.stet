@@ -144,6 +144,4 @@ proof fn placing_is_progress(
   }
 
   claim is_progress(jobs, order + [job.index], new_deadlines, new_waiting)
-
-  prove fits_so_far(jobs, order + [job.index])
 }

@@ -6,7 +6,7 @@
 - What are "small" limits? Here the exact search has a budget of work, and limits are small if it finishes within that. Limits of up to 5 always are.
 - May looser limits give a dearer plan? Here they may, when the exact search can't finish: giving one item of 2,000 no deadline made a plan 25% dearer. `plan` could also search exactly with every limit cut to 5 and keep the cheaper order, but that adds 10 to 60 s for a million items.
 - Among equally cheap orders, is it better to have less movement or fewer runs? Here it's less movement, so kinds with free switches between them are left mixed. A caller who wants them together can charge 1 for those switches.
-- Should a queue be refused if its original cost doesn't fit in an Int? Here it is, even if another order's would, so `Int.max_value()` can't forbid a switch that the original order makes.
+- Should a queue be refused if its original cost doesn't fit in an Int? Here it is, even if another order's would, so a switch that's forbidden by a cost of `Int.max_value()` fails the call if the original order makes it and pays for any other.
 
 ## Rules that must always hold
 1. Every item comes back exactly once.

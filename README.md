@@ -40,9 +40,9 @@ demo/main.stet is a longer example, with a rush order.
 It fails only with `CostOverflow`, if the original order's cost doesn't fit in an Int.
 
 ## How it searches
-It tries an exact search first, which may keep `budget` partial orders for each item, on average, and a thousand times that in one burst. With the default, it always finishes if no limit is above 5, however long the queue. With a short queue or few kinds it often finishes with limits of 10 or 20. Whatever the budget, it isn't tried if the items that may still be waiting or may go next at some place span more than 63 positions, as they do in a long, mixed queue with limits above 31 each way. One item that may move that far can be enough.
+It tries an exact search first, which may keep `budget` partial orders for each item, on average, and a thousand times that in one burst. With the default, it always finishes if no limit is above 5, however long the queue. With a short queue or few kinds it often finishes with limits of 10 or 20. Whatever the budget, it isn't tried if the items that may still be waiting or may go next at some place span more than 63 positions, as they do in a long, mixed queue with limits above 31 each way. A single item with no limit can be enough.
 
-Otherwise it builds several greedy orders, and improves the best by simulated annealing. On 185 varied queues that could also be solved exactly, that made at least 90% of the best saving nine times in ten, and two thirds of it at worst. It does least well with hundreds of kinds and no limits, where an order can cost many times what the best does.
+Otherwise it builds several greedy orders, and improves the best by simulated annealing. On 185 varied queues that could also be solved exactly, that made at least 90% of the best saving nine times in ten, and two thirds of it at worst. With a hundred kinds or more and no limits, its order can cost several times what the best does, or far more.
 
 So **looser limits can give a dearer plan,** if they put the exact search out of reach. One queue with 100 kinds cost 15% more with limits of 6 than with 5. If a plan isn't proven best, try a larger `budget`, or also plan with every limit cut to 5 and keep the cheaper one.
 

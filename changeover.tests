@@ -1,6 +1,8 @@
 import sim
 import tasks
-import ./model { Sample, flat_cost, letters, mixed_items, random_items, uneven_cost }
+import ./model {
+  Sample, cubes, flat_cost, letters, mixed_items, random_items, uneven_cost, width_cost,
+}
 
 test "a plan has the order, its runs and the saving" {
   colors: List<Text> = ["red", "blue", "red", "blue", "blue"]
@@ -159,4 +161,36 @@ test "so does one in which a rare kind fills the widest span" {
   found = plan(items, uneven_cost)
   expect found.is_proven_best
   expect score_of(items, found, uneven_cost) == model.best_score_by_counts(items, uneven_cost)
+}
+
+// Every fiftieth item is stock, which may run any number of places later.
+fn cubes_with_stock(limit: Places) -> List<Item<Int>> {
+  var items = cubes(480, 20, limit)
+  for at in 0..items.size by 50 { items[at].later = Int.max_value() }
+  items
+}
+
+test "a queue of widths with limits of 5 gets its best order" {
+  items = cubes(480, 20, 5)
+  expect items[..12].map(item => item.kind) == [0, 1, 8, 7, 4, 5, 16, 3, 12, 9, 0, 2]
+  found = plan(items, width_cost)
+  expect found.cost == 1_018 and found.saving == 2_174 and found.is_proven_best
+}
+
+test "a few items with no deadline don't make the plan dearer" {
+  found = plan(cubes_with_stock(5), width_cost, each(default_budget, 1_000_000))
+  expect found.cost <= 1_018
+
+  // An order that costs 1,017 is allowed.
+  expect found.cost <= 1_017 or not found.is_proven_best
+}
+
+test "items with no deadline save money when the others' limits are below 5" {
+  expect plan(cubes_with_stock(3), width_cost).cost <= 1_400
+}
+
+test "with a budget of 0, a queue with stock still gets a plan" {
+  items = cubes_with_stock(5)
+  found = plan(items, width_cost, budget: 0)
+  expect rules.is_allowed(items, found.order) and found.cost <= 3_192 and not found.is_proven_best
 }

@@ -77,6 +77,9 @@ pub fn plan<Kind: Key + Copy>(
   }
 
   claim if succeeds and result.is_proven_best { rules.is_best(items, result.order, switch_cost) }
+  claim if succeeds and budget >= default_budget {
+    rules.is_unbeaten_within(items, result.order, switch_cost, 5)
+  }
 
   original_cost = Int.of(rules.total_cost(items.map(item => item.kind), switch_cost))
     else fail CostOverflow {}

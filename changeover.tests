@@ -194,3 +194,25 @@ test "with a budget of 0, a queue with stock still gets a plan" {
   found = plan(items, width_cost, budget: 0)
   expect rules.is_allowed(items, found.order) and found.cost <= 3_192 and not found.is_proven_best
 }
+
+test "no plan is worse than the best order with the limits cut to 5" (
+  seed: u32,
+  costs: [u8; 25],
+  loosened: [(u8, Places, Places); 4],
+) {
+  // The first item's lack of a deadline keeps the exact search from the queue as it's given.
+  var items = mixed_items(Int(seed), 256, 25, 8)
+  for (at, earlier, later) in loosened { items[at] = Item { ..items[at], earlier, later } }
+  items[0] = Item { kind: 25, earlier: 0, later: Int.max_value() }
+  cut = items.map(item => Item<Int> {
+    ..item,
+    earlier: min(item.earlier, 5),
+    later: min(item.later, 5),
+  })
+
+  found = plan(items, (a, b) => costs[(a * 7 + b * b) % 25])
+  best_cut = plan(cut, (a, b) => costs[(a * 7 + b * b) % 25])
+  expect best_cut.is_proven_best and not found.is_proven_best
+  expect score_of(items, found, (a, b) => costs[(a * 7 + b * b) % 25])
+    <= score_of(cut, best_cut, (a, b) => costs[(a * 7 + b * b) % 25])
+}

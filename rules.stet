@@ -117,6 +117,26 @@ pub spec fn is_best<Kind: Equal>(
   }
 }
 
+// No item is more than `limit` places from where it began.
+pub spec fn moves_at_most(order: [Int], limit: Int) -> Bool {
+  every place, index in order { index - limit <= place <= index + limit }
+}
+
+// No order would be better if every limit above `limit` were cut to that.
+pub spec fn is_unbeaten_within<Kind: Equal>(
+  items: [Item<Kind>],
+  order: [Int],
+  switch_cost: pure fn(Kind, Kind) -> Cost,
+  limit: Int,
+) -> Bool {
+  keeps_rules(items, order) and every other: List<Int> {
+    if keeps_rules(items, other) and moves_at_most(other, limit) {
+      (cost_of_order(items, order, switch_cost), movement(order))
+        <= (cost_of_order(items, other, switch_cost), movement(other))
+    }
+  }
+}
+
 // No sum of Costs can overflow an i128.
 pub fn total_cost<Kind: Equal>(kinds: [Kind], switch_cost: pure fn(Kind, Kind) -> Cost) -> i128 {
   claim result == switching_cost(kinds, switch_cost)

@@ -42,9 +42,9 @@ It fails only with `CostOverflow`, if the original order's cost doesn't fit in a
 ## How it searches
 It tries an exact search first, which may keep `budget` partial orders for each item, on average, and a thousand times that in one burst. With the default, it always finishes if no limit is above 5, however long the queue. With a short queue or few kinds it often finishes with limits of 10 or 20. Whatever the budget, it isn't tried if the items that may still be waiting or may go next at some place span more than 63 positions, as they do in a long, mixed queue with limits above 31 each way. A single item with no limit can be enough.
 
-Otherwise it builds several greedy orders, and improves the best by simulated annealing. On 185 varied queues that could also be solved exactly, that made at least 90% of the best saving nine times in ten, and two thirds of it at worst. With a hundred kinds or more and no limits, its order can cost several times what the best does, or far more.
+Otherwise it builds several greedy orders. With the default budget or more, it also searches exactly with every limit above 5 cut to 5. It improves the best of all these by simulated annealing. On 185 varied queues that could also be solved exactly, that made at least 90% of the best saving nine times in ten, and two thirds of it at worst. With a hundred kinds or more and no limits, its order can cost several times what the best does, or far more.
 
-So **looser limits can give a dearer plan,** if they put the exact search out of reach. One queue with 100 kinds cost 15% more with limits of 6 than with 5. If a plan isn't proven best, try a larger `budget`, or also plan with every limit cut to 5 and keep the cheaper one.
+So looser limits can give a dearer plan, as with 7 against 6, if they put the exact search out of reach. But **with the default budget or more, a plan never costs more than the best order with your limits cut to 5.** If a plan isn't proven best, try a larger `budget`.
 
 These queues are random, except where it says otherwise.
 
@@ -66,6 +66,7 @@ These queues are random, except where it says otherwise.
 - Every item comes back exactly once, none moves beyond its limits, and items of one kind keep their order. This is proved of the searches themselves, and doesn't rest on a check of their answer.
 - The order costs no more than the original. If nothing is saved, it is the original.
 - An order is called best only if a finished exact search returned it. Then no order that your limits allow is cheaper by your costs, and none that's as cheap moves the items fewer places in all.
+- With the default budget or more, no order that keeps your limits and moves no item more than 5 places is cheaper than the plan, and none that's as cheap moves the items fewer places in all.
 - The runs, the cost and the saving are those of the order that's returned.
 - `CostOverflow` is reported exactly when the original cost doesn't fit.
 - `plan` always ends, and never panics.

@@ -8,8 +8,8 @@
 part proofs/exact
 
 import ./jobs {
-  Job, cost_after, fits, fits_so_far, has_every_job, is_last_of_kind, is_queue, last_kind,
-  order_cost, previous_of_kind,
+  Job, are_within, cost_after, fits, fits_so_far, has_every_job, is_last_of_kind, is_queue,
+  last_kind, order_cost, previous_of_kind,
 }
 import ./rules { Cost, movement }
 import ./trail { Trail }
@@ -19,6 +19,9 @@ const max_span = 63
 
 // Unused budget is saved up for this many places, and the search starts with all of that in hand.
 const places_saved_up = 1_000
+
+// No list can be longer than this, so a search with this budget never runs out.
+pub const unlimited: Size = 1 << 56
 
 // The best partial order for one set of jobs and one last kind.
 type State {
@@ -62,6 +65,7 @@ internal fn search(jobs: [Job], cost: pure fn(Int, Int) -> Cost, budget: Size) -
   claim never panics
   claim terminates
   claim if result is some(order) { fits(jobs, order) and is_best(jobs, order, cost) }
+  claim if budget == unlimited and are_within(jobs, max_span / 2) { result is not none }
 
   first_open = first_open_jobs(jobs)
   span = jobs.map(job => job.index - first_open[job.earliest] + 1).max() else 0
@@ -83,7 +87,7 @@ internal fn search(jobs: [Job], cost: pure fn(Int, Int) -> Cost, budget: Size) -
 
   proof starts_well(layer.states, jobs, cost)
   for place in 0..jobs.size {
-    invariant allowance >= 0 and next.states.size == 0
+    invariant allowance >= budget and next.states.size == 0
     invariant are_sound(layer.states, jobs, place, first_open[place], cost)
     invariant are_in_trail(layer.states, trail)
     invariant beat_all(layer.states, jobs, place, first_open[place], cost)

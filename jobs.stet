@@ -128,6 +128,28 @@ internal fn without_long_jumps(jobs: [Job]) -> List<Job> {
   limited
 }
 
+// Returns the same jobs, with none allowed to move more than `limit` places either way.
+internal fn with_limits_cut(jobs: [Job], limit: Size) -> List<Job> {
+  proved require is_queue(jobs)
+  claim never panics
+  claim is_queue(result) and is_tighter(result, jobs) and are_within(result, limit)
+  claim every order: List<Int> {
+    if fits(jobs, order) and rules.moves_at_most(order, limit) { fits(result, order) }
+  }
+
+  jobs.map(job => Job {
+    ..job,
+    earliest: max(job.earliest, job.index - limit),
+    latest: min(job.latest, job.index + limit),
+  })
+}
+
+pub spec fn are_within(jobs: [Job], limit: Int) -> Bool {
+  every job in jobs {
+    job.index - limit <= job.earliest and job.latest <= job.index + limit
+  }
+}
+
 // They're the same jobs, and no window has grown.
 pub spec fn is_tighter(jobs: [Job], wider: [Job]) -> Bool {
   jobs.size == wider.size and every index, job in jobs {

@@ -7,26 +7,34 @@ import ./exact
 import ./greedy
 import ./improve
 import ./jobs {
-  Job, Queue, cost_after, fits, is_narrowed, is_queue, last_kind, order_cost, queue_of,
-  without_long_jumps,
+  Job, Queue, cost_after, fits, is_narrowed, is_queue, is_tighter, last_kind, order_cost, queue_of,
+  with_limits_cut, without_long_jumps,
 }
 import ./rules { Cost, Item, is_original }
+
+// With its limits cut to `cut_limit`, no queue takes more than `cut_budget` to search exactly.
+pub const cut_limit = 5
+pub const cut_budget = 2_000
 
 pub data Solution { order: List<Int>, is_exact: Bool }
 
 // The order keeps the rules, and saves something or else leaves the queue alone. An exact one is
-// best.
+// best, and with enough of a budget, any is as good as the best with the limits cut.
 pub spec fn is_answer<Kind: Equal>(
   items: [Item<Kind>],
   solution: Solution,
   switch_cost: pure fn(Kind, Kind) -> Cost,
+  budget: Size,
 ) -> Bool {
   order = solution.order
   rules.keeps_rules(items, order)
     and (is_original(order)
       or rules.cost_of_order(items, order, switch_cost)
         < rules.switching_cost(items.map(item => item.kind), switch_cost))
-    and if solution.is_exact { rules.is_best(items, order, switch_cost) }
+    and (if solution.is_exact { rules.is_best(items, order, switch_cost) })
+    and if budget >= cut_budget {
+      rules.is_unbeaten_within(items, order, switch_cost, cut_limit)
+    }
 }
 
 // `switch_cost` doesn't panic for any two of these kinds.
@@ -51,7 +59,7 @@ pub fn solve<Kind: Key + Copy>(
   claim never panics
   claim terminates
   claim if always_returns(items.map(item => item.kind), switch_cost) {
-    is_answer(items, result, switch_cost)
+    is_answer(items, result, switch_cost, budget)
   }
 
   Queue { jobs, kinds } = queue_of(items)
@@ -72,12 +80,12 @@ fn solve_for<Kind: Key + Copy>(
   claim never panics
   claim terminates
   claim if are_priced_alike(jobs, items, cost, switch_cost) {
-    is_answer(items, result, switch_cost)
+    is_answer(items, result, switch_cost, budget)
   }
 
   solution = solve_jobs(jobs, cost, budget)
   proof if are_priced_alike(jobs, items, cost, switch_cost) {
-    same_answer(jobs, items, solution, cost, switch_cost)
+    same_answer(jobs, items, solution, cost, switch_cost, budget)
   }
 
   solution
@@ -89,16 +97,41 @@ fn solve_jobs(jobs: [Job], cost: pure fn(Int, Int) -> Cost, budget: Size) -> Sol
   claim terminates
   claim fits(jobs, result.order) and is_worth_it(jobs, result.order, cost)
   claim if result.is_exact { exact.is_best(jobs, result.order, cost) }
+  claim if budget >= cut_budget { beats_cut_orders(jobs, result.order, cost) }
 
   if exact.search(jobs, cost, budget) is some(order) {
-    proof best_is_worth_it(jobs, order, cost)
+    proof as_good_is_worth_it(jobs, order, cost)
     return Solution { order, is_exact: true }
   }
 
-  order = improve.anneal(jobs, best_greedy_order(jobs, cost), cost)
-  original = jobs.map(job => job.index)
-  is_cheaper = cost_of(jobs, order, cost) < cost_of(jobs, original, cost)
-  Solution { order: if is_cheaper { order } else { original }, is_exact: false }
+  var start = best_greedy_order(jobs, cost)
+  if budget >= cut_budget {
+    start = better(jobs, start, best_cut_order(jobs, cost), cost)
+  }
+
+  // Annealing never adds to the cost, but it may add movement that saves nothing.
+  order = better(jobs, start, improve.anneal(jobs, start, cost), cost)
+  proof as_good_is_worth_it(jobs, order, cost)
+  Solution { order, is_exact: false }
+}
+
+// One wide limit can put the exact search out of reach of a whole queue. This is what it would have
+// found with narrower ones.
+fn best_cut_order(jobs: [Job], cost: pure fn(Int, Int) -> Cost) -> List<Int> {
+  proved require is_queue(jobs)
+  claim never panics
+  claim terminates
+  claim fits(jobs, result) and beats_cut_orders(jobs, result, cost)
+
+  cut = with_limits_cut(jobs, cut_limit)
+  prove every order: List<Int> {
+    order_cost(cut, order, cost) == order_cost(jobs, order, cost)
+  } by {
+    tighter_costs_the_same(cut, jobs, order, cost)
+  }
+
+  exact.search(cut, cost, exact.unlimited)
+    else panic("with narrow limits and no budget to run out, the exact search finishes")
 }
 
 // No rule suits every queue, so this tries each. It returns the original order if none is cheaper.
@@ -106,7 +139,7 @@ fn best_greedy_order(jobs: [Job], cost: pure fn(Int, Int) -> Cost) -> List<Int> 
   proved require is_queue(jobs), is_narrowed(jobs)
   claim never panics
   claim terminates
-  claim fits(jobs, result)
+  claim fits(jobs, result) and is_as_good(jobs, result, original_of(jobs), cost)
 
   // A job that's pulled far forward delays all those that it passes. That can leave a long stretch
   // with no room to move, so a greedy order is often better with less freedom.
@@ -114,17 +147,46 @@ fn best_greedy_order(jobs: [Job], cost: pure fn(Int, Int) -> Cost) -> List<Int> 
   var variants: List<[Job]> = [jobs]
   if limited != jobs { variants.push(limited) }
 
-  var best = jobs.map(job => job.index), best_cost = cost_of(jobs, best, cost)
+  var best = jobs.map(job => job.index)
   proof original_fits(jobs)
   for variant in variants {
     for rule in greedy.Rule.all {
-      order = greedy.build(variant, cost, rule)
-      new_cost = cost_of(jobs, order, cost)
-      if new_cost < best_cost { (best, best_cost) = (order, new_cost) }
+      best = better(jobs, best, greedy.build(variant, cost, rule), cost)
     }
   }
 
   best
+}
+
+// Returns the cheaper order, or if they cost the same, the one that moves the jobs less.
+fn better(
+  jobs: [Job],
+  take first: List<Int>,
+  take second: List<Int>,
+  cost: pure fn(Int, Int) -> Cost,
+) -> List<Int> {
+  proved require fits(jobs, first), fits(jobs, second)
+  claim never panics
+  claim fits(jobs, result)
+  claim is_as_good(jobs, result, first, cost) and is_as_good(jobs, result, second, cost)
+
+  first_score = (cost_of(jobs, first, cost), movement_of(first))
+  second_score = (cost_of(jobs, second, cost), movement_of(second))
+  if first_score <= second_score { first } else { second }
+}
+
+fn movement_of(order: [Int]) -> i128 {
+  claim never panics
+  claim result == rules.movement(order)
+
+  var total: i128 = 0
+  for place, index in order {
+    invariant total == rules.movement(order[..place]) and total <= place << 64
+
+    total += (i128(place) - index).abs()
+  }
+
+  total
 }
 
 fn cost_of(jobs: [Job], order: [Int], cost: pure fn(Int, Int) -> Cost) -> i128 {

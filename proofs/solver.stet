@@ -9,6 +9,25 @@ spec fn is_worth_it(jobs: [Job], order: [Int], cost: pure fn(Int, Int) -> Cost) 
   is_original(order) or order_cost(jobs, order, cost) < order_cost(jobs, original_of(jobs), cost)
 }
 
+// The order is cheaper than the other, or is as cheap and moves the jobs no more.
+spec fn is_as_good(
+  jobs: [Job],
+  order: [Int],
+  other: [Int],
+  cost: pure fn(Int, Int) -> Cost,
+) -> Bool {
+  (order_cost(jobs, order, cost), rules.movement(order))
+    <= (order_cost(jobs, other, cost), rules.movement(other))
+}
+
+spec fn beats_cut_orders(jobs: [Job], order: [Int], cost: pure fn(Int, Int) -> Cost) -> Bool {
+  every other: List<Int> {
+    if fits(jobs, other) and rules.moves_at_most(other, cut_limit) {
+      is_as_good(jobs, order, other, cost)
+    }
+  }
+}
+
 // Going from one job to another costs what going from the one item to the other does.
 spec fn are_priced_alike<Kind: Equal>(
   jobs: [Job],
@@ -37,11 +56,26 @@ proof fn only_original_is_still(order: [Int]) {
   if order.size > 0 { only_original_is_still(order[..order.size - 1]) }
 }
 
-proof fn best_is_worth_it(jobs: [Job], order: [Int], cost: pure fn(Int, Int) -> Cost) {
-  require is_queue(jobs), jobs.size <= 1 << 48, exact.is_best(jobs, order, cost)
+proof fn as_good_is_worth_it(jobs: [Job], order: [Int], cost: pure fn(Int, Int) -> Cost) {
+  require is_queue(jobs), jobs.size <= 1 << 48, is_as_good(jobs, order, original_of(jobs), cost)
   claim is_worth_it(jobs, order, cost)
 
   only_original_is_still(original_of(jobs))
+}
+
+// An order's cost doesn't depend on the jobs' windows.
+proof fn tighter_costs_the_same(
+  jobs: [Job],
+  wider: [Job],
+  order: [Int],
+  cost: pure fn(Int, Int) -> Cost,
+) {
+  require is_tighter(jobs, wider)
+  claim order_cost(jobs, order, cost) == order_cost(wider, order, cost)
+
+  if order.size > 0 {
+    tighter_costs_the_same(jobs, wider, order[..order.size - 1], cost)
+  }
 }
 
 proof fn same_cost<Kind: Equal>(
@@ -66,6 +100,7 @@ proof fn same_answer<Kind: Equal>(
   solution: Solution,
   cost: pure fn(Int, Int) -> Cost,
   switch_cost: pure fn(Kind, Kind) -> Cost,
+  budget: Size,
 ) {
   spec order = solution.order
 
@@ -74,8 +109,9 @@ proof fn same_answer<Kind: Equal>(
     is_worth_it(jobs, order, cost)
   require every other: List<Int> { fits(jobs, other) == rules.keeps_rules(items, other) }
   require fits(jobs, order), if solution.is_exact { exact.is_best(jobs, order, cost) }
+  require if budget >= cut_budget { beats_cut_orders(jobs, order, cost) }
 
-  claim is_answer(items, solution, switch_cost)
+  claim is_answer(items, solution, switch_cost, budget)
 
   prove every other: List<Int> {
     if rules.keeps_rules(items, other) {

@@ -1,5 +1,7 @@
 // Checks plans for many widths and wide limits against what a planner gets by sorting by hand.
+// An argument says how many queues to draw.
 import changeover { Cost, Item, Places }
+import random
 
 fn width_cost(from: Int, to: Int) -> Cost { (from - to).abs() }
 
@@ -19,6 +21,43 @@ fn is_at_most(name: Str, cost: Int, most: Int) -> Bool {
   cost <= most
 }
 
+// Sorts blocks of `limit + 1` items, up and down in turn.
+fn cost_by_hand(widths: [Int], limit: Places) -> Int {
+  var line = List<Int>(), is_rising = true
+  for block in widths.chunks(min(limit, widths.size) + 1) {
+    line.append(if is_rising { block.sorted() } else { block.sorted().reversed() })
+    is_rising = not is_rising
+  }
+
+  List.filled_by(line.size - 1, at => width_cost(line[at], line[at + 1])).sum()
+}
+
+type Shape = even | mostly_narrow | in_clusters | drifting | in_rotation | a_range_for_each_block
+
+fn is_drawn_queue_cheap(seed: Int) -> Bool {
+  var rng = random.new(seed)
+  shape = Shape.all[seed % Shape.all.size]
+  size = 100 + rng.below(1_901)
+  kinds = [30, 100, 500, 10_000][rng.below(4)]
+  limit = if rng.chance(0.2) {
+    Int.max_value()
+  } else {
+    6 + rng.below([30, 200, size][rng.below(3)])
+  }
+
+  widths = List.filled_by(size, at => match shape {
+    :even => rng.below(kinds)
+    :mostly_narrow => kinds * kinds / (1 + rng.below(kinds))
+    :in_clusters => 10 * kinds * rng.below(5) + rng.below(kinds / 5)
+    :drifting => kinds * (size - at) / size + rng.below(kinds / 3)
+    :in_rotation => 37 * at % kinds
+    :a_range_for_each_block => kinds * (at / (min(limit, size) + 1)) + rng.below(kinds)
+  })
+
+  cost = cost_of_named_plan(widths, limit, width => "w{7_654_321 * width % 1_000_000_007}")
+  is_at_most("seed {seed}, {shape}", cost, cost_by_hand(widths, limit) * 5 / 4)
+}
+
 fn main() -> u8 {
   cubes = List.filled_by(1_000, at => at.pow(3) % 1_009 % 100)
   all_different = List.filled_by(2_000, at => (37 * at + 1_000) % 2_000)
@@ -34,5 +73,8 @@ fn main() -> u8 {
     ),
   ]
 
-  if passes.has(false) { 1 } else { 0 }
+  draws = Env.args().first()?.to_int() else 12
+  failed = List.filled_by(draws, seed => seed).filter(seed => not is_drawn_queue_cheap(seed))
+  Console.print("seeds that failed: {failed}")
+  if passes.has(false) or not failed.is_empty() { 1 } else { 0 }
 }

@@ -1,6 +1,6 @@
 // Improves an order by simulated annealing. At first it accepts some moves that cost more, so that
-// it can get out of a local optimum, and it accepts fewer as it cools. A last few rounds put
-// back the jobs that it moved for nothing.
+// it can get out of a local optimum, and it accepts fewer as it cools. Tidying then puts back
+// the jobs that were moved for nothing.
 
 import random
 import ./jobs { Job, fits, is_narrowed, is_queue, kind_count }
@@ -60,8 +60,20 @@ internal fn anneal(jobs: [Job], order: [Int], cost: pure fn(Int, Int) -> Cost) -
 
   (slots, start) = line.of(jobs, order)
   counts = Counts { jobs: jobs.size, kinds: kind_count(jobs) }
+  cheapest_while_cooling(start, slots, counts, cost).order(slots)
+}
 
-  var best = cheapest_while_cooling(start, slots, counts, cost)
+// Returns an order that costs no more than `order`, and that seldom has needless movement.
+internal fn tidy(jobs: [Job], order: [Int], cost: pure fn(Int, Int) -> Cost) -> List<Int> {
+  proved require is_queue(jobs), is_narrowed(jobs), fits(jobs, order)
+  claim never panics
+  claim terminates
+  claim fits(jobs, result)
+
+  (slots, start) = line.of(jobs, order)
+  counts = Counts { jobs: jobs.size, kinds: kind_count(jobs) }
+
+  var best = start
   var tidier = Tidier { rng: random.new(seed) }, work_left = total_work / 4
   while work_left > 0 {
     decreases work_left

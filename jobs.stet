@@ -116,6 +116,15 @@ pub spec fn has_kinds_of<Kind: Equal>(jobs: [Job], kinds: [Kind], items: [Item<K
     }
 }
 
+// Items of one kind have jobs with the same number for it.
+pub spec fn are_numbered<Kind: Equal>(jobs: [Job], items: [Item<Kind>]) -> Bool {
+  jobs.size == items.size and every a, first in items {
+    every b, second in items {
+      if first.kind == second.kind { jobs[a].kind == jobs[b].kind }
+    }
+  }
+}
+
 // Returns the same jobs, with none allowed to move further forward than it may fall back.
 internal fn without_long_jumps(jobs: [Job]) -> List<Job> {
   proved require is_queue(jobs)

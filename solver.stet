@@ -2,13 +2,14 @@
 
 part proofs/solver
 
+import ./blocks
 import ./costs { Costs }
 import ./exact
 import ./greedy
 import ./improve
 import ./jobs {
-  Job, Queue, cost_after, fits, is_narrowed, is_queue, is_tighter, last_kind, order_cost, queue_of,
-  with_limits_cut, without_long_jumps,
+  Job, Queue, are_numbered, cost_after, fits, is_narrowed, is_queue, is_tighter, last_kind,
+  order_cost, queue_of, with_limits_cut, without_long_jumps,
 }
 import ./rules { Cost, Item, is_original }
 
@@ -67,7 +68,7 @@ pub fn solve<Kind: Key + Copy>(
   solve_for(items, switch_cost, jobs, (from, to) => costs.between(from, to, switch_cost), budget)
 }
 
-// Only the proof reads the caller's items and costs. It shows that solving the jobs solves those.
+// Only the proof reads the caller's costs. It shows that solving the jobs solves the items.
 fn solve_for<Kind: Key + Copy>(
   items: [Item<Kind>],
   switch_cost: pure fn(Kind, Kind) -> Cost,
@@ -75,15 +76,14 @@ fn solve_for<Kind: Key + Copy>(
   cost: pure fn(Int, Int) -> Cost,
   budget: Size,
 ) -> Solution {
-  proved require is_queue(jobs), is_narrowed(jobs)
-  proved require every order: List<Int> { fits(jobs, order) == rules.keeps_rules(items, order) }
+  proved require are_jobs_of(jobs, items)
   claim never panics
   claim terminates
   claim if are_priced_alike(jobs, items, cost, switch_cost) {
     is_answer(items, result, switch_cost, budget)
   }
 
-  solution = solve_jobs(jobs, cost, budget)
+  solution = solve_jobs(items, jobs, cost, budget)
   proof if are_priced_alike(jobs, items, cost, switch_cost) {
     same_answer(jobs, items, solution, cost, switch_cost, budget)
   }
@@ -91,8 +91,13 @@ fn solve_for<Kind: Key + Copy>(
   solution
 }
 
-fn solve_jobs(jobs: [Job], cost: pure fn(Int, Int) -> Cost, budget: Size) -> Solution {
-  proved require is_queue(jobs), is_narrowed(jobs)
+fn solve_jobs<Kind: Equal>(
+  items: [Item<Kind>],
+  jobs: [Job],
+  cost: pure fn(Int, Int) -> Cost,
+  budget: Size,
+) -> Solution {
+  proved require are_jobs_of(jobs, items)
   claim never panics
   claim terminates
   claim fits(jobs, result.order) and is_worth_it(jobs, result.order, cost)
@@ -104,13 +109,15 @@ fn solve_jobs(jobs: [Job], cost: pure fn(Int, Int) -> Cost, budget: Size) -> Sol
     return Solution { order, is_exact: true }
   }
 
-  var start = best_greedy_order(jobs, cost)
-  if budget >= cut_budget {
-    start = better(jobs, start, best_cut_order(jobs, cost), cost)
-  }
+  var best = best_greedy_order(jobs, cost)
+  if budget >= cut_budget { best = better(jobs, best, best_cut_order(jobs, cost), cost) }
+  best = better(jobs, best, improve.anneal(jobs, best, cost), cost)
 
-  // Annealing never adds to the cost, but it may add movement that saves nothing.
-  order = better(jobs, start, improve.anneal(jobs, start, cost), cost)
+  // Sorted blocks are a poor start for annealing, which seldom finds its way out of them.
+  best = better(jobs, best, best_sorted_order(items, jobs, cost), cost)
+
+  // Tidying never adds to the cost, but now and then it adds to the movement.
+  order = better(jobs, best, improve.tidy(jobs, best, cost), cost)
   proof as_good_is_worth_it(jobs, order, cost)
   Solution { order, is_exact: false }
 }
@@ -156,6 +163,23 @@ fn best_greedy_order(jobs: [Job], cost: pure fn(Int, Int) -> Cost) -> List<Int> 
   }
 
   best
+}
+
+// Nothing says which end of the line of kinds is the better one to start at, so this tries both.
+fn best_sorted_order<Kind: Equal>(
+  items: [Item<Kind>],
+  jobs: [Job],
+  cost: pure fn(Int, Int) -> Cost,
+) -> List<Int> {
+  proved require are_jobs_of(jobs, items)
+  claim never panics
+  claim terminates
+  claim fits(jobs, result)
+
+  distances = blocks.line_up(jobs, cost)
+  rising = blocks.sort(items, jobs, distances, starts_rising: true)
+  falling = blocks.sort(items, jobs, distances, starts_rising: false)
+  better(jobs, rising, falling, cost)
 }
 
 // Returns the cheaper order, or if they cost the same, the one that moves the jobs less.

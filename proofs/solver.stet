@@ -4,6 +4,14 @@ part of solver
 
 spec fn original_of(jobs: [Job]) -> [Int] { jobs.map(job => job.index) }
 
+// The jobs are ready to search, and allow the same orders as the items do.
+spec fn are_jobs_of<Kind: Equal>(jobs: [Job], items: [Item<Kind>]) -> Bool {
+  is_queue(jobs)
+    and is_narrowed(jobs)
+    and are_numbered(jobs, items)
+    and every order: List<Int> { fits(jobs, order) == rules.keeps_rules(items, order) }
+}
+
 // The order saves something, or else leaves the queue alone.
 spec fn is_worth_it(jobs: [Job], order: [Int], cost: pure fn(Int, Int) -> Cost) -> Bool {
   is_original(order) or order_cost(jobs, order, cost) < order_cost(jobs, original_of(jobs), cost)

@@ -3,17 +3,24 @@
 import changeover { Cost, Item, Places }
 import random
 
-fn width_cost(from: Int, to: Int) -> Cost { (from - to).abs() }
+// `plan` is proved never to panic for each of its calls here, so these costs can't overflow or
+// fail.
+type Width = Int where 0 <= it < 1_000_000_000
 
-fn cost_of_plan(widths: [Int], limit: Places) -> Int {
+fn width_cost(from: Width, to: Width) -> Cost { (from - to).abs() }
+
+fn cost_of_plan(widths: [Width], limit: Places) -> Int {
   changeover.plan(widths.map(kind => Item { kind, earlier: limit, later: limit }), width_cost).cost
 }
 
 // Each kind is a text that says nothing of where its width lies among the others.
-fn cost_of_named_plan(widths: [Int], limit: Places, name_of: fn(Int) -> Text) -> Int {
+fn cost_of_named_plan(widths: [Width], limit: Places, name_of: fn(Width) -> Text) -> Int {
   width_of = Map.of(widths, width => (name_of(width), width))
   items = widths.map(width => Item { kind: name_of(width), earlier: limit, later: limit })
-  changeover.plan(items, (from, to) => width_cost(width_of[from], width_of[to])).cost
+  changeover.plan(
+    items,
+    (from, to) => width_cost(width_of.get(from) else 0, width_of.get(to) else 0),
+  ).cost
 }
 
 fn is_at_most(name: Str, cost: Int, most: Int) -> Bool {
@@ -22,8 +29,8 @@ fn is_at_most(name: Str, cost: Int, most: Int) -> Bool {
 }
 
 // Sorts blocks of `limit + 1` items, up and down in turn.
-fn cost_by_hand(widths: [Int], limit: Places) -> Int {
-  var line = List<Int>(), is_rising = true
+fn cost_by_hand(widths: [Width], limit: Places) -> Int {
+  var line = List<Width>(), is_rising = true
   for block in widths.chunks(min(limit, widths.size) + 1) {
     line.append(if is_rising { block.sorted() } else { block.sorted().reversed() })
     is_rising = not is_rising
@@ -45,7 +52,7 @@ fn is_drawn_queue_cheap(seed: Int) -> Bool {
     6 + rng.below([30, 200, size][rng.below(3)])
   }
 
-  widths = List.filled_by(size, at => match shape {
+  widths = List<Width>.filled_by(size, at => match shape {
     :even => rng.below(kinds)
     :mostly_narrow => kinds * kinds / (1 + rng.below(kinds))
     :in_clusters => 10 * kinds * rng.below(5) + rng.below(kinds / 5)
@@ -59,8 +66,8 @@ fn is_drawn_queue_cheap(seed: Int) -> Bool {
 }
 
 fn main() -> u8 {
-  cubes = List.filled_by(1_000, at => at.pow(3) % 1_009 % 100)
-  all_different = List.filled_by(2_000, at => (37 * at + 1_000) % 2_000)
+  cubes = List<Width>.filled_by(1_000, at => at.pow(3) % 1_009 % 100)
+  all_different = List<Width>.filled_by(2_000, at => (37 * at + 1_000) % 2_000)
   no_limit = Int.max_value()
   passes = [
     is_at_most("limits of 100", cost_of_plan(cubes, 100), 1_237),

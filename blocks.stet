@@ -1,0 +1,98 @@
+// Builds an order as a planner would if the kinds were widths. It splits the queue into blocks
+// within which the items may go anywhere, and sorts those up and down in turn.
+
+import ./jobs { Job, are_numbered, is_queue, kind_count }
+import ./rules { Cost, Item }
+
+// The cost of going from one kind to another and back, since one way may be free.
+pub type Distance = i128 where it >= 0
+
+// Puts the kinds on a line, and returns how far along it each one is. If they really lie on one, as
+// widths do, the farthest from any of them is at an end, and the distances from there sort them.
+internal fn line_up(jobs: [Job], cost: pure fn(Int, Int) -> Cost) -> List<Distance> {
+  proved require is_queue(jobs)
+  claim never panics
+  claim every job in jobs { job.kind < result.size }
+
+  count = kind_count(jobs)
+  end = distances_from(0, count, cost).find_max_by(distance => distance) else return []
+  distances_from(end, count, cost)
+}
+
+fn distances_from(from: Int, count: Size, cost: pure fn(Int, Int) -> Cost) -> List<Distance> {
+  List.filled_by(count, to => i128(cost(from, to)) + cost(to, from))
+}
+
+// Returns an allowed order, which may cost more than the original. `distances` is from `line_up`.
+internal fn sort<Kind: Equal>(
+  items: [Item<Kind>],
+  jobs: [Job],
+  distances: [Distance],
+  starts_rising: Bool,
+) -> List<Int> {
+  proved require is_queue(jobs), are_numbered(jobs, items)
+  proved require every job in jobs { job.kind < distances.size }
+  claim never panics
+  claim terminates
+  claim rules.keeps_rules(items, result)
+
+  var order = List<Int>(), is_rising = starts_rising
+  while order.size < items.size {
+    invariant order.size <= items.size and rules.has_each_item_once(order, order.size)
+    invariant rules.keeps_limits(items, order) and rules.keeps_kinds_in_order(items, order)
+    decreases items.size - order.size
+
+    end = end_of_block(items, order.size)
+    order.append(sort_block(jobs, order.size, end, distances, is_rising))
+    is_rising = not is_rising
+  }
+
+  order
+}
+
+// The sort is stable, so the jobs of each kind keep their order.
+fn sort_block(
+  jobs: [Job],
+  start: Int,
+  end: Int,
+  distances: [Distance],
+  is_rising: Bool,
+) -> List<Int> {
+  proved require is_queue(jobs), 0 <= start <= end <= jobs.size
+  proved require every job in jobs { job.kind < distances.size }
+  claim never panics
+  claim result.size == end - start and every index in result { start <= index < end }
+  claim every at in 0..result.size {
+    every before in 0..at {
+      if jobs[result[before]].kind == jobs[result[at]].kind { result[before] < result[at] }
+    }
+  }
+
+  direction = if is_rising { 1 } else { -1 }
+  jobs[start..end].sorted_by(job => direction * distances[job.kind]).map(job => job.index)
+}
+
+// Finds the longest block from `start` in which every item may take any place. This reads the
+// items' own limits, since the jobs' windows are narrowed to less than that.
+fn end_of_block<Kind>(items: [Item<Kind>], start: Int) -> Int {
+  proved require 0 <= start < items.size
+  claim never panics
+  claim terminates
+  claim start < result <= items.size
+  claim every index in start..result {
+    index - items[index].earlier <= start and result - 1 <= index + items[index].later
+  }
+
+  var end = start, max_end = items.size
+  while end < max_end and end - start <= items[end].earlier {
+    invariant start <= end <= max_end <= items.size and (end > start or max_end == items.size)
+    invariant every index in start..end {
+      index - items[index].earlier <= start and max_end - 1 <= index + items[index].later
+    }
+
+    max_end = end + 1 + min(items[end].later, max_end - end - 1)
+    end += 1
+  }
+
+  end
+}

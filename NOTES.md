@@ -16,6 +16,7 @@ None.
 ## Other rules
 - If nothing is saved, the order is the original one.
 - Among equally cheap orders, less movement wins, and not fewer runs, so kinds with free switches between them are left mixed. The exact search returns an order that moves the items the fewest places in all. The other search only tries to undo needless movement.
+- With up to 2,000 items whose kinds are widths, by any names, one limit for all and the default budget, a plan costs at most a quarter more than sorting blocks by hand.
 - Limits are "small" if the exact search finishes within its budget.
 - A queue whose original cost doesn't fit in an Int is refused even if another order's would fit. So a switch that's forbidden by a cost of `Int.max_value()` fails the call if the original order makes it and pays for any other.
 - The same call always gives the same plan.

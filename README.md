@@ -42,24 +42,49 @@ It fails only with `CostOverflow`, if the original order's cost doesn't fit in a
 ## How it searches
 It tries an exact search first, which may keep `budget` partial orders for each item, on average, and a thousand times that in one burst. With the default, it always finishes if no limit is above 5, however long the queue. With a short queue or few kinds it often finishes with limits of 10 or 20. Whatever the budget, it isn't tried if the items that may still be waiting or may go next at some place span more than 63 positions, as they do in a long, mixed queue with limits above 31 each way. A single item with no limit can be enough.
 
-Otherwise it builds several greedy orders. With the default budget or more, it also searches exactly with every limit above 5 cut to 5. It improves the best of all these by simulated annealing. On 185 varied queues that could also be solved exactly, that made at least 90% of the best saving nine times in ten, and two thirds of it at worst. With a hundred kinds or more and no limits, its order can cost several times what the best does, or far more.
+Otherwise it takes the cheapest of these, and doesn't call it best:
+- **Several greedy orders,** the best of which is improved by simulated annealing. On 185 varied queues that could also be solved exactly, that alone made at least 90% of the best saving nine times in ten, and two thirds of it at worst.
+- **The best order with every limit above 5 cut to 5,** from a second exact search. Annealing starts from this one if it beats the greedy ones. A budget below the default skips it.
+- **Sorted blocks.** It lines the kinds up by their switching costs, splits the queue into blocks within which the items may go anywhere, and sorts those up and down in turn.
 
-So looser limits can give a dearer plan, as with 7 against 6, if they put the exact search out of reach. But **with the default budget or more, a plan never costs more than the best order with your limits cut to 5.** If a plan isn't proven best, try a larger `budget`.
+### Looser limits
+**With the default budget or more, a plan never costs more than the best order with your limits cut to 5.** So there's no need to plan twice, or to hold back from giving stock no deadline. Within that bound, looser limits can still give a dearer plan, if they put the exact search out of reach. One queue with 20 kinds cost 9% more with limits of 7 than with 6. If a plan isn't proven best and your limits are a little above 5, try a larger `budget`.
+
+### Many kinds and wide limits
+Say that the kinds are widths, by any names, a switch costs the difference, and every item has a limit of L each way. Then the sorted blocks are what a planner gets by sorting blocks of L + 1 items by hand. On 120 drawn queues of 100 to 2,000 items, with limits from 6 to none, no plan cost more than that. 53 cost the same, and on average they cost 10% less.
+
+That stops holding where the kinds don't lie on one line, or where tight limits on some items cut the blocks short. A plan can then cost many times what the best order does. These are for 2,000 different widths and no limits:
+
+| A switch costs | Items with `later: 0` | Plan | One plain sort |
+|-|-|-:|-:|
+| the difference, or its square | none | 1,999 | 1,999 |
+| 30 more than the difference | none | 61,969 | 61,969 |
+| the difference, but only going narrower | none | 0 | 0 |
+| the difference, up to 100 | none | 46,271 | 1,999 |
+| the distance around a circle | none | 73,963 | 1,999 |
+| the distance on a grid of 50 by 40 | none | 9,883 | 1,999, row by row |
+| the difference | one in the middle | 3,997 | not allowed |
+| the difference | every fiftieth | 74,667 | not allowed |
+
+### Time and memory
+A plan that isn't proven best includes the search with limits cut to 5, which is often most of its time. To save that, pass a budget below the default, and go without the bound above.
 
 These queues are random, except where it says otherwise.
 
 | Items | Kinds | Limits | Proven best | Time | Memory |
 |-:|-:|-:|-|-:|-:|
-| 60 | 60 | none | no | 0.5 s | 250 MB |
+| 60 | 60 | none | no | 0.3 s | 210 MB |
 | 1,000 | 8 | 5 | yes | 0.01 s | under 15 MB |
-| 1,000 | 8 | 20 | no | 0.6 s | 90 MB |
-| 1,000 | 8 | 50 | no | 0.06 s | under 15 MB |
-| 1,000,000 | 8 | 3 | yes | 1.6 s | 80 MB |
-| 1,000,000 | 8 | 5 | yes | 10 s | 80 MB |
-| 1,000,000 | 10, in rotation | 5 | yes | 50 s | 460 MB |
-| 1,000,000 | 8 | 50 | no | 4 s | 190 MB |
-| 1,000,000 | 630,000 | 5 | yes | 60 s | 100 MB |
-| 1,000,000 | 630,000 | none | no | 70 s | 300 MB |
+| 1,000 | 8 | 20 | no | 0.5 s | 90 MB |
+| 1,000 | 8 | 50 | no | 0.05 s | under 15 MB |
+| 2,000 | 2,000 widths | none | no | 2 s | under 15 MB |
+| 1,000,000 | 8 | 3 | yes | 1.4 s | 80 MB |
+| 1,000,000 | 8 | 5 | yes | 11 s | 80 MB |
+| 1,000,000 | 8 | 5, and no deadline for every fiftieth | no | 14 s | 200 MB |
+| 1,000,000 | 8 | 50 | no | 14 s | 190 MB |
+| 1,000,000 | 10, in rotation | 5 | yes | 30 to 50 s, by the costs | up to 460 MB |
+| 1,000,000 | 630,000 | 5 | yes | 55 s | 100 MB |
+| 1,000,000 | 630,000 | none | no | 125 s | 300 MB |
 
 ## What's proved, checked and tested
 **Proved,** for every queue, limit and budget:
@@ -79,10 +104,11 @@ These queues are random, except where it says otherwise.
 
 `stet add` still counts this package's panics, guards and loops, since it doesn't read claims. Within the bounds above, none of those in `plan` can stop or hang a program.
 
-**Also checked on every call,** whatever the kinds and costs: that the order has each item once, keeps the limits and the order of each kind, and costs no more than the original. `plan` would panic otherwise. Nothing checks at run time that an order is the best.
+**Also checked on every call,** whatever the kinds and costs: that the order has each item once, keeps the limits and the order of each kind, and costs no more than the original. `plan` would panic otherwise. Nothing checks at run time that an order is the best, or as cheap as the best with limits cut to 5.
 
 **Only tested:**
-- That the exact search finishes when it should, as with limits of up to 5, and how much the other search saves. A `plan` that never moved anything, and called nothing best, would meet the proofs.
+- That the exact search finishes within its budget when it should, so that a plan with limits of up to 5 is called best. A `plan` that called nothing best would meet the proofs.
+- How much is saved by moving items more than 5 places, or with a budget below the default, in a plan that isn't called best. That includes the comparison with sorting by hand, which test/widths.stet makes.
 - That `switch_cost` is only asked about two different kinds that are in the queue.
 - That the same call gives the same plan.
 - That a repeating queue takes under 1 KB an item to solve exactly, and that free switches don't make the other search many times slower.

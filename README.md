@@ -48,7 +48,7 @@ Otherwise it takes the cheapest of these, and doesn't call it best:
 - **Sorted blocks.** It lines the kinds up by their switching costs, splits the queue into blocks within which the items may go anywhere, and sorts those up and down in turn.
 
 ### Looser limits
-**With the default budget or more, a plan never costs more than the best order with your limits cut to 5.** So there's no need to plan twice, or to hold back from giving stock no deadline. Within that bound, looser limits can still give a dearer plan, if they put the exact search out of reach. One queue with 20 kinds cost 9% more with limits of 7 than with 6. If a plan isn't proven best and your limits are a little above 5, try a larger `budget`.
+**With the default budget or more, a plan never costs more than the best order with your limits cut to 5.** So there's no need to plan twice, and if your limits are 5 or less, lifting some of them can't cost you anything. Within that bound, looser limits can still give a dearer plan, if they put the exact search out of reach. One queue with 20 kinds cost 9% more with limits of 7 than with 6. If a plan isn't proven best and your limits are a little above 5, try a larger `budget`.
 
 ### Many kinds and wide limits
 Say that the kinds are widths, by any names, a switch costs the difference, and every item has a limit of L each way. Then the sorted blocks are what a planner gets by sorting blocks of L + 1 items by hand. On 120 drawn queues of 100 to 2,000 items, with limits from 6 to none, no plan cost more than that. 53 cost the same, and on average they cost 10% less.

@@ -103,6 +103,7 @@ fn solve_jobs<Kind: Equal>(
   claim fits(jobs, result.order) and is_worth_it(jobs, result.order, cost)
   claim if result.is_exact { exact.is_best(jobs, result.order, cost) }
   claim if budget >= cut_budget { beats_cut_orders(jobs, result.order, cost) }
+  claim if budget < cut_budget { best_cut_order never called }
 
   if exact.search(jobs, cost, budget) is some(order) {
     proof as_good_is_worth_it(jobs, order, cost)

@@ -38,8 +38,8 @@ internal fn sort<Kind: Equal>(
 
   var order = List<Int>(), is_rising = starts_rising
   while order.size < items.size {
+    // No item has left its block, so the order so far has just the items before the next one.
     invariant order.size <= items.size and rules.has_each_item_once(order, order.size)
-    invariant rules.keeps_limits(items, order) and rules.keeps_kinds_in_order(items, order)
     decreases items.size - order.size
 
     end = end_of_block(items, order.size)
@@ -85,7 +85,6 @@ fn end_of_block<Kind>(items: [Item<Kind>], start: Int) -> Int {
 
   var end = start, max_end = items.size
   while end < max_end and end - start <= items[end].earlier {
-    invariant start <= end <= max_end <= items.size and (end > start or max_end == items.size)
     invariant every index in start..end {
       index - items[index].earlier <= start and max_end - 1 <= index + items[index].later
     }

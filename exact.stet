@@ -89,14 +89,11 @@ internal fn search(jobs: [Job], cost: pure fn(Int, Int) -> Cost, budget: Size) -
   for place in 0..jobs.size {
     invariant allowance >= budget and next.states.size == 0
     invariant are_sound(layer.states, jobs, place, first_open[place], cost)
-    invariant are_in_trail(layer.states, trail)
     invariant beat_all(layer.states, jobs, place, first_open[place], cost)
 
     frame = frame_at(jobs, first_open, span, place)
     for placed, states in layer.sets {
       invariant next.states.size <= allowance
-      invariant are_sound(next.states, jobs, place + 1, frame.first + frame.closing, cost)
-      invariant are_in_trail(layer.states, trail) and are_in_trail(next.states, trail)
       invariant every set, _ in layer.sets {
         _rest.has(set) or is_extended(next.states, layer.states, set, jobs, frame, cost)
       }

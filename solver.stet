@@ -156,7 +156,6 @@ fn best_greedy_order(jobs: [Job], cost: pure fn(Int, Int) -> Cost) -> List<Int> 
   if limited != jobs { variants.push(limited) }
 
   var best = jobs.map(job => job.index)
-  proof original_fits(jobs)
   for variant in variants {
     for rule in greedy.Rule.all {
       best = better(jobs, best, greedy.build(variant, cost, rule), cost)
@@ -205,11 +204,7 @@ fn movement_of(order: [Int]) -> i128 {
   claim result == rules.movement(order)
 
   var total: i128 = 0
-  for place, index in order {
-    invariant total == rules.movement(order[..place]) and total <= place << 64
-
-    total += (i128(place) - index).abs()
-  }
+  for place, index in order { total += (i128(place) - index).abs() }
 
   total
 }

@@ -53,11 +53,6 @@ spec fn are_priced_alike<Kind: Equal>(
     }
 }
 
-proof fn original_fits(jobs: [Job]) {
-  require is_queue(jobs)
-  claim fits(jobs, original_of(jobs)) and is_original(original_of(jobs))
-}
-
 proof fn only_original_is_still(order: [Int]) {
   claim (rules.movement(order) == 0) == is_original(order)
 

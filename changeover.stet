@@ -4,6 +4,7 @@
 pub module
 
 import ./exact
+import ./live
 import ./rules
 import ./solver
 
@@ -15,6 +16,9 @@ pub type Cost = rules.Cost
 
 // An item's kind, and how many places it may move `earlier` and `later`.
 pub type Item<Kind> = rules.Item<Kind>
+
+// A queue for a line that's running, which holds each item to its limits from replan to replan.
+pub type LiveQueue<Kind> = live.LiveQueue<Kind>
 
 // A stretch of the new order that needs no switch. Its items are `order[start..end]`.
 pub data Run<Kind> { kind: Kind, start: Int, end: Int }

@@ -216,3 +216,9 @@ test "no plan is worse than the best order with the limits cut to 5" (
   expect score_of(items, found, (a, b) => costs[(a * 7 + b * b) % 25])
     <= score_of(cut, best_cut, (a, b) => costs[(a * 7 + b * b) % 25])
 }
+
+test "a live queue can be opened through this module, with or without a set-up kind" {
+  var queue = each(LiveQueue<Text>.new(), LiveQueue<Text>.new(set_up: "red"))
+  queue.add(Item { kind: "blue", earlier: 1, later: 1 })
+  expect queue.run_first() == 0
+}

@@ -20,6 +20,9 @@ pub type Item<Kind> = rules.Item<Kind>
 // A queue for a line that's running, which holds each item to its limits from replan to replan.
 pub type LiveQueue<Kind> = live.LiveQueue<Kind>
 
+// What a live queue's `replan` reports.
+pub type Replan<Kind> = live.Replan<Kind>
+
 // A stretch of the new order that needs no switch. Its items are `order[start..end]`.
 pub data Run<Kind> { kind: Kind, start: Int, end: Int }
 
@@ -134,7 +137,7 @@ spec fn are_runs_of<Kind: Equal>(runs: [Run<Kind>], kinds: [Kind]) -> Bool {
   }
 }
 
-fn runs_of<Kind: Equal + Copy>(kinds: [Kind]) -> List<Run<Kind>> {
+internal fn runs_of<Kind: Equal + Copy>(kinds: [Kind]) -> List<Run<Kind>> {
   claim are_runs_of(result, kinds)
 
   var runs = List<Run<Kind>>(), start = 0

@@ -1,6 +1,8 @@
 // Keeps a plan up to date while the line runs. It only remembers the items that are waiting.
 
-import ./rules { Item }
+import ./changeover { CostOverflow, Run, default_budget }
+import ./rules { Cost, Item }
+import ./set_up { plan_after }
 
 // A waiting item, and the first and last places that it may take.
 type Entry<Kind> { number: Int, kind: Kind, earliest: Int, latest: Int }
@@ -10,6 +12,18 @@ pub type LiveQueue<Kind: Key + Copy> {
   waiting: Deque<Entry<Kind>>,  // In their standing order.
   arrivals: Int,
   current_kind: Kind?,  // The kind that ran last, or else the one that was set up.
+}
+
+// This isn't a Plan, whose `arrange` would take the numbers for positions in a list.
+pub data Replan<Kind> {
+  // The new standing order, as the items' numbers.
+  order: List<Int>,
+  runs: List<Run<Kind>>,
+  // This includes the switch from the kind that the line is on.
+  cost: Int,
+  // How much more the order that it replaced costs.
+  saving: Int,
+  is_proven_best: Bool,
 }
 
 // `set_up` is the kind that the line is already set up for, if any.
@@ -34,9 +48,48 @@ pub fn LiveQueue.order(self) -> List<Int> { @waiting.map(entry => entry.number) 
 
 pub fn LiveQueue.waiting_count(self) -> Int { @waiting.size }
 
+// Replaces the standing order with the cheapest allowed order that it finds. `switch_cost` and
+// `budget` are as for `plan`, but `switch_cost` may also be asked about the kind that the line is
+// on.
+pub fn LiveQueue.replan(
+  edit self,
+  switch_cost: pure fn(Kind, Kind) -> Cost,
+  budget: Size = default_budget,
+) -> Replan<Kind> fails CostOverflow {
+  plan = plan_after(@current_kind, @front(@waiting.size), switch_cost, budget)
+  @rearrange(plan.order)
+
+  // Otherwise one burst of arrivals would hold its memory for as long as the line runs.
+  @waiting.shrink_to_fit()
+  Replan {
+    order: @order(),
+    runs: plan.runs,
+    cost: plan.cost,
+    saving: plan.saving,
+    is_proven_best: plan.is_proven_best,
+  }
+}
+
 // Runs the first item of the standing order, and returns its number, or none if nothing is waiting.
 pub fn LiveQueue.run_first(edit self) -> Int? {
   entry = try @waiting.pop_front()
   @current_kind = entry.kind
   entry.number
+}
+
+// The first `count` items of the standing order, as a queue of their own. Their limits are what's
+// left of them, counted from where each one stands.
+fn LiveQueue.front(self, count: Size) -> List<Item<Kind>> {
+  next_place = @arrivals - @waiting.size
+  List.filled_by(count, at => {
+    entry = @waiting[at]
+    place = next_place + at
+    Item { kind: entry.kind, earlier: min(place - entry.earliest, at), later: entry.latest - place }
+  })
+}
+
+// Reorders the front of the standing order. `order` has positions in it, and not numbers.
+fn LiveQueue.rearrange(edit self, order: [Int]) {
+  moved = order.map(at => @waiting[at])
+  for at, entry in take moved { @waiting[at] = entry }
 }

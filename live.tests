@@ -1,4 +1,5 @@
-import ./rules { Places }
+import ./model { cubes, width_cost }
+import ./rules { Places, is_allowed }
 
 // Each item is written (width, earlier, later).
 fn queue_with(set_up: Int?, items: [(Int, Places, Places)]) -> LiveQueue<Int> {
@@ -19,4 +20,109 @@ test "items are numbered as they arrive, however many have run" {
   expect queue.order() == [1, 2] and queue.waiting_count() == 2
   expect queue.run_first() == 1 and queue.run_first() == 2 and queue.run_first() is none
   expect queue.add(Item { kind: 10, earlier: 0, later: 0 }) == 3
+}
+
+test "a replan counts the switch from the set-up kind, and a second one saves nothing" {
+  var queue = queue_with(50, [(10, 3, 3), (50, 3, 3), (10, 3, 3), (50, 3, 3)])
+  first = queue.replan(width_cost)
+  expect first == Replan<Int> {
+    order: [1, 3, 0, 2],
+    runs: [Run { kind: 50, start: 0, end: 2 }, Run { kind: 10, start: 2, end: 4 }],
+    cost: 40,
+    saving: 120,
+    is_proven_best: true,
+  }
+
+  expect queue.order() == first.order
+  expect queue.replan(width_cost) == Replan { ..first, saving: 0 }
+}
+
+test "with no set-up kind, the first item is free" {
+  var queue = queue_with(none, [(10, 3, 3), (50, 3, 3), (10, 3, 3), (50, 3, 3)])
+  found = queue.replan(width_cost)
+  expect found.order == [0, 2, 1, 3] and found.cost == 40 and found.saving == 80
+}
+
+test "replanning again and again doesn't put an item off past its limit" {
+  var queue = queue_with(10, [(50, 2, 2), (10, 2, 2)])
+  for (order, cost, saving) in [
+    ([1, 0], 40, 40),
+    ([2, 0], 40, 40),
+    ([0, 3], 80, 0),
+    ([3, 4], 40, 0),
+  ] {
+    found = queue.replan(width_cost)
+    expect found.order == order and found.cost == cost and found.saving == saving
+    expect queue.run_first() == order[0]
+    queue.add(Item { kind: 10, earlier: 2, later: 2 })
+  }
+}
+
+test "with nothing waiting, a replan is empty and best" {
+  var queue = queue_with(each(none, some(10)), [])
+  expect queue.replan(width_cost, each(0, default_budget))
+    == Replan<Int> { order: [], runs: [], cost: 0, saving: 0, is_proven_best: true }
+}
+
+test "a replan whose cost doesn't fit is refused, and changes nothing" {
+  var queue = queue_with('A', [('B', 0, 0), ('C', 0, 0)])
+  expect queue.replan(dear_from_a_to_b) fails CostOverflow {}
+  expect queue.order() == [0, 1] and queue.run_first() == 0
+  found = queue.replan(dear_from_a_to_b)
+  expect found.order == [1] and found.cost == 1
+}
+
+fn dear_from_a_to_b(from: Int, to: Int) -> Cost {
+  if from == 'A' and to == 'B' { Int.max_value() } else { 1 }
+}
+
+test "switch_cost is only asked about the waiting kinds and the one that the line is on" {
+  var queue = queue_with(1, [(2, 9, 9), (3, 9, 9), (4, 9, 9), (5, 9, 9), (4, 9, 9), (3, 9, 9)])
+  expect queue.run_first() == 0 and queue.run_first() == 1
+  found = queue.replan((from, to) => {
+    if from == to or min(from, to) < 3 { panic("asked about a switch that can't happen") }
+    1
+  }, each(0, default_budget))
+
+  expect found.order[0] == 5 and found.cost == 2
+}
+
+test "a whole queue gets the order that `plan` gives it, and keeps it as it runs" {
+  items = cubes(480, 20, 5)
+  var queue = LiveQueue<Int>.new(), ran = List<Int>()
+  for item in items { queue.add(item) }
+  first = queue.replan(width_cost)
+  expect first.order == changeover.plan(items, width_cost).order
+  expect first.cost == 1_018 and first.saving == 2_174
+
+  while queue.waiting_count() > 0 {
+    for _ in 0..40 {
+      ran.push(queue.run_first() else panic("480 is a multiple of 40"))
+    }
+
+    standing = queue.order()
+    found = queue.replan(width_cost)
+    expect found.is_proven_best and found.saving == 0
+    expect found.order == standing and queue.order() == standing
+  }
+
+  expect model.cost_of(items, ran, width_cost) == 1_018
+}
+
+test "a queue that's seen 30 items at a time keeps its limits, and costs little more" {
+  items = cubes(480, 20, 5)
+  var queue = LiveQueue<Int>.new(), ran = List<Int>()
+  while ran.size < items.size {
+    for item in items[ran.size + queue.waiting_count()..].first_items(30 - queue.waiting_count()) {
+      queue.add(item)
+    }
+
+    expect queue.replan(width_cost).is_proven_best
+    for _ in 0..5 {
+      ran.push(queue.run_first() else panic("480 is a multiple of 5"))
+    }
+  }
+
+  expect is_allowed(items, ran) and queue.run_first() is none
+  expect 1_018 <= model.cost_of(items, ran, width_cost) <= 1_100
 }

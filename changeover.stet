@@ -23,6 +23,9 @@ pub type LiveQueue<Kind> = live.LiveQueue<Kind>
 // What a live queue's `replan` reports.
 pub type Replan<Kind> = live.Replan<Kind>
 
+// Why a live queue's `run` refused the item that it was given.
+pub type Refusal = live.Refusal
+
 // A stretch of the new order that needs no switch. Its items are `order[start..end]`.
 pub data Run<Kind> { kind: Kind, start: Int, end: Int }
 

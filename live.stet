@@ -1,6 +1,7 @@
 // Keeps a plan up to date while the line runs. It only remembers the items that are waiting.
 
 import ./changeover { CostOverflow, Run, default_budget }
+import ./jump
 import ./rules { Cost, Item }
 import ./set_up { plan_after }
 
@@ -24,6 +25,20 @@ pub data Replan<Kind> {
   // How much more the order that it replaced costs.
   saving: Int,
   is_proven_best: Bool,
+}
+
+// If several of these apply, the first one is given.
+pub type Refusal = not_waiting | too_early | behind_its_kind | strands_others
+
+pub Refusal is Shown {
+  fn text(self) -> Text {
+    match self {
+      :not_waiting => "the item isn't waiting"
+      :too_early => "the item would run too early"
+      :behind_its_kind => "an earlier item of its kind is waiting"
+      :strands_others => "the other waiting items would be left with no allowed order"
+    }
+  }
 }
 
 // `set_up` is the kind that the line is already set up for, if any.
@@ -75,6 +90,29 @@ pub fn LiveQueue.run_first(edit self) -> Int? {
   entry = try @waiting.pop_front()
   @current_kind = entry.kind
   entry.number
+}
+
+// Runs this item next, wherever it stands. The others keep their standing order if that's still
+// allowed, and otherwise get one that is, which may cost more.
+pub fn LiveQueue.run(edit self, number: Int) fails Refusal {
+  at = @position_of(number) else fail :not_waiting
+
+  // The items behind it keep their places, since moving them could make no room further forward.
+  items = @front(at + 1)
+  if items[at].earlier < at { fail :too_early }
+  if items[..at].any(item => item.kind == items[at].kind) { fail :behind_its_kind }
+  order = jump.last_to_front(items) else fail :strands_others
+
+  @rearrange(order)
+  _ = @run_first()
+}
+
+fn LiveQueue.position_of(self, number: Int) -> Int? {
+  for at, entry in @waiting {
+    if entry.number == number { return at }
+  }
+
+  none
 }
 
 // The first `count` items of the standing order, as a queue of their own. Their limits are what's

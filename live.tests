@@ -126,3 +126,42 @@ test "a queue that's seen 30 items at a time keeps its limits, and costs little 
   expect is_allowed(items, ran) and queue.run_first() is none
   expect 1_018 <= model.cost_of(items, ran, width_cost) <= 1_100
 }
+
+test "a named item is refused for the first reason that applies, and otherwise runs" {
+  var queue = queue_with(none, [(10, 3, 3), (20, 3, 0), (10, 3, 3), (25, 1, 3), (40, 9, 9)])
+  expect queue.run(each(5, -1)) fails :not_waiting
+  expect queue.run(3) fails :too_early
+  expect queue.run(2) fails :behind_its_kind
+  expect queue.order() == [0, 1, 2, 3, 4]
+
+  queue.run(4)
+  expect queue.order()[0] == 1
+  expect queue.run(4) fails :not_waiting
+  expect queue.run(0) fails :strands_others
+  found = queue.replan(width_cost)
+  expect found.order == [1, 3, 0, 2] and found.cost == 40
+}
+
+test "an item is refused if the others could each be on time, but not all at once" {
+  var queue = queue_with(none, [(10, 2, 1), (20, 2, 0), (30, 2, 2)])
+  expect queue.run(2) fails :strands_others
+  queue.run(1)
+  expect queue.order() == [0, 2]
+  expect queue.run_first() == 0 and queue.run_first() == 2 and queue.run_first() is none
+  found = queue.replan(width_cost)
+  expect found.order == [] and found.cost == 0 and found.is_proven_best
+}
+
+test "an item that could wait is no help if a later one of its kind can't" {
+  var queue = queue_with(none, [(10, 9, 9), (10, 9, 0), (30, 9, 9)])
+  expect queue.run(2) fails :strands_others
+}
+
+test "each refusal says why" {
+  expect Refusal.all.map(refusal => "{refusal}") == [
+    "the item isn't waiting",
+    "the item would run too early",
+    "an earlier item of its kind is waiting",
+    "the other waiting items would be left with no allowed order",
+  ]
+}

@@ -68,9 +68,12 @@ pub fn distance_of(order: [Int]) -> Int {
   total
 }
 
-pub fn allowed_orders(items: [Item<Int>]) -> List<List<Int>> {
-  var orders: List<List<Int>> = [[]]
-  for place in 0..items.size {
+pub fn allowed_orders(items: [Item<Int>]) -> List<List<Int>> { allowed_orders_from(items, []) }
+
+// The allowed orders that begin with `start`.
+pub fn allowed_orders_from(items: [Item<Int>], start: [Int]) -> List<List<Int>> {
+  var orders: List<List<Int>> = [copy start]
+  for place in start.size..items.size {
     var longer = List<List<Int>>()
     for order in orders {
       for index, item in items {

@@ -13,7 +13,7 @@ stet new . tool empty > /dev/null
 stet add "$package" shop/changeover
 rm -f src/main.tests
 cat > src/main.stet <<'END'
-import shop/changeover { Cost, Item }
+import shop/changeover { Cost, Item, LiveQueue }
 
 data Paint { name: Text, shade: Int }
 
@@ -27,9 +27,16 @@ fn main() {
   items = shades.map(shade => Item { kind: Paint { name: "gray", shade }, earlier: 1, later: 1 })
   plan = changeover.plan(items, purge_seconds)
   Console.print("{plan.arrange(shades)} saves {plan.saving}")
+
+  var queue = LiveQueue<Paint>.new(set_up: Paint { name: "gray", shade: 2 })
+  for item in items { queue.add(item) }
+  replan = queue.replan(purge_seconds)
+  queue.run(0)
+  queue.run(3) catch refusal { Console.print("{replan.order}, then {queue.order()}: {refusal}") }
 }
 END
 printf '%s\n' "${1:-}" >> src/main.stet
 
 stet release
-test "$(out/main 1 2 1 2)" = "[1, 1, 2, 2] saves 14"
+test "$(out/main 1 2 1 2)" = "[1, 1, 2, 2] saves 14
+[1, 0, 2, 3], then [1, 2, 3]: the item would run too early"

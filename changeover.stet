@@ -128,7 +128,7 @@ pub fn Plan.arrange<Kind, Value: Copy>(self, queue: [Value]) -> List<Value> {
 
 // The runs follow one another from the first place to the last. Each has items of its kind alone,
 // and the next has another kind.
-spec fn are_runs_of<Kind: Equal>(runs: [Run<Kind>], kinds: [Kind]) -> Bool {
+internal spec fn are_runs_of<Kind: Equal>(runs: [Run<Kind>], kinds: [Kind]) -> Bool {
   (runs.last()?.end else 0) == kinds.size and every at, run in runs {
     0 <= run.start < run.end <= kinds.size
       and (every place in run.start..run.end { kinds[place] == run.kind })

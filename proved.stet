@@ -1,7 +1,7 @@
 // A generic function's claims are only proved for the types and closures that something gives it.
 // These calls cover numbers and texts as kinds, with any table of costs.
 
-import ./changeover { Cost, Item, Plan }
+import ./changeover { Cost, Item, LiveQueue, Plan, Replan }
 
 pub fn plan_numbers(items: [Item<Int>], costs: Map<(Int, Int), Cost>, budget: Size) -> Plan<Int> {
   changeover.plan(items, (from, to) => costs.get((from, to)) else 0, budget)
@@ -26,4 +26,20 @@ pub fn plan_and_arrange(items: [Item<Int>], names: [Text], budget: Size) -> List
   plan = changeover.plan(items, (_, _) => 1, budget)
   proof pigeonhole_in_range(plan.order, index => index, 0, items.size)
   plan.arrange(names)
+}
+
+pub fn replan_numbers(
+  edit queue: LiveQueue<Int>,
+  costs: Map<(Int, Int), Cost>,
+  budget: Size,
+) -> Replan<Int> {
+  queue.replan((from, to) => costs.get((from, to)) else 0, budget)
+}
+
+pub fn replan_texts(
+  edit queue: LiveQueue<Text>,
+  costs: Map<(Text, Text), Cost>,
+  budget: Size,
+) -> Replan<Text> {
+  queue.replan((from, to) => costs.get((from, to)) else 0, budget)
 }

@@ -92,6 +92,15 @@ pub spec fn switching_cost<Kind: Equal>(
   })
 }
 
+// The same, on a line that may already be on some kind.
+pub spec fn cost_from<Kind: Equal>(
+  current_kind: Kind?,
+  kinds: [Kind],
+  switch_cost: pure fn(Kind, Kind) -> Cost,
+) -> Int {
+  switching_cost(if current_kind is some(kind) { [kind] + kinds } else { kinds }, switch_cost)
+}
+
 pub spec fn cost_of_order<Kind: Equal>(
   items: [Item<Kind>],
   order: [Int],

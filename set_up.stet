@@ -1,7 +1,9 @@
 // Plans a queue for a line that's already set up for some kind.
 
-import ./changeover { CostOverflow, Plan, runs_of }
-import ./rules { Cost, Item }
+part proofs/set_up
+
+import ./changeover { CostOverflow, Plan, are_runs_of, default_budget, runs_of }
+import ./rules { Cost, Item, cost_from, is_original, keeps_rules, movement, moves_at_most }
 
 // This is `plan`, but the costs include the switch from `current_kind` to the first item.
 pub fn plan_after<Kind: Key + Copy>(
@@ -10,13 +12,64 @@ pub fn plan_after<Kind: Key + Copy>(
   switch_cost: pure fn(Kind, Kind) -> Cost,
   budget: Size,
 ) -> Plan<Kind> fails CostOverflow {
+  spec as_given = cost_from(current_kind, items.map(item => item.kind), switch_cost)
+
+  claim never panics
+  claim terminates
+  claim fails == (as_given > Int.max_value())
+  claim if succeeds { keeps_rules(items, result.order) }
+  claim if succeeds {
+    result.cost <= as_given and result.saving == as_given - result.cost
+  }
+
+  claim if succeeds and result.saving == 0 { is_original(result.order) }
+  claim if succeeds {
+    kinds_run = result.order.map(index => items[index].kind)
+    result.cost == cost_from(current_kind, kinds_run, switch_cost)
+      and are_runs_of(result.runs, kinds_run)
+  }
+
+  claim if succeeds {
+    every other: List<Int> {
+      if keeps_rules(items, other) and is_searched(other, result.is_proven_best, budget) {
+        (result.cost, movement(result.order))
+          <= (
+            cost_from(current_kind, other.map(index => items[index].kind), switch_cost),
+            movement(other),
+          )
+      }
+    }
+  }
+
   // An empty queue needs no switch, and is best whatever the budget.
   if current_kind is some(kind) and not items.is_empty() {
     // An extra item that can't move stands for the set-up.
-    plan = changeover.plan([Item { kind, earlier: 0, later: 0 }] + items, switch_cost, budget)
+    padded = [Item { kind, earlier: 0, later: 0 }] + items
+    prove padded.map(item => item.kind) == [kind] + items.map(item => item.kind)
+    plan = changeover.plan(padded, switch_cost, budget)
+    proof starts_with_padding(padded, items, plan.order)
     order = plan.order[1..].map(index => index - 1)
+    prove plan.order == after_padding(order)
+    proof padding_changes_nothing(padded, items, order)
+    prove every other: List<Int> {
+      if keeps_rules(items, other) and is_searched(other, plan.is_proven_best, budget) {
+        (plan.cost, movement(order))
+          <= (
+            cost_from(current_kind, other.map(index => items[index].kind), switch_cost),
+            movement(other),
+          )
+      }
+    } by {
+      padding_changes_nothing(padded, items, other)
+    }
+
     Plan { ..plan, order, runs: runs_of(order.map(index => items[index].kind)) }
   } else {
     changeover.plan(items, switch_cost, budget)
   }
+}
+
+// A plan is sure to be as good as this order, if the order is allowed.
+pub spec fn is_searched(order: [Int], is_proven_best: Bool, budget: Int) -> Bool {
+  is_proven_best or (budget >= default_budget and moves_at_most(order, 5))
 }

@@ -1,0 +1,50 @@
+// Why an extra first item that can't move changes nothing but the cost of the first switch.
+
+part of set_up
+
+spec fn is_padded<Kind>(padded: [Item<Kind>], items: [Item<Kind>]) -> Bool {
+  padded.size == items.size + 1
+    and padded[0].later == 0
+    and every index in 1..padded.size { identical(padded[index], items[index - 1]) }
+}
+
+spec fn after_padding(order: [Int]) -> [Int] { [0] + order.map(index => index + 1) }
+
+proof fn starts_with_padding<Kind: Equal>(padded: [Item<Kind>], items: [Item<Kind>], order: [Int]) {
+  require is_padded(padded, items), keeps_rules(padded, order)
+  claim order[0] == 0
+
+  pigeonhole_in_range(order, index => index, 0, padded.size)
+}
+
+proof fn padding_stays_still(order: [Int]) {
+  claim movement(after_padding(order)) == movement(order)
+
+  if order.size > 0 {
+    padding_stays_still(order[..order.size - 1])
+    prove after_padding(order)[..order.size] == after_padding(order[..order.size - 1])
+  }
+}
+
+proof fn padding_changes_nothing<Kind: Equal>(
+  padded: [Item<Kind>],
+  items: [Item<Kind>],
+  order: [Int],
+) {
+  spec longer = after_padding(order)
+
+  require is_padded(padded, items)
+
+  claim keeps_rules(padded, longer) == keeps_rules(items, order)
+  claim movement(longer) == movement(order)
+  claim moves_at_most(longer, 5) == moves_at_most(order, 5)
+  claim is_original(longer) == is_original(order)
+  claim if keeps_rules(items, order) {
+    longer.map(index => padded[index].kind)
+      == [padded[0].kind] + order.map(index => items[index].kind)
+  }
+
+  padding_stays_still(order)
+  prove every place, index in order { longer[place + 1] == index + 1 }
+  prove every place in 1..longer.size { longer[place] == order[place - 1] + 1 }
+}

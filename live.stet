@@ -1,8 +1,10 @@
 // Keeps a plan up to date while the line runs. It only remembers the items that are waiting.
 
+part proofs/live
+
 import ./changeover { CostOverflow, Run, default_budget }
 import ./jump
-import ./rules { Cost, Item }
+import ./rules { Cost, Item, keeps_rules }
 import ./set_up { plan_after }
 
 // A waiting item, and the first and last places that it may take.
@@ -13,6 +15,31 @@ pub type LiveQueue<Kind: Key + Copy> {
   waiting: Deque<Entry<Kind>>,  // In their standing order.
   arrivals: Int,
   current_kind: Kind?,  // The kind that ran last, or else the one that was set up.
+  // The claims are about the whole shift, which the code doesn't store: every item that has
+  // arrived, and the numbers of those that have run, in the order that they did.
+  pub readonly set_up: ProofOnly<Kind?>,
+  pub readonly items: ProofOnly<List<Item<Kind>>>,
+  pub readonly ran: ProofOnly<List<Int>>,
+}
+  claim @allows(@standing())
+  claim @arrivals == @items.size and are_entries_of(@waiting.items(), @items)
+  claim if @ran.last() is some(number) {
+    @items.get(number) is some(item) and @current_kind is some(kind) and identical(kind, item.kind)
+  } else {
+    identical(@current_kind, @set_up)
+  }
+
+pub spec fn LiveQueue.standing(self) -> [Int] { numbers_of(@waiting.items()) }
+
+// If the waiting items ran in this order, every item so far would have run once, within its limits
+// and after the earlier items of its kind.
+pub spec fn LiveQueue.allows(self, order: [Int]) -> Bool { keeps_rules(@items, @ran + order) }
+
+// The same items have arrived, and these have run since.
+pub spec fn LiveQueue.has_run_since(self, before: LiveQueue<Kind>, numbers: [Int]) -> Bool {
+  identical(@set_up, before.set_up)
+    and identical(@items, before.items)
+    and @ran == before.ran + numbers
 }
 
 // This isn't a Plan, whose `arrange` would take the numbers for positions in a list.
@@ -43,25 +70,49 @@ pub Refusal is Shown {
 
 // `set_up` is the kind that the line is already set up for, if any.
 pub fn LiveQueue.new(take set_up: Kind? = none) -> LiveQueue<Kind> {
-  LiveQueue { waiting: Deque(), arrivals: 0, current_kind: set_up }
+  claim identical(result.set_up, set_up) and result.items.size == 0
+
+  LiveQueue {
+    waiting: Deque(),
+    arrivals: 0,
+    set_up: proof_only(set_up),
+    current_kind: set_up,
+    items: proof_only([]),
+    ran: proof_only([]),
+  }
 }
 
 // Puts an item at the end of the standing order, and returns its number.
 pub fn LiveQueue.add(edit self, take item: Item<Kind>) -> ignorable Int {
+  claim identical(@items, old @items + [item]) and result == old @items.size
+  claim @standing() == (old self).standing() + [result]
+  claim @ran == old @ran and identical(@set_up, old @set_up)
+
+  spec line = @ran + @standing()
   number = @arrivals
+  @items = proof_only(@items + [item])
   @arrivals += 1
 
   // Places are Ints that start at 0, so these bounds rule out none that the limits allow.
   earliest = max(number - item.earlier, 0)
   latest = number.saturating_add(item.later)
   @waiting.push_back(Entry { number, kind: item.kind, earliest, latest })
+  prove @ran + @standing() == line + [number]
   number
 }
 
 // The standing order, as the waiting items' numbers.
-pub fn LiveQueue.order(self) -> List<Int> { @waiting.map(entry => entry.number) }
+pub fn LiveQueue.order(self) -> List<Int> {
+  claim result == @standing()
 
-pub fn LiveQueue.waiting_count(self) -> Int { @waiting.size }
+  @waiting.map(entry => entry.number)
+}
+
+pub fn LiveQueue.waiting_count(self) -> Int {
+  claim result == @items.size - @ran.size
+
+  @waiting.size
+}
 
 // Replaces the standing order with the cheapest allowed order that it finds. `switch_cost` and
 // `budget` are as for `plan`, but `switch_cost` may also be asked about the kind that the line is
@@ -71,8 +122,9 @@ pub fn LiveQueue.replan(
   switch_cost: pure fn(Kind, Kind) -> Cost,
   budget: Size = default_budget,
 ) -> Replan<Kind> fails CostOverflow {
-  plan = plan_after(@current_kind, @front(@waiting.size), switch_cost, budget)
-  @rearrange(plan.order)
+  front = @front(@waiting.size)
+  plan = plan_after(@current_kind, front, switch_cost, budget)
+  @rearrange(proof_only(front), plan.order)
 
   // Otherwise one burst of arrivals would hold its memory for as long as the line runs.
   @waiting.shrink_to_fit()
@@ -87,7 +139,19 @@ pub fn LiveQueue.replan(
 
 // Runs the first item of the standing order, and returns its number, or none if nothing is waiting.
 pub fn LiveQueue.run_first(edit self) -> Int? {
+  spec standing = (old self).standing()
+
+  claim never panics
+  claim result == standing.first()
+  claim if result is some(number) {
+    @has_run_since(old self, [number]) and @standing() == standing[1..]
+  } else {
+    @has_run_since(old self, [])
+  }
+
   entry = try @waiting.pop_front()
+  @ran = proof_only(@ran + [entry.number])
+  prove @ran + @standing() == old @ran + standing
   @current_kind = entry.kind
   entry.number
 }
@@ -98,12 +162,12 @@ pub fn LiveQueue.run(edit self, number: Int) fails Refusal {
   at = @position_of(number) else fail :not_waiting
 
   // The items behind it keep their places, since moving them could make no room further forward.
-  items = @front(at + 1)
-  if items[at].earlier < at { fail :too_early }
-  if items[..at].any(item => item.kind == items[at].kind) { fail :behind_its_kind }
-  order = jump.last_to_front(items) else fail :strands_others
+  front = @front(at + 1)
+  if front[at].earlier < at { fail :too_early }
+  if front[..at].any(item => item.kind == front[at].kind) { fail :behind_its_kind }
+  order = jump.last_to_front(front) else fail :strands_others
 
-  @rearrange(order)
+  @rearrange(proof_only(front), order)
   _ = @run_first()
 }
 
@@ -118,6 +182,11 @@ fn LiveQueue.position_of(self, number: Int) -> Int? {
 // The first `count` items of the standing order, as a queue of their own. Their limits are what's
 // left of them, counted from where each one stands.
 fn LiveQueue.front(self, count: Size) -> List<Item<Kind>> {
+  proved require count <= @waiting.size
+  claim never panics
+  claim result.size == count and is_front(result, @waiting.items(), @ran.size)
+
+  proof entries_are_in_place(@items, @ran, @waiting.items())
   next_place = @arrivals - @waiting.size
   List.filled_by(count, at => {
     entry = @waiting[at]
@@ -127,7 +196,19 @@ fn LiveQueue.front(self, count: Size) -> List<Item<Kind>> {
 }
 
 // Reorders the front of the standing order. `order` has positions in it, and not numbers.
-fn LiveQueue.rearrange(edit self, order: [Int]) {
+fn LiveQueue.rearrange(edit self, front: ProofOnly<List<Item<Kind>>>, order: [Int]) {
+  spec entries = old @waiting.items()
+
+  proved require is_front(front, @waiting.items(), @ran.size), keeps_rules(front, order)
+  claim never panics
+  claim @has_run_since(old self, []) and is_rearranged(@waiting.items(), entries, order)
+
   moved = order.map(at => @waiting[at])
-  for at, entry in take moved { @waiting[at] = entry }
+  for at, entry in moved {
+    invariant is_rearranged(@waiting.items(), entries, order[..at])
+
+    @waiting[at] = entry
+  }
+
+  proof stays_allowed(@items, @ran, entries, front, order, @waiting.items())
 }

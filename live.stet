@@ -35,6 +35,19 @@ pub spec fn LiveQueue.standing(self) -> [Int] { numbers_of(@waiting.items()) }
 // and after the earlier items of its kind.
 pub spec fn LiveQueue.allows(self, order: [Int]) -> Bool { keeps_rules(@items, @ran + order) }
 
+pub spec fn LiveQueue.is_waiting(self, number: Int) -> Bool {
+  0 <= number < @items.size and not @ran.has(number)
+}
+
+pub spec fn LiveQueue.can_run(self, number: Int) -> Bool {
+  any order: List<Int> { @allows(order) and order.first() == number }
+}
+
+// Where each item of `order` is in the standing order.
+spec fn positions_in(standing: [Int], order: [Int]) -> [Int] {
+  order.map(number => standing.find(number) else -1)
+}
+
 // The same items have arrived, and these have run since.
 pub spec fn LiveQueue.has_run_since(self, before: LiveQueue<Kind>, numbers: [Int]) -> Bool {
   identical(@set_up, before.set_up)
@@ -159,10 +172,41 @@ pub fn LiveQueue.run_first(edit self) -> Int? {
 // Runs this item next, wherever it stands. The others keep their standing order if that's still
 // allowed, and otherwise get one that is, which may cost more.
 pub fn LiveQueue.run(edit self, number: Int) fails Refusal {
+  spec before = old self
+  spec is_waiting = before.is_waiting(number)
+  spec is_early = is_waiting and before.ran.size < number - before.items[number].earlier
+  spec is_behind = is_waiting and any other in 0..number {
+    before.is_waiting(other) and before.items[other].kind == before.items[number].kind
+  }
+
+  claim never panics
+  claim terminates
+  claim (fails :not_waiting) == not is_waiting
+  claim (fails :too_early) == is_early
+  claim (fails :behind_its_kind) == (is_behind and not is_early)
+  claim if fails { identical(self, before) and not before.can_run(number) }
+  claim if succeeds { @has_run_since(before, [number]) }
+  claim if succeeds and before.standing().find(number) is some(at) {
+    others = before.standing().without(at)
+    if before.allows([number] + others) { @standing() == others }
+  }
+
+  spec entries = @waiting.items()
+  proof entries_are_in_place(@items, @ran, entries)
+  proof only_entries_wait(@items, @ran, entries)
   at = @position_of(number) else fail :not_waiting
 
   // The items behind it keep their places, since moving them could make no room further forward.
   front = @front(at + 1)
+  prove is_behind == any ahead in 0..at { front[ahead].kind == front[at].kind }
+  prove every order: List<Int> {
+    if @allows(order) and order.first() == number { has_room_to_jump(front) }
+  } by {
+    allowed_start_has_room(@items, @ran, entries, front, @front(@waiting.size), order)
+  }
+
+  proof if @allows([number] + @standing().without(at)) { all_can_wait(@items, @ran, entries, at) }
+
   if front[at].earlier < at { fail :too_early }
   if front[..at].any(item => item.kind == front[at].kind) { fail :behind_its_kind }
   order = jump.last_to_front(front) else fail :strands_others
@@ -172,6 +216,9 @@ pub fn LiveQueue.run(edit self, number: Int) fails Refusal {
 }
 
 fn LiveQueue.position_of(self, number: Int) -> Int? {
+  claim never panics
+  claim result == @standing().find(number)
+
   for at, entry in @waiting {
     if entry.number == number { return at }
   }

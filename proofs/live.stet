@@ -83,3 +83,94 @@ proof fn stays_allowed<Kind: Equal>(
   prove rules.keeps_limits(items, line)
   prove rules.keeps_kinds_in_order(items, line)
 }
+
+proof fn only_entries_wait<Kind: Equal>(items: [Item<Kind>], ran: [Int], entries: [Entry<Kind>]) {
+  require is_shift(items, ran, entries)
+  claim every entry in entries { 0 <= entry.number < items.size and not ran.has(entry.number) }
+  claim every number in 0..items.size { ran.has(number) or numbers_of(entries).has(number) }
+
+  spec line = ran + numbers_of(entries)
+  pigeonhole_in_range(line, number => number, 0, items.size)
+  prove every at, entry in entries { line[ran.size + at] == entry.number }
+  prove every place, number in ran { line[place] == number }
+}
+
+// `front` has every waiting item.
+proof fn positions_keep_rules<Kind: Equal>(
+  items: [Item<Kind>],
+  ran: [Int],
+  entries: [Entry<Kind>],
+  front: [Item<Kind>],
+  order: [Int],
+) {
+  spec positions = positions_in(numbers_of(entries), order)
+
+  require is_shift(items, ran, entries), keeps_rules(items, ran + order)
+  require is_front(front, entries, ran.size), front.size == entries.size
+
+  claim keeps_rules(front, positions)
+  claim every place, at in positions { entries.get(at)?.number == order[place] }
+
+  entries_are_in_place(items, ran, entries)
+  only_entries_wait(items, ran, entries)
+  spec line = ran + order
+  prove every place, number in order { line[ran.size + place] == number }
+  prove every place, number in ran { line[place] == number }
+  prove every number in order { numbers_of(entries).has(number) }
+  prove every place, at in positions {
+    0 <= at < entries.size and entries[at].number == order[place]
+  }
+
+  prove rules.has_each_item_once(positions, front.size)
+  prove rules.keeps_limits(front, positions)
+  prove rules.keeps_kinds_in_order(front, positions)
+}
+
+// None of the reasons to refuse the last of these items applies.
+spec fn has_room_to_jump<Kind: Equal>(front: [Item<Kind>]) -> Bool {
+  last = front.size - 1
+  last >= 0
+    and front[last].earlier >= last
+    and (every at in 0..last { front[at].kind != front[last].kind })
+    and every place in 1..front.size { not jump.are_held_before(front, place) }
+}
+
+proof fn allowed_start_has_room<Kind: Equal>(
+  items: [Item<Kind>],
+  ran: [Int],
+  entries: [Entry<Kind>],
+  front: [Item<Kind>],
+  all: [Item<Kind>],
+  order: [Int],
+) {
+  require is_shift(items, ran, entries), keeps_rules(items, ran + order)
+  require is_front(front, entries, ran.size), front.size > 0
+  require is_front(all, entries, ran.size), all.size == entries.size
+  require order.first() == entries[front.size - 1].number
+  claim has_room_to_jump(front)
+
+  entries_are_in_place(items, ran, entries)
+  spec positions = positions_in(numbers_of(entries), order)
+  positions_keep_rules(items, ran, entries, all, order)
+  prove positions[0] == front.size - 1
+  pigeonhole_in_range(positions, at => at, 0, all.size)
+  prove every place in 1..front.size { not jump.are_held_before(front, place) } by {
+    if jump.are_held_before(front, place) { jump.none_can_jump(front, all, place, positions) }
+  }
+}
+
+// If the items that one passes may keep their order, each of them can wait one place longer.
+proof fn all_can_wait<Kind: Equal>(
+  items: [Item<Kind>],
+  ran: [Int],
+  entries: [Entry<Kind>],
+  at: Int,
+) {
+  spec line = ran + ([entries[at].number] + numbers_of(entries).without(at))
+
+  require is_shift(items, ran, entries), 0 <= at < entries.size, keeps_rules(items, line)
+
+  claim every ahead in 0..at { entries[ahead].latest > ran.size + ahead }
+
+  prove every ahead in 0..at { line[ran.size + ahead + 1] == entries[ahead].number }
+}

@@ -2,10 +2,10 @@
 
 part proofs/live
 
-import ./changeover { CostOverflow, Run, default_budget }
+import ./changeover { CostOverflow, Run, are_runs_of, default_budget }
 import ./jump
-import ./rules { Cost, Item, keeps_rules }
-import ./set_up { plan_after }
+import ./rules { Cost, Item, cost_from, keeps_rules, movement }
+import ./set_up { is_searched, plan_after }
 
 // A waiting item, and the first and last places that it may take.
 type Entry<Kind> { number: Int, kind: Kind, earliest: Int, latest: Int }
@@ -41,6 +41,18 @@ pub spec fn LiveQueue.is_waiting(self, number: Int) -> Bool {
 
 pub spec fn LiveQueue.can_run(self, number: Int) -> Bool {
   any order: List<Int> { @allows(order) and order.first() == number }
+}
+
+pub spec fn LiveQueue.kinds_of(self, order: [Int]) -> [Kind] {
+  require every number in order { 0 <= number < @items.size }
+
+  order.map(number => @items[number].kind)
+}
+
+pub spec fn LiveQueue.cost_of(self, order: [Int], switch_cost: pure fn(Kind, Kind) -> Cost) -> Int {
+  require every number in order { 0 <= number < @items.size }
+
+  cost_from(@current_kind, @kinds_of(order), switch_cost)
 }
 
 // Where each item of `order` is in the standing order.
@@ -135,9 +147,59 @@ pub fn LiveQueue.replan(
   switch_cost: pure fn(Kind, Kind) -> Cost,
   budget: Size = default_budget,
 ) -> Replan<Kind> fails CostOverflow {
+  spec before = old self
+  spec standing = before.standing()
+  spec as_it_stood = before.cost_of(standing, switch_cost)
+
+  claim never panics
+  claim terminates
+  claim fails == (as_it_stood > Int.max_value())
+  claim if fails { identical(self, before) }
+  claim @has_run_since(before, [])
+  claim if succeeds { result.order == @standing() }
+  claim if succeeds {
+    result.cost <= as_it_stood and result.saving == as_it_stood - result.cost
+  }
+
+  claim if succeeds and result.saving == 0 { result.order == standing }
+  claim if succeeds {
+    result.cost == before.cost_of(result.order, switch_cost)
+      and are_runs_of(result.runs, before.kinds_of(result.order))
+  }
+
+  // If it's called best, no allowed order is cheaper, or is as cheap and moves the items less. With
+  // the default budget, that's so anyway of those that are within 5 places of the standing order.
+  claim if succeeds {
+    every other: List<Int> {
+      positions = positions_in(standing, other)
+      if before.allows(other) and is_searched(positions, result.is_proven_best, budget) {
+        (result.cost, movement(positions_in(standing, result.order)))
+          <= (before.cost_of(other, switch_cost), movement(positions))
+      }
+    }
+  }
+
+  spec entries = @waiting.items()
+  proof entries_are_in_place(@items, @ran, entries)
   front = @front(@waiting.size)
+  prove front.map(item => item.kind) == @kinds_of(standing)
   plan = plan_after(@current_kind, front, switch_cost, budget)
+  prove every other: List<Int> {
+    positions = positions_in(standing, other)
+    if @allows(other) and is_searched(positions, plan.is_proven_best, budget) {
+      (plan.cost, movement(plan.order)) <= (@cost_of(other, switch_cost), movement(positions))
+    }
+  } by {
+    spec positions = positions_in(standing, other)
+    if @allows(other) {
+      positions_keep_rules(@items, @ran, entries, front, other)
+      prove positions.map(at => front[at].kind) == @kinds_of(other)
+    }
+  }
+
   @rearrange(proof_only(front), plan.order)
+  prove positions_in(standing, @standing()) == plan.order
+  prove plan.order.map(at => front[at].kind) == before.kinds_of(@standing())
 
   // Otherwise one burst of arrivals would hold its memory for as long as the line runs.
   @waiting.shrink_to_fit()

@@ -43,3 +43,11 @@ pub fn replan_texts(
 ) -> Replan<Text> {
   queue.replan((from, to) => costs.get((from, to)) else 0, budget)
 }
+
+// This has a live queue's other methods proved for texts too.
+pub fn add_and_run_texts(set_up: Text?, item: Item<Text>, number: Int) -> (List<Int>, Int) {
+  var queue = LiveQueue<Text>.new(set_up)
+  queue.add(item)
+  queue.run(number)
+  (queue.order(), queue.waiting_count())
+}

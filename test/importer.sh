@@ -28,7 +28,7 @@ fn main() {
   plan = changeover.plan(items, purge_seconds)
   Console.print("{plan.arrange(shades)} saves {plan.saving}")
 
-  var queue = LiveQueue<Paint>.new(set_up: Paint { name: "gray", shade: 2 })
+  var queue = LiveQueue<Paint>.new(set_up: Paint { name: "gray", shade: 1 })
   for item in items { queue.add(item) }
   replan = queue.replan(purge_seconds)
   queue.run(0)
@@ -39,4 +39,4 @@ printf '%s\n' "${1:-}" >> src/main.stet
 
 stet release
 test "$(out/main 1 2 1 2)" = "[1, 1, 2, 2] saves 14
-[1, 0, 2, 3], then [1, 2, 3]: the item would run too early"
+[0, 2, 1, 3], then [2, 1, 3]: the item would run too early"

@@ -2,10 +2,10 @@
 
 part proofs/live
 
-import ./changeover { CostOverflow, Run, are_runs_of, default_budget }
+import ./changeover { CostOverflow, Plan, Run, are_runs_of, default_budget }
 import ./jump
 import ./rules { Cost, Item, cost_from, keeps_rules, movement }
-import ./set_up { is_searched, plan_after }
+import ./set_up { is_searched, is_unbeaten_after, plan_after }
 
 // A waiting item, and the first and last places that it may take.
 type Entry<Kind> { number: Int, kind: Kind, earliest: Int, latest: Int }
@@ -53,6 +53,25 @@ pub spec fn LiveQueue.cost_of(self, order: [Int], switch_cost: pure fn(Kind, Kin
   require every number in order { 0 <= number < @items.size }
 
   cost_from(@current_kind, @kinds_of(order), switch_cost)
+}
+
+// If the order is called best, no allowed order is cheaper, or is as cheap and is nearer to the
+// standing one. With the default budget, that's so anyway of those that are within 5 places of it.
+pub spec fn LiveQueue.is_unbeaten(
+  self,
+  order: [Int],
+  cost: Int,
+  is_proven_best: Bool,
+  switch_cost: pure fn(Kind, Kind) -> Cost,
+  budget: Int,
+) -> Bool {
+  every other: List<Int> {
+    positions = positions_in(@standing(), other)
+    if @allows(other) and is_searched(positions, is_proven_best, budget) {
+      (cost, movement(positions_in(@standing(), order)))
+        <= (@cost_of(other, switch_cost), movement(positions))
+    }
+  }
 }
 
 // Where each item of `order` is in the standing order.
@@ -167,42 +186,15 @@ pub fn LiveQueue.replan(
       and are_runs_of(result.runs, before.kinds_of(result.order))
   }
 
-  // If it's called best, no allowed order is cheaper, or is as cheap and moves the items less. With
-  // the default budget, that's so anyway of those that are within 5 places of the standing order.
   claim if succeeds {
-    every other: List<Int> {
-      positions = positions_in(standing, other)
-      if before.allows(other) and is_searched(positions, result.is_proven_best, budget) {
-        (result.cost, movement(positions_in(standing, result.order)))
-          <= (before.cost_of(other, switch_cost), movement(positions))
-      }
-    }
+    before.is_unbeaten(result.order, result.cost, result.is_proven_best, switch_cost, budget)
   }
 
-  spec entries = @waiting.items()
-  proof entries_are_in_place(@items, @ran, entries)
-  front = @front(@waiting.size)
-  prove front.map(item => item.kind) == @kinds_of(standing)
-  plan = plan_after(@current_kind, front, switch_cost, budget)
-  prove every other: List<Int> {
-    positions = positions_in(standing, other)
-    if @allows(other) and is_searched(positions, plan.is_proven_best, budget) {
-      (plan.cost, movement(plan.order)) <= (@cost_of(other, switch_cost), movement(positions))
-    }
-  } by {
-    spec positions = positions_in(standing, other)
-    if @allows(other) {
-      positions_keep_rules(@items, @ran, entries, front, other)
-      prove positions.map(at => front[at].kind) == @kinds_of(other)
-    }
-  }
-
-  @rearrange(proof_only(front), plan.order)
-  prove positions_in(standing, @standing()) == plan.order
-  prove plan.order.map(at => front[at].kind) == before.kinds_of(@standing())
-
-  // Otherwise one burst of arrivals would hold its memory for as long as the line runs.
-  @waiting.shrink_to_fit()
+  spec front = @front(@waiting.size)
+  proof kinds_match(before, front)
+  plan = @reorder(switch_cost, budget)
+  proof positions_match(before, front, plan.order, @waiting.items())
+  proof stays_unbeaten(before, front, plan, @standing(), switch_cost, budget)
   Replan {
     order: @order(),
     runs: plan.runs,
@@ -288,10 +280,26 @@ fn LiveQueue.position_of(self, number: Int) -> Int? {
   none
 }
 
+// This is apart from `replan` because an importer may have to prove the claims of any function that
+// changes a field or meets a `proved require`. One whose costs may panic couldn't prove `replan`'s.
+fn LiveQueue.reorder(
+  edit self,
+  switch_cost: pure fn(Kind, Kind) -> Cost,
+  budget: Size,
+) -> Plan<Kind> fails CostOverflow {
+  front = @front(@waiting.size)
+  plan = plan_after(@current_kind, front, switch_cost, budget)
+  @rearrange(proof_only(front), plan.order)
+
+  // Otherwise one burst of arrivals would hold its memory for as long as the line runs.
+  @waiting.shrink_to_fit()
+  plan
+}
+
 // The first `count` items of the standing order, as a queue of their own. Their limits are what's
 // left of them, counted from where each one stands.
 fn LiveQueue.front(self, count: Size) -> List<Item<Kind>> {
-  proved require count <= @waiting.size
+  require count <= @waiting.size
   claim never panics
   claim result.size == count and is_front(result, @waiting.items(), @ran.size)
 

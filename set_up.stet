@@ -30,15 +30,7 @@ pub fn plan_after<Kind: Key + Copy>(
   }
 
   claim if succeeds {
-    every other: List<Int> {
-      if keeps_rules(items, other) and is_searched(other, result.is_proven_best, budget) {
-        (result.cost, movement(result.order))
-          <= (
-            cost_from(current_kind, other.map(index => items[index].kind), switch_cost),
-            movement(other),
-          )
-      }
-    }
+    is_unbeaten_after(current_kind, items, result, switch_cost, budget)
   }
 
   // An empty queue needs no switch, and is best whatever the budget.
@@ -66,6 +58,24 @@ pub fn plan_after<Kind: Key + Copy>(
     Plan { ..plan, order, runs: runs_of(order.map(index => items[index].kind)) }
   } else {
     changeover.plan(items, switch_cost, budget)
+  }
+}
+
+// Of the allowed orders that were searched, none is cheaper, or is as cheap and moves the items
+// less.
+pub spec fn is_unbeaten_after<Kind: Equal>(
+  current_kind: Kind?,
+  items: [Item<Kind>],
+  plan: Plan<Kind>,
+  switch_cost: pure fn(Kind, Kind) -> Cost,
+  budget: Int,
+) -> Bool {
+  every other: List<Int> {
+    if keeps_rules(items, other) and is_searched(other, plan.is_proven_best, budget) {
+      kinds = other.map(index => items[index].kind)
+      (plan.cost, movement(plan.order))
+        <= (cost_from(current_kind, kinds, switch_cost), movement(other))
+    }
   }
 }
 

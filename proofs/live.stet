@@ -174,3 +174,58 @@ proof fn all_can_wait<Kind: Equal>(
 
   prove every ahead in 0..at { line[ran.size + ahead + 1] == entries[ahead].number }
 }
+
+// `all` has every item that's waiting in `queue`.
+spec fn is_all_of<Kind: Key + Copy>(all: [Item<Kind>], queue: LiveQueue<Kind>) -> Bool {
+  entries = queue.waiting.items()
+  is_shift(queue.items, queue.ran, entries)
+    and is_front(all, entries, queue.ran.size)
+    and all.size == entries.size
+}
+
+proof fn kinds_match<Kind: Key + Copy>(queue: LiveQueue<Kind>, all: [Item<Kind>]) {
+  require is_all_of(all, queue)
+  claim all.map(item => item.kind) == queue.kinds_of(queue.standing())
+}
+
+proof fn positions_match<Kind: Key + Copy>(
+  queue: LiveQueue<Kind>,
+  all: [Item<Kind>],
+  order: [Int],
+  after: [Entry<Kind>],
+) {
+  require is_all_of(all, queue), keeps_rules(all, order)
+  require is_rearranged(after, queue.waiting.items(), order)
+  claim positions_in(queue.standing(), numbers_of(after)) == order
+  claim order.map(at => all[at].kind) == queue.kinds_of(numbers_of(after))
+  claim if rules.is_original(order) { numbers_of(after) == queue.standing() }
+
+  entries_are_in_place(queue.items, queue.ran, queue.waiting.items())
+}
+
+proof fn stays_unbeaten<Kind: Key + Copy>(
+  queue: LiveQueue<Kind>,
+  all: [Item<Kind>],
+  plan: Plan<Kind>,
+  order: [Int],
+  switch_cost: pure fn(Kind, Kind) -> Cost,
+  budget: Int,
+) {
+  require is_all_of(all, queue), positions_in(queue.standing(), order) == plan.order
+
+  // An importer whose costs may panic couldn't prove this condition if it were a `require`.
+  claim if is_unbeaten_after(queue.current_kind, all, plan, switch_cost, budget) {
+    queue.is_unbeaten(order, plan.cost, plan.is_proven_best, switch_cost, budget)
+  }
+
+  prove every other: List<Int> {
+    positions = positions_in(queue.standing(), other)
+    if queue.allows(other) {
+      keeps_rules(all, positions) and positions.map(at => all[at].kind) == queue.kinds_of(other)
+    }
+  } by {
+    if queue.allows(other) {
+      positions_keep_rules(queue.items, queue.ran, queue.waiting.items(), all, other)
+    }
+  }
+}

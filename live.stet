@@ -303,7 +303,6 @@ fn LiveQueue.front(self, count: Size) -> List<Item<Kind>> {
   claim never panics
   claim result.size == count and is_front(result, @waiting.items(), @ran.size)
 
-  proof entries_are_in_place(@items, @ran, @waiting.items())
   next_place = @arrivals - @waiting.size
   List.filled_by(count, at => {
     entry = @waiting[at]

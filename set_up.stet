@@ -37,7 +37,6 @@ pub fn plan_after<Kind: Key + Copy>(
   if current_kind is some(kind) and not items.is_empty() {
     // An extra item that can't move stands for the set-up.
     padded = [Item { kind, earlier: 0, later: 0 }] + items
-    prove padded.map(item => item.kind) == [kind] + items.map(item => item.kind)
     plan = changeover.plan(padded, switch_cost, budget)
     proof starts_with_padding(padded, items, plan.order)
     order = plan.order[1..].map(index => index - 1)

@@ -16,13 +16,8 @@ pub proof fn none_can_jump<Kind: Equal>(
 
   pigeonhole_in_range(order, index => index, 0, items.size)
   spec places = range_list(0, place).map(index => order.find(index) else 0)
-  prove every index, at in places { 0 <= at < order.size and order[at] == index }
-  prove every index in 0..place { places[index] < place } by {
-    prove is_held_before(front, index, place)
-    prove every other in index..place {
-      if items[other].kind == items[index].kind { places[index] <= places[other] }
-    }
-  }
 
+  // The held items all stay before `place`, so they'd be one place short if another took the first.
+  prove every index in 0..place { places[index] < place }
   if order[0] >= place { pigeonhole_in_range(places, at => at, 1, place) }
 }

@@ -54,8 +54,6 @@ proof fn entries_are_in_place<Kind: Equal>(
         }
     }
   }
-
-  prove every at, entry in entries { (ran + numbers_of(entries))[ran.size + at] == entry.number }
 }
 
 proof fn stays_allowed<Kind: Equal>(
@@ -70,18 +68,14 @@ proof fn stays_allowed<Kind: Equal>(
   require keeps_rules(front, order), is_rearranged(after, before, order)
   claim is_shift(items, ran, after)
 
-  entries_are_in_place(items, ran, before)
   spec was = ran + numbers_of(before)
   spec line = ran + numbers_of(after)
-  prove are_entries_of(after, items)
   prove every place, number in line {
     number
       == was[if place < ran.size { place } else { ran.size + source_of(place - ran.size, order) }]
   }
 
-  prove rules.has_each_item_once(line, items.size)
   prove rules.keeps_limits(items, line)
-  prove rules.keeps_kinds_in_order(items, line)
 }
 
 proof fn only_entries_wait<Kind: Equal>(items: [Item<Kind>], ran: [Int], entries: [Entry<Kind>]) {
@@ -91,8 +85,6 @@ proof fn only_entries_wait<Kind: Equal>(items: [Item<Kind>], ran: [Int], entries
 
   spec line = ran + numbers_of(entries)
   pigeonhole_in_range(line, number => number, 0, items.size)
-  prove every at, entry in entries { line[ran.size + at] == entry.number }
-  prove every place, number in ran { line[place] == number }
 }
 
 // `front` has every waiting item.
@@ -111,19 +103,8 @@ proof fn positions_keep_rules<Kind: Equal>(
   claim keeps_rules(front, positions)
   claim every place, at in positions { entries.get(at)?.number == order[place] }
 
-  entries_are_in_place(items, ran, entries)
   only_entries_wait(items, ran, entries)
-  spec line = ran + order
-  prove every place, number in order { line[ran.size + place] == number }
-  prove every place, number in ran { line[place] == number }
   prove every number in order { numbers_of(entries).has(number) }
-  prove every place, at in positions {
-    0 <= at < entries.size and entries[at].number == order[place]
-  }
-
-  prove rules.has_each_item_once(positions, front.size)
-  prove rules.keeps_limits(front, positions)
-  prove rules.keeps_kinds_in_order(front, positions)
 }
 
 // None of the reasons to refuse the last of these items applies.
@@ -149,10 +130,8 @@ proof fn allowed_start_has_room<Kind: Equal>(
   require order.first() == entries[front.size - 1].number
   claim has_room_to_jump(front)
 
-  entries_are_in_place(items, ran, entries)
   spec positions = positions_in(numbers_of(entries), order)
   positions_keep_rules(items, ran, entries, all, order)
-  prove positions[0] == front.size - 1
   pigeonhole_in_range(positions, at => at, 0, all.size)
   prove every place in 1..front.size { not jump.are_held_before(front, place) } by {
     if jump.are_held_before(front, place) { jump.none_can_jump(front, all, place, positions) }
@@ -171,8 +150,6 @@ proof fn all_can_wait<Kind: Equal>(
   require is_shift(items, ran, entries), 0 <= at < entries.size, keeps_rules(items, line)
 
   claim every ahead in 0..at { entries[ahead].latest > ran.size + ahead }
-
-  prove every ahead in 0..at { line[ran.size + ahead + 1] == entries[ahead].number }
 }
 
 // `all` has every item that's waiting in `queue`.
@@ -199,8 +176,6 @@ proof fn positions_match<Kind: Key + Copy>(
   claim positions_in(queue.standing(), numbers_of(after)) == order
   claim order.map(at => all[at].kind) == queue.kinds_of(numbers_of(after))
   claim if rules.is_original(order) { numbers_of(after) == queue.standing() }
-
-  entries_are_in_place(queue.items, queue.ran, queue.waiting.items())
 }
 
 proof fn stays_unbeaten<Kind: Key + Copy>(

@@ -17,15 +17,6 @@ proof fn starts_with_padding<Kind: Equal>(padded: [Item<Kind>], items: [Item<Kin
   pigeonhole_in_range(order, index => index, 0, padded.size)
 }
 
-proof fn padding_stays_still(order: [Int]) {
-  claim movement(after_padding(order)) == movement(order)
-
-  if order.size > 0 {
-    padding_stays_still(order[..order.size - 1])
-    prove after_padding(order)[..order.size] == after_padding(order[..order.size - 1])
-  }
-}
-
 proof fn padding_changes_nothing<Kind: Equal>(
   padded: [Item<Kind>],
   items: [Item<Kind>],
@@ -43,8 +34,4 @@ proof fn padding_changes_nothing<Kind: Equal>(
     longer.map(index => padded[index].kind)
       == [padded[0].kind] + order.map(index => items[index].kind)
   }
-
-  padding_stays_still(order)
-  prove every place, index in order { longer[place + 1] == index + 1 }
-  prove every place in 1..longer.size { longer[place] == order[place - 1] + 1 }
 }

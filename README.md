@@ -21,7 +21,7 @@ fn main() {
 }
 ```
 
-demo/main.stet is a longer example, with a rush order.
+demo/main.stet is a longer example, with a rush order. If items keep arriving while the line runs, use [a live queue](#a-live-queue), since planning afresh forgets how far each one has slipped.
 
 ## What goes in and comes out
 `plan(items, switch_cost, budget = 2_000)` takes:
@@ -38,6 +38,66 @@ demo/main.stet is a longer example, with a rush order.
 | `arrange(values)` | Your own list, put in the new order |
 
 It fails only with `CostOverflow`, if the original order's cost doesn't fit in an Int.
+
+## A live queue
+A live queue numbers items from 0 as they arrive. An item's place is how many ran before it, and its limits always compare that with its number, however often you replan.
+
+```stet
+import shop/changeover { Cost, Item, LiveQueue }
+
+fn width_cost(from: Int, to: Int) -> Cost { (from - to).abs() }
+
+fn main() {
+  var queue = LiveQueue<Int>.new(set_up: 50)
+  for width in [10, 50, 10, 50] { queue.add(Item { kind: width, earlier: 3, later: 3 }) }
+
+  replan = queue.replan(width_cost)
+  Console.print("{replan.order} saves {replan.saving}")  // [1, 3, 0, 2] saves 120
+  if queue.run_first() is some(number) { Console.print("ran {number}") }  // ran 1
+
+  // A car arrives, and an operator departs from the plan.
+  queue.add(Item { kind: 30, earlier: 3, later: 3 })
+  queue.run(2) catch refusal { Console.print("{refusal}") }  // an earlier item of its kind is waiting
+  queue.run(4)
+  Console.print("{queue.order()}")  // [3, 0, 2]
+}
+```
+
+The waiting items always have a *standing order*, which is *allowed*: it runs them all next, each within its limits and each kind in order of arrival.
+
+| Call | What it does |
+|-|-|
+| `LiveQueue<Kind>.new(set_up = none)` | Opens an empty queue. `set_up` is the kind that the line is already set up for |
+| `add(item)` | Puts an item at the end of the standing order, and returns its number |
+| `order()`, `waiting_count()` | The standing order as numbers, and its size |
+| `replan(switch_cost, budget = 2_000)` | Replaces the standing order with the cheapest allowed one that it finds |
+| `run_first()` | Runs the first item and returns its number, or none if nothing is waiting |
+| `run(number)` | Runs that item next, or fails with a `Refusal` |
+
+**`replan`** searches as `plan` does, with the standing order as the original. It returns a `Replan`, which has a plan's fields, but whose `order` is numbers. Its `cost` includes the switch from the kind that ran last, or else from the set-up kind, so `switch_cost` may be asked about that kind too. It fails with `CostOverflow` if the standing order's cost doesn't fit in an Int. With the default budget or more, no allowed order that keeps every item within 5 places of its standing place is cheaper, and it's proven best if no waiting item was given a limit above 5.
+
+**`run`** is refused for the first of these reasons that applies. If it's accepted, the others keep their standing order if that's still allowed. Otherwise they get one that is, which may cost more, so it's worth replanning.
+
+| `Refusal` | Means |
+|-|-|
+| `not_waiting` | The item has run, or hasn't arrived |
+| `too_early` | It would run earlier than its limit allows |
+| `behind_its_kind` | An earlier item of its kind is waiting |
+| `strands_others` | The other waiting items would be left with no allowed order |
+
+A refusal from either call changes nothing.
+
+**A whole shift may cost more than the best order in hindsight, or even than the order of arrival,** since arrivals can't be foreseen. On a line that's set up for 14, running widths 20 and 10 the other way round saves 2. If another 10 arrives once they've run, the shift costs 24, where the order of arrival costs 16. In a longer shift, 480 cars with 20 widths and limits of 5, seen 30 at a time and replanned after every 5, cost 1,049. The best in hindsight is 1,018, and the order of arrival costs 3,192.
+
+**Time and memory depend on the waiting items,** and not on how many have run. `add` and `run_first` take constant time on average, and `run` looks at the items that stand ahead of the one named, or at all of them if it isn't waiting. A replan takes about as long as `plan` does for the waiting items, and frees the room that a burst of arrivals left behind.
+
+| Waiting | Kinds | Limits | Time for a replan |
+|-:|-:|-:|-:|
+| 30 | 30 | 2 | 0.01 ms |
+| 30 | 20 | 5 | 0.6 ms |
+| 30 | 20 | 10 | 0.15 s |
+| 30 | 20 | 1,000 | 0.35 s |
+| 1,000,000 | 8 | 5 | 13 s |
 
 ## How it searches
 It tries an exact search first, which may keep `budget` partial orders for each item, on average, and a thousand times that in one burst. With the default, it always finishes if no limit is above 5, however long the queue. With a short queue or few kinds it often finishes with limits of 10 or 20. Whatever the budget, it isn't tried if the items that may still be waiting or may go next at some place span more than 63 positions, as they do in a long, mixed queue with limits above 31 each way. A single item with no limit can be enough.
@@ -97,23 +157,35 @@ These queues are random, except where it says otherwise.
 - `plan` always ends, and never panics.
 - `arrange` puts each value where the order says. It doesn't panic on a plan from `plan` and a list of the right size, which is proved for a list of Texts, Int kinds and a flat cost.
 
+**Proved of a live queue,** after any mix of calls:
+- The items that have run, followed by the standing order, have every item that has arrived exactly once, within its limits and after the earlier items of its kind.
+- `add` puts the next number at the end of the standing order, `run_first` runs its first item, and an accepted `run` runs the one that's named. Nothing else adds or runs an item.
+- A replan costs no more than the order that it replaces, and leaves that alone if nothing is saved. Its order, runs, cost and saving are those of the new standing order, counting the switch from the kind that the line is on.
+- If a replan is called best, no allowed order is cheaper, and none that's as cheap moves the items fewer places in all from the standing order. With the default budget or more, that holds in any case of the allowed orders that move no item more than 5 places from it.
+- `CostOverflow` is reported exactly when the standing order's cost doesn't fit.
+- `run` is refused exactly when no allowed order starts with that item, and gives the first reason that applies. If it's accepted, the others keep their standing order whenever that's still allowed.
+- A refusal changes nothing.
+- `replan` and `run` always end, and neither they nor `run_first` ever panic.
+
 **Where the proofs stop:**
 - They're for kinds that are Ints or Texts, with any table of costs. The same code serves other kinds and cost functions, but it's only proved for those if a claim of your own relies on it. That takes about a minute the first time.
-- A `switch_cost` that panics or never ends does the same to `plan`, and a long enough queue runs out of memory. They say nothing about how long a call takes.
+- A `switch_cost` that panics or never ends does the same to `plan` and `replan`, and a long enough queue runs out of memory. They say nothing about how long a call takes. `add` would panic after 2^63 items.
 - They assume what Stet's own libraries claim.
 
-`stet add` still counts this package's panics, guards and loops, since it doesn't read claims. Within the bounds above, none of those in `plan` can stop or hang a program.
+`stet add` still counts this package's panics, guards and loops, since it doesn't read claims. Within the bounds above, none of those in `plan` or a live queue can stop or hang a program.
 
-**Also checked on every call,** whatever the kinds and costs: that the order has each item once, keeps the limits and the order of each kind, and costs no more than the original. `plan` would panic otherwise. Nothing checks at run time that an order is the best, or as cheap as the best with limits cut to 5.
+**Also checked on every call,** whatever the kinds and costs: that the order has each item once, keeps the limits and the order of each kind, and costs no more than the original. `plan` would panic otherwise. A replan makes the same checks of the waiting items. Nothing checks at run time that an order is the best, or as cheap as the best with limits cut to 5.
 
 **Only tested:**
 - That the exact search finishes within its budget when it should, so that a plan with limits of up to 5 is called best. A `plan` that called nothing best would meet the proofs.
 - How much is saved by moving items more than 5 places, or with a budget below the default, in a plan that isn't called best. That includes the comparison with sorting by hand, which test/widths.stet makes.
 - That `switch_cost` is only asked about two different kinds that are in the queue.
 - That the same call gives the same plan.
+- That a replan with no limit above 5 is called best, and that it asks `switch_cost` about no kinds but the waiting ones and the one that the line is on.
+- That a live queue's time and memory don't grow as items run. test/long_shift.stet runs a million within 200 KB.
 - That a repeating queue takes under 1 KB an item to solve exactly, and that free switches don't make the other search many times slower.
 
-The tests also compare plans with two slow models. One tries every order of a short queue, and the other solves queues of hundreds of items with few kinds and limits of up to 31.
+The tests also compare plans with two slow models. One tries every order of a short queue, and the other solves queues of hundreds of items with few kinds and limits of up to 31. shifts.tests runs any mix of a live queue's calls beside a third, which remembers the whole shift and tries every order.
 
 ## Changing it
-The rules are stated in rules.stet and in `plan`'s claims, and the lemmas are in proofs/. An importer has to prove a `proved require` again if it's on a `pub fn`, so such functions are `internal`. For the same reason the package has no `must not panic` line, which no importer whose costs might overflow could meet. test/importer.sh releases an importing program. After changing a claim, also run slow/importer_with_claim.sh, which the gate leaves out.
+The rules are stated in rules.stet and in the claims of `plan` and live.stet, and the lemmas are in proofs/. An importer has to prove a `proved require` again if it's on a `pub fn`, so such functions are `internal`. For the same reason the package has no `must not panic` line, which no importer whose costs might overflow could meet. test/importer.sh releases an importing program. After changing a claim, also run slow/importer_with_claim.sh, which the gate leaves out.

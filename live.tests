@@ -165,3 +165,12 @@ test "each refusal says why" {
     "the other waiting items would be left with no allowed order",
   ]
 }
+
+test "a shift can cost more than the order of arrival, though each replan is best" {
+  var queue = queue_with(14, [(20, 1, 1), (10, 1, 1)])
+  first = queue.replan(width_cost)
+  expect first.is_proven_best and first.saving == 2
+  expect queue.run_first() == 1 and queue.run_first() == 0
+  queue.add(Item { kind: 10, earlier: 1, later: 1 })
+  expect first.cost + queue.replan(width_cost).cost == 24
+}

@@ -1,7 +1,8 @@
 # Notes
 
 ## Open questions about the spec
-None.
+1. **Should a change of kind be refused if it would put that kind out of order?** Say that items 1 and 3 are 50s, the standing order is 1, 3, 0, 2, and item 0 becomes a 50. The ticket says that the standing order stays, but item 0 would then run after later items of its kind, against rules 9 and 10. For now such a change is refused, so that item can't be corrected while they stand that way. The other choice is to move items, which the ticket rules out, and which their limits don't always allow.
+2. **May an item take the kind of a later item that has already run?** For now it may. It counts as its new kind "from then on", so the two had different kinds when the later one ran. Refusing just these changes would mean remembering the kind of every item that has passed a waiting one, against rule 15.
 
 ## Rules that must always hold
 For `plan`:
@@ -16,13 +17,16 @@ For `plan`:
 
 For a live queue, rules 5 to 7 hold of each replan, and also:
 
-9. However I mix adding, replanning and running, no item is lost or runs twice, and each runs within its limits and after the earlier items of its kind.
+9. However I mix adding, replanning, changing kinds and running, no item is lost or runs twice, and each runs within its limits and after the earlier items of its kind, by the kinds that they have when it runs.
 10. The standing order is always allowed, without counting on items that haven't arrived.
 11. A replan never costs more than the order that it replaces, counting the switch from the kind that the line is on.
 12. With the default budget or more, no allowed order that keeps every item within 5 places of its standing place is cheaper than a replan. If no waiting item was given a limit above 5, that replan is proven best.
 13. An item that I name is refused only if no allowed order starts with it. The others keep their standing order if that's still allowed.
 14. A refusal changes nothing.
 15. Time and memory depend on the waiting items, and not on how many have run.
+16. A change of kind adds, loses, runs and moves no item, and alters no item's number or limits, and no other item's kind.
+17. Every cost, saving and run that I'm told after a change counts the item as its new kind.
+18. A change is refused only if the item isn't waiting, or if the standing order would no longer be allowed. It takes no longer than a look through the waiting items.
 
 ## Other rules
 - If nothing is saved, the order is the original one. In this rule and those below, a replan's original is the standing order.

@@ -26,6 +26,9 @@ pub type Replan<Kind> = live.Replan<Kind>
 // Why a live queue's `run` refused the item that it was given.
 pub type Refusal = live.Refusal
 
+// Why a live queue's `change_kind` left the item as it was.
+pub type ChangeRefusal = live.ChangeRefusal
+
 // A stretch of the new order that needs no switch. Its items are `order[start..end]`.
 pub data Run<Kind> { kind: Kind, start: Int, end: Int }
 

@@ -79,6 +79,13 @@ spec fn positions_in(standing: [Int], order: [Int]) -> [Int] {
   order.map(number => standing.find(number) else -1)
 }
 
+// The same items, with the same limits, but this one has another kind.
+pub spec fn with_kind<Kind>(items: [Item<Kind>], number: Int, kind: Kind) -> [Item<Kind>] {
+  require 0 <= number < items.size
+
+  items[..number] + [Item { ..items[number], kind }] + items[number + 1..]
+}
+
 // The same items have arrived, and these have run since.
 pub spec fn LiveQueue.has_run_since(self, before: LiveQueue<Kind>, numbers: [Int]) -> Bool {
   identical(@set_up, before.set_up)
@@ -108,6 +115,18 @@ pub Refusal is Shown {
       :too_early => "the item would run too early"
       :behind_its_kind => "an earlier item of its kind is waiting"
       :strands_others => "the other waiting items would be left with no allowed order"
+    }
+  }
+}
+
+// This isn't a Refusal, so that a caller of `run` needn't handle a reason that it never gives.
+pub type ChangeRefusal = not_waiting | out_of_order
+
+pub ChangeRefusal is Shown {
+  fn text(self) -> Text {
+    match self {
+      :not_waiting => "the item isn't waiting"
+      :out_of_order => "the waiting items of that kind wouldn't stand in order of arrival"
     }
   }
 }
@@ -267,6 +286,19 @@ pub fn LiveQueue.run(edit self, number: Int) fails Refusal {
 
   @rearrange(proof_only(front), order)
   _ = @run_first()
+}
+
+// Gives a waiting item another kind from now on. The standing order stays as it is, so this is
+// refused if the item stands behind a later item of that kind, or ahead of an earlier one.
+pub fn LiveQueue.change_kind(edit self, number: Int, take kind: Kind) fails ChangeRefusal {
+  at = @position_of(number) else fail :not_waiting
+  if @waiting[at].kind == kind { return }
+  for other_at, other in @waiting {
+    if (other_at < at) != (other.number < number) and other.kind == kind { fail :out_of_order }
+  }
+
+  @items = proof_only(with_kind(@items, number, kind))
+  @waiting[at].kind = kind
 }
 
 fn LiveQueue.position_of(self, number: Int) -> Int? {

@@ -174,3 +174,111 @@ test "a shift can cost more than the order of arrival, though each replan is bes
   queue.add(Item { kind: 10, earlier: 1, later: 1 })
   expect first.cost + queue.replan(width_cost).cost == 24
 }
+
+test "a replan counts a changed item as its new kind" {
+  var queue = queue_with(10, [(10, 2, 2), (50, 2, 2), (10, 2, 2)])
+  queue.change_kind(1, 10)
+  expect queue.replan(width_cost) == Replan<Int> {
+    order: [0, 1, 2],
+    runs: [Run { kind: 10, start: 0, end: 3 }],
+    cost: 0,
+    saving: 0,
+    is_proven_best: true,
+  }
+}
+
+// Items 1 and 3 are 50s, and have been planned ahead of items 0 and 2, which are 10s.
+fn replanned_queue() -> LiveQueue<Int> {
+  var queue = queue_with(50, [(10, 3, 3), (50, 3, 3), (10, 3, 3), (50, 3, 3)])
+  expect queue.replan(width_cost).order == [1, 3, 0, 2]
+  queue
+}
+
+test "a change leaves the standing order alone until the next replan" {
+  var queue = replanned_queue()
+  queue.change_kind(2, 60)
+  expect queue.order() == [1, 3, 0, 2]
+  expect queue.replan(width_cost) == Replan<Int> {
+    order: [1, 3, 2, 0],
+    runs: [
+      Run { kind: 50, start: 0, end: 2 },
+      Run { kind: 60, start: 2, end: 3 },
+      Run { kind: 10, start: 3, end: 4 },
+    ],
+    cost: 60,
+    saving: 30,
+    is_proven_best: true,
+  }
+}
+
+test "a changed item keeps the limits that it arrived with" {
+  for (later, order, cost, saving) in [(2, [1, 2, 0], 40, 40), (1, [0, 1, 2], 80, 0)] {
+    var queue = queue_with(10, [(10, 0, later), (10, 2, 2), (10, 2, 2)])
+    queue.change_kind(0, 50)
+    found = queue.replan(width_cost)
+    expect found.order == order and found.cost == cost and found.saving == saving
+    expect found.is_proven_best
+  }
+}
+
+test "an item can be changed until it runs, and the line is then on its last kind" {
+  var queue = queue_with(none, [(10, 0, 0), (30, 0, 0)])
+  queue.change_kind(0, 40)
+  queue.change_kind(0, 25)
+  queue.change_kind(1, 30)
+  expect queue.run_first() == 0
+  expect queue.change_kind(each(0, 2, -1, Int.min_value(), Int.max_value()), 30) fails :not_waiting
+  found = queue.replan(width_cost)
+  expect found.order == [1] and found.cost == 5 and found.is_proven_best
+  expect queue.add(Item { kind: 10, earlier: 0, later: 0 }) == 2
+}
+
+test "a named item no longer waits for one that has left its kind" {
+  var queue = queue_with(none, [(10, 3, 3), (10, 3, 3)])
+  expect queue.run(1) fails :behind_its_kind
+  queue.change_kind(0, 20)
+  queue.run(1)
+  found = queue.replan(width_cost)
+  expect found.order == [0] and found.cost == 10 and found.is_proven_best
+}
+
+test "a named item waits for one that has joined its kind" {
+  var queue = queue_with(none, [(20, 3, 3), (10, 3, 3)])
+  queue.change_kind(0, 10)
+  expect queue.run(1) fails :behind_its_kind
+}
+
+test "a change can make a replan's cost fit" {
+  var queue = queue_with('A', [('B', 0, 0), ('C', 0, 0)])
+  expect queue.replan(dear_from_a_to_b) fails CostOverflow {}
+  queue.change_kind(0, 'C')
+  found = queue.replan(dear_from_a_to_b)
+  expect found.order == [0, 1] and found.runs == [Run<Int> { kind: 'C', start: 0, end: 2 }]
+  expect found.cost == 1 and found.is_proven_best
+}
+
+test "a change that would put a kind out of order is refused, and changes nothing" {
+  var queue = replanned_queue()
+  before = queue.replan(width_cost)
+
+  // The first two stand behind a later 50, and the others ahead of an earlier 10.
+  (number, kind) = each((0, 50), (2, 50), (1, 10), (3, 10))
+  expect queue.change_kind(number, kind) fails :out_of_order
+  expect queue.order() == [1, 3, 0, 2] and queue.replan(width_cost) == before
+}
+
+test "an item may take the kind of a later one that has already run" {
+  var queue = replanned_queue()
+  expect queue.run_first() == 1 and queue.run_first() == 3
+  queue.change_kind(0, 50)
+  found = queue.replan(width_cost)
+  expect found.order == [0, 2] and found.cost == 40 and found.runs[0].kind == 50
+  queue.run(0)
+}
+
+test "each refused change says why" {
+  expect ChangeRefusal.all.map(refusal => "{refusal}") == [
+    "the item isn't waiting",
+    "the waiting items of that kind wouldn't stand in order of arrival",
+  ]
+}

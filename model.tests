@@ -70,7 +70,8 @@ pub fn distance_of(order: [Int]) -> Int {
 
 pub fn allowed_orders(items: [Item<Int>]) -> List<List<Int>> { allowed_orders_from(items, []) }
 
-// The allowed orders that begin with `start`.
+// The allowed orders that begin with `start`. Those items have run, so their kinds no longer
+// matter.
 pub fn allowed_orders_from(items: [Item<Int>], start: [Int]) -> List<List<Int>> {
   var orders: List<List<Int>> = [copy start]
   for place in start.size..items.size {
@@ -81,7 +82,8 @@ pub fn allowed_orders_from(items: [Item<Int>], start: [Int]) -> List<List<Int>> 
           continue
         }
 
-        if order.any(other => other > index and items[other].kind == item.kind) { continue }
+        planned = order[start.size..]
+        if planned.any(other => other > index and items[other].kind == item.kind) { continue }
         longer.push(order + [index])
       }
     }

@@ -1,7 +1,7 @@
 // Runs whole shifts through a live queue, beside a slow model that's written from the rules alone.
 
 import random
-import ./changeover { Cost, Item, LiveQueue, Refusal, default_budget }
+import ./changeover { ChangeRefusal, Cost, Item, LiveQueue, Refusal, default_budget }
 import ./model { Color, Limit, mixed_items, random_items, uneven_cost }
 import ./rules { is_allowed }
 
@@ -32,6 +32,15 @@ fn Shift.refusal(self, number: Int) -> Refusal? {
   }
 
   if @allowed_orders().any(order => order[0] == number) { none } else { :strands_others }
+}
+
+// However it was chosen, an item runs after the earlier ones that have its kind at the time.
+fn Shift.run(edit self, number: Int) {
+  for earlier, other in @items[..number] {
+    expect other.kind != @items[number].kind or @ran.has(earlier)
+  }
+
+  @ran.push(number)
 }
 
 // Where each item of `order` was in the standing order.
@@ -76,16 +85,40 @@ fn check_run(edit queue: LiveQueue<Int>, edit shift: Shift, number: Int) {
   }
 
   expect expected is none
-  shift.ran.push(number)
+  shift.run(number)
   others = standing.filter(other => other != number)
   if shift.allowed_orders().has(others) { expect queue.order() == others }
+}
+
+fn check_change(edit queue: LiveQueue<Int>, edit shift: Shift, number: Int, kind: Int) {
+  standing = queue.order()
+  var changed = copy shift, expected: ChangeRefusal? = :not_waiting
+  if 0 <= number < shift.items.size and not shift.ran.has(number) {
+    changed.items[number].kind = kind
+    expected = if changed.allowed_orders().has(standing) { none } else { :out_of_order }
+  }
+
+  queue.change_kind(number, kind) catch refusal {
+    expect expected == refusal and queue.order() == standing
+    return
+  }
+
+  expect expected is none and queue.order() == standing
+  shift = changed
 }
 
 // The model tries every order, so it can't have many items waiting.
 const max_waiting = 6
 
-// `name` counts back from a number that's too large, so it also picks some that aren't waiting.
-type Step = add(Color, Limit, Limit) | replan | replan_roughly | run_first | name(Limit)
+// `name` and `change` count back from a number that's too large, so they also pick some that aren't
+// waiting.
+type Step =
+  | add(Color, Limit, Limit)
+  | replan
+  | replan_roughly
+  | run_first
+  | name(Limit)
+  | change(Limit, Color)
 
 fn check_steps(set_up: Int?, costs: [u8; 16], steps: [Step]) {
   var queue = LiveQueue<Int>.new(set_up), shift = Shift { set_up }
@@ -93,7 +126,7 @@ fn check_steps(set_up: Int?, costs: [u8; 16], steps: [Step]) {
     if step is :run_first or (step is :add(_, _, _) and queue.waiting_count() == max_waiting) {
       first = queue.order().first()
       expect queue.run_first() == first
-      if first is some(number) { shift.ran.push(number) }
+      if first is some(number) { shift.run(number) }
     }
 
     match step {
@@ -107,6 +140,7 @@ fn check_steps(set_up: Int?, costs: [u8; 16], steps: [Step]) {
       :replan_roughly => check_replan(edit queue, shift, (a, b) => costs[a * 4 + b], 0)
       :run_first => {}
       :name(back) => check_run(edit queue, edit shift, shift.items.size - back)
+      :change(back, kind) => check_change(edit queue, edit shift, shift.items.size - back, kind)
     }
 
     expect shift.allowed_orders().has(queue.order())
@@ -129,6 +163,19 @@ test "so does a long, busy shift with tight limits" (seed: u32, costs: [u8; 16])
     0..=3 => :add(rng.below(4), rng.below(6), rng.below(5))
     4 => :replan
     else => :name(rng.below(9))
+  })
+
+  check_steps(none, costs, steps)
+}
+
+// A change is only hard once replans and named items have taken the queue out of arrival order.
+test "so does a long shift with many changes of kind" (seed: u32, costs: [u8; 16]) {
+  var rng = random.new(Int(seed))
+  steps = List<Step>.filled_by(100, _ => match rng.below(10) {
+    0..=2 => :add(rng.below(4), rng.below(6), rng.below(6))
+    3..=4 => :replan
+    5 => :name(rng.below(9))
+    else => :change(rng.below(9), rng.below(4))
   })
 
   check_steps(none, costs, steps)

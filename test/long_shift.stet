@@ -69,9 +69,66 @@ fn is_backlog_run_in(time: Duration) -> Bool {
   }
 }
 
+// Returns whether items that are given their widths by a change run in the same order as those that
+// arrive with them.
+fn run_changed_shift(size: Size) -> Bool {
+  var changed = LiveQueue<Width>.new(), plain = LiveQueue<Width>.new(), arrivals = 0
+  for place in 0..size {
+    if place % 10 == 0 {
+      while plain.waiting_count() < 30 and arrivals < size {
+        width = 37 * arrivals % 1_000_003
+        plain.add(Item { kind: width, earlier: limit, later: limit })
+        number = changed.add(Item { kind: 0, earlier: limit, later: limit })
+        changed.change_kind(number, width)
+        arrivals += 1
+      }
+
+      found = changed.replan(width_cost)
+      if not found.is_proven_best or found != plain.replan(width_cost) { return false }
+    }
+
+    number = changed.run_first() else return false
+    if plain.run_first() != number { return false }
+  }
+
+  changed.run_first() is none
+}
+
+// One item waits while a million kinds pass it, and none of them may be remembered for its sake.
+fn change_overtaken_item() -> Bool {
+  var queue = LiveQueue<Width>.new()
+  queue.add(Item { kind: 0, earlier: 0, later: Int.max_value() })
+  for kind in 1..=1_000_000 { queue.run(queue.add(Item { kind, earlier: 1, later: 0 })) }
+  queue.change_kind(0, 1)
+  queue.order() == [0]
+}
+
+fn do_changes_fit_in_memory() -> Bool {
+  tasks.isolated(limits: tasks.Limits { memory: max_bytes }, () => {
+    run_changed_shift(10_000) and run_changed_shift(1_000_000) and change_overtaken_item()
+  }) catch e {
+    Log.line("stopped: {e}")
+    false
+  }
+}
+
+// A change only looks through the waiting items, so a few are quick even if a million wait.
+fn is_backlog_changed_in(time: Duration) -> Bool {
+  tasks.isolated(limits: tasks.Limits { cpu: :total(time) }, () => {
+    var queue = LiveQueue<Width>.new()
+    for _ in 0..1_000_000 { queue.add(Item { kind: 0, earlier: limit, later: limit }) }
+    for number in 0..1_000_000 by 50_000 { queue.change_kind(number, 1) }
+    queue.waiting_count() == 1_000_000
+  }) catch e {
+    Log.line("stopped: {e}")
+    false
+  }
+}
+
 fn main() -> u8 {
   short = time_of_shifts(100, 10_000) else return 1
   long = time_of_shifts(1, 1_000_000) else return 1
   Console.print("100 shifts of 10,000 items took {short}, and one of a million took {long}")
-  if long <= short * max_slowdown and is_backlog_run_in(short) { 0 } else { 1 }
+  if long > short * max_slowdown or not is_backlog_run_in(short) { return 1 }
+  if do_changes_fit_in_memory() and is_backlog_changed_in(short) { 0 } else { 1 }
 }

@@ -16,12 +16,16 @@ pub type LiveQueue<Kind: Key + Copy> {
   arrivals: Int,
   current_kind: Kind?,  // The kind that ran last, or else the one that was set up.
   // The claims are about the whole shift, which the code doesn't store: every item that has
-  // arrived, and the numbers of those that have run, in the order that they did.
+  // arrived, with its latest kind, and the numbers of those that have run, in the order that they
+  // did.
   pub readonly set_up: ProofOnly<Kind?>,
   pub readonly items: ProofOnly<List<Item<Kind>>>,
   pub readonly ran: ProofOnly<List<Int>>,
+  // For each item, how many had run when its kind was last changed, or 0 if it never was.
+  pub readonly kind_since: ProofOnly<List<Int>>,
 }
   claim @allows(@standing())
+  claim ran_in_turn(@items, @kind_since, @ran)
   claim @arrivals == @items.size and are_entries_of(@waiting.items(), @items)
   claim if @ran.last() is some(number) {
     @items.get(number) is some(item) and @current_kind is some(kind) and identical(kind, item.kind)
@@ -31,9 +35,27 @@ pub type LiveQueue<Kind: Key + Copy> {
 
 pub spec fn LiveQueue.standing(self) -> [Int] { numbers_of(@waiting.items()) }
 
-// If the waiting items ran in this order, every item so far would have run once, within its limits
-// and after the earlier items of its kind.
-pub spec fn LiveQueue.allows(self, order: [Int]) -> Bool { keeps_rules(@items, @ran + order) }
+// If the waiting items ran in this order, every item so far would have run once and within its
+// limits, and the waiting items of each kind would run in order of arrival.
+pub spec fn LiveQueue.allows(self, order: [Int]) -> Bool { can_follow(@items, @ran, order) }
+
+spec fn can_follow<Kind: Equal>(items: [Item<Kind>], ran: [Int], order: [Int]) -> Bool {
+  rules.has_each_item_once(ran + order, items.size)
+    and rules.keeps_limits(items, ran + order)
+    and rules.keeps_kinds_in_order(items, order)
+}
+
+// Each item that has run came after the earlier items of its kind, apart from any that were only
+// given that kind afterwards.
+spec fn ran_in_turn<Kind: Equal>(items: [Item<Kind>], kind_since: [Int], ran: [Int]) -> Bool {
+  kind_since.size == items.size and every place, number in ran {
+    0 <= number < items.size and every earlier in 0..number {
+      if items[earlier].kind == items[number].kind and kind_since[earlier] <= place {
+        ran[..place].has(earlier)
+      }
+    }
+  }
+}
 
 pub spec fn LiveQueue.is_waiting(self, number: Int) -> Bool {
   0 <= number < @items.size and not @ran.has(number)
@@ -90,6 +112,7 @@ pub spec fn with_kind<Kind>(items: [Item<Kind>], number: Int, kind: Kind) -> [It
 pub spec fn LiveQueue.has_run_since(self, before: LiveQueue<Kind>, numbers: [Int]) -> Bool {
   identical(@set_up, before.set_up)
     and identical(@items, before.items)
+    and @kind_since == before.kind_since
     and @ran == before.ran + numbers
 }
 
@@ -142,6 +165,7 @@ pub fn LiveQueue.new(take set_up: Kind? = none) -> LiveQueue<Kind> {
     current_kind: set_up,
     items: proof_only([]),
     ran: proof_only([]),
+    kind_since: proof_only([]),
   }
 }
 
@@ -150,10 +174,12 @@ pub fn LiveQueue.add(edit self, take item: Item<Kind>) -> ignorable Int {
   claim identical(@items, old @items + [item]) and result == old @items.size
   claim @standing() == (old self).standing() + [result]
   claim @ran == old @ran and identical(@set_up, old @set_up)
+  claim @kind_since == old @kind_since + [0]
 
   spec line = @ran + @standing()
   number = @arrivals
   @items = proof_only(@items + [item])
+  @kind_since = proof_only(@kind_since + [0])
   @arrivals += 1
 
   // Places are Ints that start at 0, so these bounds rule out none that the limits allow.
@@ -235,6 +261,7 @@ pub fn LiveQueue.run_first(edit self) -> Int? {
     @has_run_since(old self, [])
   }
 
+  proof only_entries_wait(@items, @ran, @waiting.items())
   entry = try @waiting.pop_front()
   @ran = proof_only(@ran + [entry.number])
   prove @ran + @standing() == old @ran + standing
@@ -291,6 +318,26 @@ pub fn LiveQueue.run(edit self, number: Int) fails Refusal {
 // Gives a waiting item another kind from now on. The standing order stays as it is, so this is
 // refused if the item stands behind a later item of that kind, or ahead of an earlier one.
 pub fn LiveQueue.change_kind(edit self, number: Int, take kind: Kind) fails ChangeRefusal {
+  spec before = old self
+  spec is_waiting = before.is_waiting(number)
+
+  claim never panics
+  claim terminates
+  claim (fails :not_waiting) == not is_waiting
+  claim (fails :out_of_order)
+    == (is_waiting
+      and not can_follow(with_kind(before.items, number, kind), before.ran, before.standing()))
+  claim @standing() == before.standing()
+    and @ran == before.ran
+    and identical(@set_up, before.set_up)
+  claim if fails or before.items[number].kind == kind {
+    identical(self, before)
+  } else {
+    identical(@items, with_kind(before.items, number, kind))
+      and @kind_since == before.kind_since[..number] + [@ran.size] + before.kind_since[number + 1..]
+  }
+
+  proof only_entries_wait(@items, @ran, @waiting.items())
   at = @position_of(number) else fail :not_waiting
   if @waiting[at].kind == kind { return }
   for other_at, other in @waiting {
@@ -298,6 +345,7 @@ pub fn LiveQueue.change_kind(edit self, number: Int, take kind: Kind) fails Chan
   }
 
   @items = proof_only(with_kind(@items, number, kind))
+  @kind_since = proof_only(@kind_since[..number] + [@ran.size] + @kind_since[number + 1..])
   @waiting[at].kind = kind
 }
 

@@ -56,6 +56,7 @@ pub fn add_and_run_texts(set_up: Text?, item: Item<Text>, number: Int) -> (List<
 fn add_and_run<Kind: Key + Copy>(set_up: Kind?, item: Item<Kind>, number: Int) -> (List<Int>, Int) {
   var queue = LiveQueue<Kind>.new(set_up)
   queue.add(item)
+  queue.change_kind(number, item.kind)
   queue.run(number)
   (queue.order(), queue.waiting_count())
 }

@@ -18,7 +18,7 @@ spec fn are_entries_of<Kind>(entries: [Entry<Kind>], items: [Item<Kind>]) -> Boo
 spec fn is_shift<Kind: Equal>(items: [Item<Kind>], ran: [Int], entries: [Entry<Kind>]) -> Bool {
   items.size <= Int.max_value()
     and are_entries_of(entries, items)
-    and keeps_rules(items, ran + numbers_of(entries))
+    and can_follow(items, ran, numbers_of(entries))
 }
 
 spec fn is_front<Kind>(front: [Item<Kind>], entries: [Entry<Kind>], next_place: Int) -> Bool {
@@ -97,7 +97,7 @@ proof fn positions_keep_rules<Kind: Equal>(
 ) {
   spec positions = positions_in(numbers_of(entries), order)
 
-  require is_shift(items, ran, entries), keeps_rules(items, ran + order)
+  require is_shift(items, ran, entries), can_follow(items, ran, order)
   require is_front(front, entries, ran.size), front.size == entries.size
 
   claim keeps_rules(front, positions)
@@ -124,7 +124,7 @@ proof fn allowed_start_has_room<Kind: Equal>(
   all: [Item<Kind>],
   order: [Int],
 ) {
-  require is_shift(items, ran, entries), keeps_rules(items, ran + order)
+  require is_shift(items, ran, entries), can_follow(items, ran, order)
   require is_front(front, entries, ran.size), front.size > 0
   require is_front(all, entries, ran.size), all.size == entries.size
   require order.first() == entries[front.size - 1].number
@@ -145,9 +145,9 @@ proof fn all_can_wait<Kind: Equal>(
   entries: [Entry<Kind>],
   at: Int,
 ) {
-  spec line = ran + ([entries[at].number] + numbers_of(entries).without(at))
+  spec order = [entries[at].number] + numbers_of(entries).without(at)
 
-  require is_shift(items, ran, entries), 0 <= at < entries.size, keeps_rules(items, line)
+  require is_shift(items, ran, entries), 0 <= at < entries.size, can_follow(items, ran, order)
 
   claim every ahead in 0..at { entries[ahead].latest > ran.size + ahead }
 }

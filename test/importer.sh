@@ -33,10 +33,13 @@ fn main() {
   replan = queue.replan(purge_seconds)
   queue.run(0)
   queue.run(3) catch refusal { Console.print("{replan.order}, then {queue.order()}: {refusal}") }
+  queue.change_kind(3, Paint { name: "blue", shade: 9 })
+  queue.change_kind(2, items[1].kind) catch refusal { Console.print("{refusal}") }
 }
 END
 printf '%s\n' "${1:-}" >> src/main.stet
 
 stet release
 test "$(out/main 1 2 1 2)" = "[1, 1, 2, 2] saves 14
-[0, 2, 1, 3], then [2, 1, 3]: the item would run too early"
+[0, 2, 1, 3], then [2, 1, 3]: the item would run too early
+the waiting items of that kind wouldn't stand in order of arrival"

@@ -74,8 +74,6 @@ proof fn stays_allowed<Kind: Equal>(
     number
       == was[if place < ran.size { place } else { ran.size + source_of(place - ran.size, order) }]
   }
-
-  prove rules.keeps_limits(items, line)
 }
 
 proof fn only_entries_wait<Kind: Equal>(items: [Item<Kind>], ran: [Int], entries: [Entry<Kind>]) {

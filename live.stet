@@ -338,11 +338,26 @@ pub fn LiveQueue.change_kind(edit self, number: Int, take kind: Kind) fails Chan
   }
 
   proof only_entries_wait(@items, @ran, @waiting.items())
-  at = @position_of(number) else fail :not_waiting
-  if @waiting[at].kind == kind { return }
-  for other_at, other in @waiting {
-    if (other_at < at) != (other.number < number) and other.kind == kind { fail :out_of_order }
+  var found: Int? = none, is_out_of_order = false
+  for at, entry in @waiting {
+    invariant found == @standing()[..at].find(number)
+    invariant is_out_of_order == any other in 0..at {
+      @waiting[other].kind == kind
+        and @waiting[other].number != number
+        and (other < (found else at)) == (@waiting[other].number > number)
+    }
+
+    if entry.number == number {
+      found = at
+    } else {
+      is_ahead = found is none
+      if is_ahead == (entry.number > number) and entry.kind == kind { is_out_of_order = true }
+    }
   }
+
+  at = found else fail :not_waiting
+  if @waiting[at].kind == kind { return }
+  if is_out_of_order { fail :out_of_order }
 
   @items = proof_only(with_kind(@items, number, kind))
   @kind_since = proof_only(@kind_since[..number] + [@ran.size] + @kind_since[number + 1..])

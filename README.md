@@ -60,6 +60,10 @@ fn main() {
   queue.run(2) catch refusal { Console.print("{refusal}") }  // an earlier item of its kind is waiting
   queue.run(4)
   Console.print("{queue.order()}")  // [3, 0, 2]
+
+  // A customer changes their mind.
+  queue.change_kind(2, 60)
+  Console.print("{queue.replan(width_cost).order}")  // [0, 3, 2]
 }
 ```
 
@@ -73,6 +77,7 @@ The waiting items always have a *standing order*, which is *allowed*: it runs th
 | `replan(switch_cost, budget = 2_000)` | Replaces the standing order with the cheapest allowed one that it finds |
 | `run_first()` | Runs the first item and returns its number, or none if nothing is waiting |
 | `run(number)` | Runs that item next, or fails with a `Refusal` |
+| `change_kind(number, kind)` | Gives a waiting item another kind, or fails with a `ChangeRefusal` |
 
 **`replan`** searches as `plan` does, with the standing order as the original. It returns a `Replan`, which has a plan's fields, but whose `order` is numbers. Its `cost` includes the switch from the kind that ran last, or else from the set-up kind, so `switch_cost` may be asked about that kind too. It fails with `CostOverflow` if the standing order's cost doesn't fit in an Int. With the default budget or more, no allowed order that keeps every item within 5 places of its standing place is cheaper, and it's proven best if no waiting item was given a limit above 5.
 
@@ -85,11 +90,18 @@ The waiting items always have a *standing order*, which is *allowed*: it runs th
 | `behind_its_kind` | An earlier item of its kind is waiting |
 | `strands_others` | The other waiting items would be left with no allowed order |
 
-A refusal from either call changes nothing.
+**`change_kind`** leaves the item its number and limits, and leaves the standing order as it is, so replan when you want to. From then on the item counts as its new kind. Items that have already run make no difference, even if a later one had that kind. Giving an item the kind that it has changes nothing.
+
+| `ChangeRefusal` | Means |
+|-|-|
+| `not_waiting` | The item has run, or hasn't arrived |
+| `out_of_order` | It stands behind a later item of that kind, or ahead of an earlier one, so the standing order wouldn't be allowed. That only happens once a replan or `run` has taken items out of their order of arrival |
+
+A refusal from any of these calls changes nothing.
 
 **A whole shift may cost more than the best order in hindsight, or even than the order of arrival,** since arrivals can't be foreseen. On a line that's set up for 14, running widths 20 and 10 the other way round saves 2. If another 10 arrives once they've run, the shift costs 24, where the order of arrival costs 16. In a longer shift, 480 cars with 20 widths and limits of 5, seen 30 at a time and replanned after every 5, cost 1,049. The best in hindsight is 1,018, and the order of arrival costs 3,192.
 
-**Time and memory depend on the waiting items,** and not on how many have run. `add` and `run_first` take constant time on average, and `run` looks at the items that stand ahead of the one named, or at all of them if it isn't waiting. A replan takes about as long as `plan` does for the waiting items, and frees the room that a burst of arrivals left behind.
+**Time and memory depend on the waiting items,** and not on how many have run. `add` and `run_first` take constant time on average, and `run` looks at the items that stand ahead of the one named, or at all of them if it isn't waiting. `change_kind` looks through them once, which takes about 5 ms for a million. A replan takes about as long as `plan` does for the waiting items, and frees the room that a burst of arrivals left behind.
 
 | Waiting | Kinds | Limits | Time for a replan |
 |-:|-:|-:|-:|
@@ -158,14 +170,15 @@ These queues are random, except where it says otherwise.
 - `arrange` puts each value where the order says. It doesn't panic on a plan from `plan` and a list of the right size, which is proved for a list of Texts, Int kinds and a flat cost.
 
 **Proved of a live queue,** after any mix of calls:
-- The items that have run, followed by the standing order, have every item that has arrived exactly once, within its limits and after the earlier items of its kind.
+- The items that have run, followed by the standing order, have every item that has arrived exactly once, within its limits and after the earlier items of its kind. An earlier item doesn't count if it was only given that kind after the later one ran.
 - `add` puts the next number at the end of the standing order, `run_first` runs its first item, and an accepted `run` runs the one that's named. Nothing else adds or runs an item.
 - A replan costs no more than the order that it replaces, and leaves that alone if nothing is saved. Its order, runs, cost and saving are those of the new standing order, counting the switch from the kind that the line is on.
 - If a replan is called best, no allowed order is cheaper, and none that's as cheap moves the items fewer places in all from the standing order. With the default budget or more, that holds in any case of the allowed orders that move no item more than 5 places from it.
 - `CostOverflow` is reported exactly when the standing order's cost doesn't fit.
 - `run` is refused exactly when no allowed order starts with that item, and gives the first reason that applies. If it's accepted, the others keep their standing order whenever that's still allowed.
+- `change_kind` is refused exactly when the item isn't waiting or the standing order would no longer be allowed, and says which. Otherwise it changes that item's kind and nothing else, and all that's said here of kinds, costs and runs is then of the new kind.
 - A refusal changes nothing.
-- `replan` and `run` always end, and neither they nor `run_first` ever panic.
+- `replan`, `run` and `change_kind` always end, and neither they nor `run_first` ever panic.
 
 **Where the proofs stop:**
 - They're for kinds that are Ints or Texts, with any table of costs. The same code serves other kinds and cost functions, but it's only proved for those if a claim of your own relies on it. That takes about a minute the first time.
@@ -182,7 +195,7 @@ These queues are random, except where it says otherwise.
 - That `switch_cost` is only asked about two different kinds that are in the queue.
 - That the same call gives the same plan.
 - That a replan with no limit above 5 is called best, and that it asks `switch_cost` about no kinds but the waiting ones and the one that the line is on.
-- That a live queue's time and memory don't grow as items run. test/long_shift.stet runs a million within 200 KB.
+- That a live queue's time and memory don't grow as items run. test/long_shift.stet runs a million within 200 KB, with and without changes of kind, and times changes in a long backlog.
 - That a repeating queue takes under 1 KB an item to solve exactly, and that free switches don't make the other search many times slower.
 
 The tests also compare plans with two slow models. One tries every order of a short queue, and the other solves queues of hundreds of items with few kinds and limits of up to 31. shifts.tests runs any mix of a live queue's calls beside a third, which remembers the whole shift and tries every order.

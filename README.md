@@ -159,35 +159,40 @@ These queues are random, except where it says otherwise.
 | 1,000,000 | 630,000 | none | no | 125 s | 300 MB |
 
 ## What's proved, checked and tested
-**Proved,** for every queue, limit and budget:
-- Every item comes back exactly once, none moves beyond its limits, and items of one kind keep their order. This is proved of the searches themselves, and doesn't rest on a check of their answer.
+Below, an order is *allowed* if it keeps your limits and the order of each kind. One order *beats* another if it's cheaper, or if it costs the same and moves the items fewer places in all. For a replan, moves are counted from the standing order that it replaces.
+
+**Proved of `plan`,** for every queue, limit and budget:
+- Every item comes back exactly once, none moves beyond its limits, and items of one kind keep their order.
 - The order costs no more than the original. If nothing is saved, it is the original.
-- An order is called best only if a finished exact search returned it. Then no order that your limits allow is cheaper by your costs, and none that's as cheap moves the items fewer places in all.
-- With the default budget or more, no order that keeps your limits and moves no item more than 5 places is cheaper than the plan, and none that's as cheap moves the items fewer places in all.
+- An order is called best only if a finished exact search returned it. Then no allowed order beats it.
+- With the default budget or more, no allowed order that moves each item at most 5 places beats the plan.
 - The runs, the cost and the saving are those of the order that's returned.
 - `CostOverflow` is reported exactly when the original cost doesn't fit.
 - `plan` always ends, and never panics.
-- `arrange` puts each value where the order says. It doesn't panic on a plan from `plan` and a list of the right size, which is proved for a list of Texts, Int kinds and a flat cost.
+- `arrange` puts each value where the order says. Given a plan from `plan` and a list of the right size, it doesn't panic.
 
 **Proved of a live queue,** after any mix of calls:
-- The items that have run, followed by the standing order, have every item that has arrived exactly once, within its limits and after the earlier items of its kind. An earlier item doesn't count if it was only given that kind after the later one ran.
+- No item is lost or runs twice, each runs within its limits, and the standing order is always allowed.
+- No item runs while an earlier one of its kind is waiting. But a waiting item may be changed to the kind of a later one that has already run, so a change can put a kind out of order over the whole shift.
 - `add` puts the next number at the end of the standing order, `run_first` runs its first item, and an accepted `run` runs the one that's named. Nothing else adds or runs an item.
 - A replan costs no more than the order that it replaces, and leaves that alone if nothing is saved. Its order, runs, cost and saving are those of the new standing order, counting the switch from the kind that the line is on.
-- If a replan is called best, no allowed order is cheaper, and none that's as cheap moves the items fewer places in all from the standing order. With the default budget or more, that holds in any case of the allowed orders that move no item more than 5 places from it.
+- If a replan is called best, no allowed order beats it.
+- With the default budget or more, no allowed order that moves each item at most 5 places beats a replan, even one that isn't called best.
 - `CostOverflow` is reported exactly when the standing order's cost doesn't fit.
 - `run` is refused exactly when no allowed order starts with that item, and gives the first reason that applies. If it's accepted, the others keep their standing order whenever that's still allowed.
-- `change_kind` is refused exactly when the item isn't waiting or the standing order would no longer be allowed, and says which. Otherwise it changes that item's kind and nothing else, and all that's said here of kinds, costs and runs is then of the new kind.
+- `change_kind` is refused exactly when the item isn't waiting or the standing order would no longer be allowed, and says which. Otherwise it changes that item's kind and nothing else, and later calls count the item as its new kind.
 - A refusal changes nothing.
 - `replan`, `run` and `change_kind` always end, and neither they nor `run_first` ever panic.
 
 **Where the proofs stop:**
-- They're for kinds that are Ints or Texts, with any table of costs. The same code serves other kinds and cost functions, but it's only proved for those if a claim of your own relies on it. That takes about a minute the first time.
-- A `switch_cost` that panics or never ends does the same to `plan` and `replan`, and a long enough queue runs out of memory. They say nothing about how long a call takes. `add` would panic after 2^63 items.
+- They cover kinds that are Ints or Texts, with any table of costs. `arrange` is covered for a list of Texts, with Int kinds and a flat cost. The same code serves other types and cost functions, but is only proved for yours if a claim of your own relies on it. That proof takes about a minute the first time.
+- They say nothing about time or memory. A long queue can run out of memory, and so can a short one with a large `budget`: 60 different kinds with no limits take 2 GB with a budget of 20,000.
+- A `switch_cost` that panics or never ends does the same to `plan` and `replan`. `add` would panic after 2^63 items.
 - They assume what Stet's own libraries claim.
 
 `stet add` still counts this package's panics, guards and loops, since it doesn't read claims. Within the bounds above, none of those in `plan` or a live queue can stop or hang a program.
 
-**Also checked on every call,** whatever the kinds and costs: that the order has each item once, keeps the limits and the order of each kind, and costs no more than the original. `plan` would panic otherwise. A replan makes the same checks of the waiting items. Nothing checks at run time that an order is the best, or as cheap as the best with limits cut to 5.
+**Also checked on every call of `plan` or `replan`,** whatever the kinds and costs: that the order has each item once, keeps the limits and the order of each kind, and costs no more than the one that it replaces. The call would panic otherwise. The proofs above don't rest on these checks. Nothing checks at run time that an order is the best, or as cheap as the best with limits cut to 5.
 
 **Only tested:**
 - That the exact search finishes within its budget when it should, so that a plan with limits of up to 5 is called best. A `plan` that called nothing best would meet the proofs.
@@ -196,7 +201,8 @@ These queues are random, except where it says otherwise.
 - That the same call gives the same plan.
 - That a replan with no limit above 5 is called best, and that it asks `switch_cost` about no kinds but the waiting ones and the one that the line is on.
 - That a live queue's time and memory don't grow as items run. test/long_shift.stet runs a million within 200 KB, with and without changes of kind, and times changes in a long backlog.
-- That a repeating queue takes under 1 KB an item to solve exactly, and that free switches don't make the other search many times slower.
+- That a repeating queue takes under 1 KB an item to solve exactly. The test has at most 12 kinds, and REVIEWS.md gives a queue with 37 that takes 2 KB.
+- That free switches don't make the other search many times slower.
 
 The tests also compare plans with two slow models. One tries every order of a short queue, and the other solves queues of hundreds of items with few kinds and limits of up to 31. shifts.tests runs any mix of a live queue's calls beside a third, which remembers the whole shift and tries every order.
 

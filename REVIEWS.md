@@ -37,3 +37,43 @@ README.md or NOTES.md names each of these gaps, and each could hurt a user. The 
 4. **After a change, a kind's items may not have run in their order of arrival** (question 2 in NOTES.md). Add (10, 1, 1) and (50, 1, 1), run item 1, and change item 0 to 50. That's accepted, so the 50s run as 1, 0.
 
 The owner has already settled two more, which behave as described. A queue whose original cost doesn't fit is refused, though another order is cheap. And looser limits can cost more: 1,000 items of 3 kinds in rotation take 33 switches with limits of 31, and 40 with limits of 32. That's 21% more, where the README's example is 9%.
+
+## 2027-01-09, of commit c683244
+I looked where the review above didn't. I found one bug, in time, and no wrong order, cost or claim to be best. Items are written as above, and numbered from 0.
+
+### What I tried
+All of it was from programs that import the package.
+- 1,020 queues of 70 to 300 items and 2 to 5 kinds, against an exact model of my own. They had limits on one side only, rush orders, mixed limits, and switches that are free, one-way or all but forbidden. Of the 647 plans that weren't called best, 643 made at least 90% of the best saving, and the worst made two thirds, as README.md says.
+- 300 shapes of queue, each at 10,000 and 80,000 items. None took over 7 s or 260 MB.
+- Times with one thing changed: the number of kinds, kinds that differ only in their high bits, a wide stretch in a tight queue, and a named item that jumps a million others.
+- The same 150 drawn plans and shifts in a native, a JavaScript and a Wasm build. Their answers were identical.
+- Eight tasks that share a live queue through `shared_state`, with a `switch_cost` that sometimes panics. All 4,000 items ran once, within their limits.
+- A million items with Text kinds, among as many refused calls, which stayed within 200 KB. Also borrowed kinds, and replanning a copy of a queue.
+- Replanning twice, and replanning between batches of arrivals.
+
+### Bug
+**1. With more than 256 kinds, a plan can take minutes where seconds would do.**
+- Input: K color names in a list, from "RAL 1000" up. A switch costs the distance between the two names in that list, and `switch_cost` looks each up with `names.find`. There are 100,000 items, and item i is (name number i³ mod 10,007 mod K, 5, 5).
+- Right answer: seconds, and about as many for 257 kinds as for 256. README.md gives 55 s for ten times as many items with 630,000 kinds, and no page mentions 256. The last column shows the same plan's time if the caller first puts every pair's cost in a Map, counting the time to fill it.
+- What it did: each plan is proven best, but one more kind makes it 18 times slower. Even with just 2,000 items, `switch_cost` is called 69,000 times for K = 256, and 6.1 million times for K = 257, which has only 66,000 pairs. NOTES.md says that a pair may be asked about "more than once", but not that the time hangs on it.
+
+  | K | Time | With the caller's own Map |
+  |-:|-:|-:|
+  | 256 | 4 s | |
+  | 257 | 72 s | 9 s |
+  | 1,000 | 245 s | 11 s |
+
+### For the owner to decide
+README.md says that tight limits cut the sorted blocks short, and that too wide a span rules out the exact search. It doesn't say that a replan can bring either about.
+
+1. **With wide limits, replanning as items arrive can leave a dearer order than replanning once.** Add 1,000 items, where item i is (i³ mod 1,009 mod K, L, L), and run none. The same orders are then allowed however often you replan, so unforeseen arrivals don't explain this. One more replan didn't improve any of these.
+
+   | K | L | One replan at the end | Also replanned after every | Then costs |
+   |-:|-:|-:|-:|-:|
+   | 100 | 200 | 495 | 50 | 893 |
+   | 100 | 250 | 396 | 300 | 692 |
+   | 4 | 17 | 119, proven best | 500 | 129, not proven |
+
+   - Of 32 such queues with 100 or more widths, 7 came out dearer, and the first two rows are the worst.
+   - It shows on a running line too. Take 2,000 items of (i³ mod 10,007 mod 1,000, 100, 100), fill the queue to 300, replan, run 50, and repeat. The shift costs 29,264. Sorting blocks of 101 by hand needs less foresight, and costs 19,758. The README's long shift is only 3% above the best.
+2. **A second replan can withdraw "proven best", with nothing changed.** With K = 4 and L = 16 above, the first replan costs 128 and is proven best. The next leaves that order, and isn't. With L = 15 both are. README.md only warns of limits above 31, and a larger budget doesn't help: with L = 20 and a replan after 500 items, the last one costs 108 even with a budget of 1,000,000, where the best is 105.

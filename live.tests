@@ -257,14 +257,41 @@ test "a change can make a replan's cost fit" {
   expect found.cost == 1 and found.is_proven_best
 }
 
-test "a change that would put a kind out of order is refused, and changes nothing" {
+test "an item may take the kind of later ones that were planned ahead of it" {
   var queue = replanned_queue()
-  before = queue.replan(width_cost)
+  queue.change_kind(0, 50)
+  expect queue.order().filter(number => number != 2) == [0, 1, 3]
+  found = queue.replan(width_cost)
+  expect found.order == [0, 1, 3, 2] and found.cost == 40
+}
 
-  // The first two stand behind a later 50, and the others ahead of an earlier 10.
-  (number, kind) = each((0, 50), (2, 50), (1, 10), (3, 10))
-  expect queue.change_kind(number, kind) fails :out_of_order
-  expect queue.order() == [1, 3, 0, 2] and queue.replan(width_cost) == before
+test "an item may take the kind of earlier ones that were planned behind it" {
+  var queue = replanned_queue()
+  queue.change_kind(3, 10)
+  found = queue.replan(width_cost)
+  expect found.order == [1, 0, 2, 3] and found.cost == 40
+}
+
+test "a change may move an item that has neither the old kind nor the new one" {
+  var queue = queue_with(30, [(10, 0, 2), (30, 1, 0), (20, 1, 0)])
+  expect queue.replan(width_cost).order == [1, 2, 0]
+  queue.change_kind(0, 30)
+  expect queue.order() == [0, 1, 2]
+  found = queue.replan(width_cost)
+  expect found.cost == 10 and found.saving == 0
+}
+
+test "a change that would leave no allowed order is refused, and changes nothing" {
+  var queue = queue_with(none, [(10, 2, 2), (20, 2, 0), (30, 2, 2)])
+  queue.run(2)
+  expect queue.order() == [1, 0]
+  before = queue.replan(width_cost)
+  expect queue.change_kind(0, 20) fails :out_of_order
+  expect queue.change_kind(1, 10) fails :out_of_order
+  expect queue.order() == [1, 0] and queue.replan(width_cost) == before and before.cost == 20
+
+  queue.change_kind(0, 30)
+  expect queue.order() == [1, 0]
 }
 
 test "an item may take the kind of a later one that has already run" {

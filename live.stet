@@ -108,6 +108,13 @@ pub spec fn with_kind<Kind>(items: [Item<Kind>], number: Int, kind: Kind) -> [It
   items[..number] + [Item { ..items[number], kind }] + items[number + 1..]
 }
 
+// The order would be allowed if this item had another kind.
+pub spec fn LiveQueue.would_allow(self, number: Int, kind: Kind, order: [Int]) -> Bool {
+  require 0 <= number < @items.size
+
+  can_follow(with_kind(@items, number, kind), @ran, order)
+}
+
 // The same items have arrived, and these have run since.
 pub spec fn LiveQueue.has_run_since(self, before: LiveQueue<Kind>, numbers: [Int]) -> Bool {
   identical(@set_up, before.set_up)
@@ -324,12 +331,15 @@ pub fn LiveQueue.change_kind(edit self, number: Int, take kind: Kind) fails Chan
   claim never panics
   claim terminates
   claim (fails :not_waiting) == not is_waiting
-  claim (fails :out_of_order)
-    == (is_waiting
-      and not can_follow(with_kind(before.items, number, kind), before.ran, before.standing()))
-  claim @standing() == before.standing()
-    and @ran == before.ran
-    and identical(@set_up, before.set_up)
+  claim (fails :out_of_order) == (is_waiting and not any order: List<Int> {
+    before.would_allow(number, kind, order)
+  })
+
+  claim if is_waiting and before.would_allow(number, kind, before.standing()) {
+    @standing() == before.standing()
+  }
+
+  claim @ran == before.ran and identical(@set_up, before.set_up)
   claim if fails or before.items[number].kind == kind {
     identical(self, before)
   } else {

@@ -95,7 +95,7 @@ fn check_change(edit queue: LiveQueue<Int>, edit shift: Shift, number: Int, kind
   var changed = copy shift, expected: ChangeRefusal? = :not_waiting
   if 0 <= number < shift.items.size and not shift.ran.has(number) {
     changed.items[number].kind = kind
-    expected = if changed.allowed_orders().has(standing) { none } else { :out_of_order }
+    expected = if changed.allowed_orders().is_empty() { :out_of_order } else { none }
   }
 
   queue.change_kind(number, kind) catch refusal {
@@ -103,8 +103,9 @@ fn check_change(edit queue: LiveQueue<Int>, edit shift: Shift, number: Int, kind
     return
   }
 
-  expect expected is none and queue.order() == standing
+  expect expected is none
   shift = changed
+  if shift.allowed_orders().has(standing) { expect queue.order() == standing }
 }
 
 // The model tries every order, so it can't have many items waiting.

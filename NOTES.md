@@ -1,8 +1,7 @@
 # Notes
 
 ## Open questions about the spec
-1. **Should a change of kind be refused if it would put that kind out of order?** Say that items 1 and 3 are 50s, the standing order is 1, 3, 0, 2, and item 0 becomes a 50. The ticket says that the standing order stays, but item 0 would then run after later items of its kind, against rules 9 and 10. For now such a change is refused, so that item can't be corrected while they stand that way. The other choice is to move items, which the ticket rules out, and which their limits don't always allow.
-2. **May an item take the kind of a later item that has already run?** For now it may. It counts as its new kind "from then on", so the two had different kinds when the later one ran. Refusing just these changes would mean remembering the kind of every item that has passed a waiting one, against rule 15.
+None.
 
 ## Rules that must always hold
 For `plan`:
@@ -24,9 +23,9 @@ For a live queue, rules 5 to 7 hold of each replan, and also:
 13. An item that I name is refused only if no allowed order starts with it. The others keep their standing order if that's still allowed.
 14. A refusal changes nothing.
 15. Time and memory depend on the waiting items, and not on how many have run.
-16. A change of kind adds, loses, runs and moves no item, and alters no item's number or limits, and no other item's kind.
+16. A change of kind adds, loses and runs no item, and alters no item's number or limits, and no other item's kind. It moves none if the standing order is still allowed.
 17. Every cost, saving and run that I'm told after a change counts the item as its new kind.
-18. A change is refused only if the item isn't waiting, or if the standing order would no longer be allowed. It takes no longer than a look through the waiting items.
+18. A change is refused only if the item isn't waiting, or if no allowed order would be left. It takes a look through the waiting items if the standing order stays, and otherwise about as long as sorting them.
 
 ## Other rules
 - If nothing is saved, the order is the original one. In this rule and those below, a replan's original is the standing order.
@@ -41,3 +40,4 @@ For a live queue, rules 5 to 7 hold of each replan, and also:
 - `arrange` panics if its list isn't the size of the plan, or if the plan was built by hand with a position outside the list.
 - With nothing waiting, a replan is proven best whatever its budget.
 - Naming an item doesn't look at costs. If the others can't keep their standing order, only those that stood ahead of it move.
+- If a change of kind needs a new standing order, that's the order of arrival whenever it's allowed, so what earlier replans saved is lost until the next one.

@@ -90,12 +90,12 @@ The waiting items always have a *standing order*, which is *allowed*: it runs th
 | `behind_its_kind` | An earlier item of its kind is waiting |
 | `strands_others` | The other waiting items would be left with no allowed order |
 
-**`change_kind`** leaves the item its number and limits, and leaves the standing order as it is, so replan when you want to. From then on the item counts as its new kind. Items that have already run make no difference, even if a later one had that kind. Giving an item the kind that it has changes nothing.
+**`change_kind`** leaves the item its number and limits, and from then on it counts as its new kind. The standing order stays if it's still allowed. Otherwise the waiting items get one that is, without a look at costs, so it's worth replanning. Items that have already run make no difference, even if a later one had that kind. Giving an item the kind that it has changes nothing.
 
 | `ChangeRefusal` | Means |
 |-|-|
 | `not_waiting` | The item has run, or hasn't arrived |
-| `out_of_order` | It stands behind a later item of that kind, or ahead of an earlier one, so the standing order wouldn't be allowed. That only happens once a replan or `run` has taken items out of their order of arrival |
+| `out_of_order` | No allowed order would be left, since the items of that kind couldn't all run in order of arrival and within everyone's limits. That only happens once an item has run ahead of one that's still waiting |
 
 A refusal from any of these calls changes nothing.
 

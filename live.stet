@@ -4,11 +4,12 @@ part proofs/live
 
 import ./changeover { CostOverflow, Plan, Run, are_runs_of, default_budget }
 import ./jump
+import ./repair
 import ./rules { Cost, Item, cost_from, keeps_rules, movement }
 import ./set_up { is_searched, is_unbeaten_after, plan_after }
 
 // A waiting item, and the first and last places that it may take.
-type Entry<Kind> { number: Int, kind: Kind, earliest: Int, latest: Int }
+internal data Entry<Kind> { number: Int, kind: Kind, earliest: Int, latest: Int }
 
 // Items are numbered from 0 as they arrive, and an item's place is how many ran before it.
 pub type LiveQueue<Kind: Key + Copy> {
@@ -322,8 +323,8 @@ pub fn LiveQueue.run(edit self, number: Int) fails Refusal {
   _ = @run_first()
 }
 
-// Gives a waiting item another kind from now on. The standing order stays as it is, so this is
-// refused if the item stands behind a later item of that kind, or ahead of an earlier one.
+// Gives a waiting item another kind from now on. The standing order stays if it's still allowed.
+// Otherwise the waiting items get one that is, which may cost more.
 pub fn LiveQueue.change_kind(edit self, number: Int, take kind: Kind) fails ChangeRefusal {
   spec before = old self
   spec is_waiting = before.is_waiting(number)
@@ -331,9 +332,8 @@ pub fn LiveQueue.change_kind(edit self, number: Int, take kind: Kind) fails Chan
   claim never panics
   claim terminates
   claim (fails :not_waiting) == not is_waiting
-  claim (fails :out_of_order) == (is_waiting and not any order: List<Int> {
-    before.would_allow(number, kind, order)
-  })
+  claim (fails :out_of_order)
+    == (is_waiting and not any order: List<Int> { before.would_allow(number, kind, order) })
 
   claim if is_waiting and before.would_allow(number, kind, before.standing()) {
     @standing() == before.standing()
@@ -367,11 +367,25 @@ pub fn LiveQueue.change_kind(edit self, number: Int, take kind: Kind) fails Chan
 
   at = found else fail :not_waiting
   if @waiting[at].kind == kind { return }
-  if is_out_of_order { fail :out_of_order }
 
-  @items = proof_only(with_kind(@items, number, kind))
+  spec items = with_kind(@items, number, kind)
+  if is_out_of_order {
+    @waiting = Deque.of(@repaired(at, kind) else fail :out_of_order)
+  } else {
+    @waiting[at].kind = kind
+  }
+
+  @items = proof_only(items)
   @kind_since = proof_only(@kind_since[..number] + [@ran.size] + @kind_since[number + 1..])
-  @waiting[at].kind = kind
+}
+
+// The waiting items in some allowed order, if there is one, once the one at `at` has this kind.
+fn LiveQueue.repaired(self, at: Int, kind: Kind) -> List<Entry<Kind>>? {
+  var entries = @waiting.map(entry => entry)
+  entries[at].kind = kind
+  entries.sort_by_int(entry => entry.number)
+  order = try repair.allowed_order(entries, @arrivals - @waiting.size)
+  order.map(index => entries[index])
 }
 
 fn LiveQueue.position_of(self, number: Int) -> Int? {

@@ -105,7 +105,10 @@ fn check_change(edit queue: LiveQueue<Int>, edit shift: Shift, number: Int, kind
 
   expect expected is none
   shift = changed
-  if shift.allowed_orders().has(standing) { expect queue.order() == standing }
+  orders = shift.allowed_orders()
+  if [standing, standing.sorted()].first_where(order => orders.has(order)) is some(order) {
+    expect queue.order() == order
+  }
 }
 
 // The model tries every order, so it can't have many items waiting.

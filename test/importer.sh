@@ -34,7 +34,8 @@ fn main() {
   queue.run(0)
   queue.run(3) catch refusal { Console.print("{replan.order}, then {queue.order()}: {refusal}") }
   queue.change_kind(3, Paint { name: "blue", shade: 9 })
-  queue.change_kind(2, items[1].kind) catch refusal { Console.print("{refusal}") }
+  queue.change_kind(2, items[1].kind)
+  queue.change_kind(0, items[1].kind) catch refusal { Console.print("{queue.order()}: {refusal}") }
 }
 END
 printf '%s\n' "${1:-}" >> src/main.stet
@@ -42,4 +43,4 @@ printf '%s\n' "${1:-}" >> src/main.stet
 stet release
 test "$(out/main 1 2 1 2)" = "[1, 1, 2, 2] saves 14
 [0, 2, 1, 3], then [2, 1, 3]: the item would run too early
-the waiting items of that kind wouldn't stand in order of arrival"
+[1, 2, 3]: the item isn't waiting"

@@ -125,10 +125,29 @@ fn is_backlog_changed_in(time: Duration) -> Bool {
   }
 }
 
+// Looking for a new standing order takes about as long as a sort. Here every item's search for a
+// free place starts at the end of the queue, and only the last one shows that there's no order.
+fn is_backlog_repaired_in(time: Duration) -> Bool {
+  tasks.isolated(limits: tasks.Limits { cpu: :total(time) }, () => {
+    var queue = LiveQueue<Width>.new()
+    queue.add(Item { kind: 0, earlier: 0, later: 2 })
+    queue.add(Item { kind: 1, earlier: 0, later: 0 })
+    queue.add(Item { kind: 2, earlier: 2, later: 2 })
+    for kind in 3..1_000_000 { queue.add(Item { kind, earlier: 0, later: Int.max_value() }) }
+    queue.run(2)
+    queue.change_kind(0, 1) catch _ { return queue.order()[..2] == [1, 0] }
+    false
+  }) catch e {
+    Log.line("stopped: {e}")
+    false
+  }
+}
+
 fn main() -> u8 {
   short = time_of_shifts(100, 10_000) else return 1
   long = time_of_shifts(1, 1_000_000) else return 1
   Console.print("100 shifts of 10,000 items took {short}, and one of a million took {long}")
   if long > short * max_slowdown or not is_backlog_run_in(short) { return 1 }
-  if do_changes_fit_in_memory() and is_backlog_changed_in(short) { 0 } else { 1 }
+  if not do_changes_fit_in_memory() { return 1 }
+  if is_backlog_changed_in(short) and is_backlog_repaired_in(short) { 0 } else { 1 }
 }

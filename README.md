@@ -180,7 +180,7 @@ Below, an order is *allowed* if it keeps your limits and the order of each kind.
 - With the default budget or more, no allowed order that moves each item at most 5 places beats a replan, even one that isn't called best.
 - `CostOverflow` is reported exactly when the standing order's cost doesn't fit.
 - `run` is refused exactly when no allowed order starts with that item, and gives the first reason that applies. If it's accepted, the others keep their standing order whenever that's still allowed.
-- `change_kind` is refused exactly when the item isn't waiting or the standing order would no longer be allowed, and says which. Otherwise it changes that item's kind and nothing else, and later calls count the item as its new kind.
+- `change_kind` is refused exactly when the item isn't waiting or no allowed order would be left, and says which. Otherwise it changes that item's kind and no other's, keeps the standing order whenever that's still allowed, and later calls count the item as its new kind.
 - A refusal changes nothing.
 - `replan`, `run` and `change_kind` always end, and neither they nor `run_first` ever panic.
 

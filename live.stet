@@ -381,10 +381,36 @@ pub fn LiveQueue.change_kind(edit self, number: Int, take kind: Kind) fails Chan
 
 // The waiting items in some allowed order, if there is one, once the one at `at` has this kind.
 fn LiveQueue.repaired(self, at: Int, kind: Kind) -> List<Entry<Kind>>? {
+  spec items = with_kind(@items, @waiting[at].number, kind)
+
+  proved require 0 <= at < @waiting.size
+  claim never panics
+  claim terminates
+  claim if result is some(entries) { is_shift(items, @ran, entries) }
+  claim if result is none {
+    every order: List<Int> { not can_follow(items, @ran, order) }
+  }
+
+  proof entries_are_in_place(@items, @ran, @waiting.items())
+  proof only_entries_wait(@items, @ran, @waiting.items())
   var entries = @waiting.map(entry => entry)
   entries[at].kind = kind
+  prove numbers_of(entries) == @standing()
+  prove are_entries_of(entries, items)
+  prove are_waiting(entries, items, @ran)
+  spec unsorted = entries
   entries.sort_by_int(entry => entry.number)
-  order = try repair.allowed_order(entries, @arrivals - @waiting.size)
+  prove are_waiting(entries, items, @ran)
+  prove repair.are_in_turn(entries, @ran.size)
+  order = repair.allowed_order(entries, @arrivals - @waiting.size) else {
+    prove every order: List<Int> { not can_follow(items, @ran, order) } by {
+      if can_follow(items, @ran, order) { allowed_is_on_time(items, @ran, entries, order) }
+    }
+
+    return none
+  }
+
+  proof on_time_is_allowed(items, @ran, entries, order)
   order.map(index => entries[index])
 }
 

@@ -202,3 +202,54 @@ proof fn stays_unbeaten<Kind: Key + Copy>(
     }
   }
 }
+
+// The entries are the items that haven't run, in any order, and those that have kept their limits.
+spec fn are_waiting<Kind>(entries: [Entry<Kind>], items: [Item<Kind>], ran: [Int]) -> Bool {
+  items.size <= Int.max_value()
+    and items.size == ran.size + entries.size
+    and are_entries_of(entries, items)
+    and rules.keeps_limits(items, ran)
+    and ran.all_distinct(number => number)
+    and entries.all_distinct(entry => entry.number)
+    and (every entry in entries { ran.size <= entry.latest and not ran.has(entry.number) })
+    and every number in 0..items.size {
+      ran.has(number) or any entry in entries { entry.number == number }
+    }
+}
+
+proof fn on_time_is_allowed<Kind: Equal>(
+  items: [Item<Kind>],
+  ran: [Int],
+  entries: [Entry<Kind>],
+  order: [Int],
+) {
+  require are_waiting(entries, items, ran), repair.are_in_turn(entries, ran.size)
+  require repair.is_on_time(entries, ran.size, order)
+  require every place, index in order { entries[index].number <= ran.size + place }
+  claim is_shift(items, ran, order.map(index => entries[index]))
+
+  spec numbers = numbers_of(order.map(index => entries[index]))
+  prove every place, number in numbers { number == entries[order[place]].number }
+  prove rules.has_each_item_once(ran + numbers, items.size)
+  prove rules.keeps_limits(items, ran + numbers)
+  prove rules.keeps_kinds_in_order(items, numbers)
+}
+
+proof fn allowed_is_on_time<Kind: Equal>(
+  items: [Item<Kind>],
+  ran: [Int],
+  entries: [Entry<Kind>],
+  order: [Int],
+) {
+  spec positions = positions_in(numbers_of(entries), order)
+
+  require are_waiting(entries, items, ran), repair.are_in_turn(entries, ran.size)
+  require can_follow(items, ran, order)
+
+  claim repair.is_on_time(entries, ran.size, positions)
+
+  prove every place, number in order { (ran + order)[ran.size + place] == number }
+  prove every number in order { not ran.has(number) }
+  prove every number in order { numbers_of(entries).has(number) }
+  prove every place, at in positions { entries.get(at)?.number == order[place] }
+}

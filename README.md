@@ -118,25 +118,28 @@ Otherwise it takes the cheapest of these, and doesn't call it best:
 - **Several greedy orders,** the best of which is improved by simulated annealing. On 185 varied queues that could also be solved exactly, that alone made at least 90% of the best saving nine times in ten, and two thirds of it at worst.
 - **The best order with every limit above 5 cut to 5,** from a second exact search. Annealing starts from this one if it beats the greedy ones. A budget below the default skips it.
 - **Sorted blocks.** It lines the kinds up by their switching costs, splits the queue into blocks within which the items may go anywhere, and sorts those up and down in turn.
+- **An operator's habit.** It starts with the first item, and then always runs the one that's cheapest to switch to, among those with which some allowed order goes on. Ties go to the earliest.
 
 ### Looser limits
 **With the default budget or more, a plan never costs more than the best order with your limits cut to 5.** So there's no need to plan twice, and if your limits are 5 or less, lifting some of them can't cost you anything. Within that bound, looser limits can still give a dearer plan, if they put the exact search out of reach. One queue with 20 kinds cost 9% more with limits of 7 than with 6. If a plan isn't proven best and your limits are a little above 5, try a larger `budget`.
 
 ### Many kinds and wide limits
+**With up to 2,000 items, any costs and limits, and the default budget, a plan costs at most a quarter more than the habit.** In a longer queue, the search's own habit only compares the kinds that are due soonest, and fewer the longer it is.
+
 Say that the kinds are widths, by any names, a switch costs the difference, and every item has a limit of L each way. Then the sorted blocks are what a planner gets by sorting blocks of L + 1 items by hand. On 120 drawn queues of 100 to 2,000 items, with limits from 6 to none, no plan cost more than that. 53 cost the same, and on average they cost 10% less.
 
-That stops holding where the kinds don't lie on one line, or where tight limits on some items cut the blocks short. A plan can then cost many times what the best order does. These are for 2,000 different widths and no limits:
+That stops holding where the kinds don't lie on one line, or where tight limits on some items cut the blocks short. A plan may then be no better than the habit, which can cost several times what the best order does. These are for 2,000 different widths and no limits:
 
 | A switch costs | Items with `later: 0` | Plan | One plain sort |
 |-|-|-:|-:|
 | the difference, or its square | none | 1,999 | 1,999 |
 | 30 more than the difference | none | 61,969 | 61,969 |
 | the difference, but only going narrower | none | 0 | 0 |
-| the difference, up to 100 | none | 46,271 | 1,999 |
-| the distance around a circle | none | 73,963 | 1,999 |
-| the distance on a grid of 50 by 40 | none | 9,883 | 1,999, row by row |
+| the difference, up to 100 | none | 2,197 | 1,999 |
+| the distance around a circle | none | 1,999 | 1,999 |
+| the distance on a grid of 50 by 40 | none | 2,574 | 1,999, row by row |
 | the difference | one in the middle | 3,997 | not allowed |
-| the difference | every fiftieth | 74,667 | not allowed |
+| the difference | every fiftieth | 14,527 | not allowed, but 4,997 with the rush orders first |
 
 ### Time and memory
 A plan that isn't proven best includes the search with limits cut to 5, which is often most of its time. To save that, pass a budget below the default, and go without the bound above.
@@ -196,7 +199,7 @@ Below, an order is *allowed* if it keeps your limits and the order of each kind.
 
 **Only tested:**
 - That the exact search finishes within its budget when it should, so that a plan with limits of up to 5 is called best. A `plan` that called nothing best would meet the proofs.
-- How much is saved by moving items more than 5 places, or with a budget below the default, in a plan that isn't called best. That includes the comparison with sorting by hand, which test/widths.stet makes.
+- How much is saved by moving items more than 5 places, or with a budget below the default, in a plan that isn't called best. That includes the comparisons with sorting by hand and with the habit, which test/widths.stet and test/habit.stet make on drawn queues.
 - That `switch_cost` is only asked about two different kinds that are in the queue.
 - That the same call gives the same plan.
 - That a replan with no limit above 5 is called best, and that it asks `switch_cost` about no kinds but the waiting ones and the one that the line is on.

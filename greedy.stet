@@ -1,5 +1,4 @@
-// Builds an order from the front. It stays with one kind for as long as the limits allow, and then
-// chooses the next by a simple rule.
+// Builds an order from the front, choosing each next kind by a simple rule.
 
 part proofs/greedy
 
@@ -12,8 +11,22 @@ import ./rules { Cost }
 // very many kinds from taking quadratic time.
 const max_candidates = 32
 
-// How to choose the next kind. Ties go to the one that's due first.
-pub type Rule = most_urgent | cheapest | cheapest_per_job
+// The habit compares every kind in a queue of up to this many jobs. In a longer one it compares
+// fewer, so that it takes no longer in all.
+const max_jobs_for_whole_habit = 2_048
+
+// How to choose the next kind. The first three stay with a kind for as long as the limits allow,
+// and ties go to the one that's due first. The habit is an operator's: it chooses again after each
+// job, and takes the cheapest, with ties going to the earliest.
+pub type Rule = most_urgent | cheapest | cheapest_per_job | habit
+
+fn Rule.candidate_count(self, job_count: Int) -> Int {
+  require job_count > 0
+  claim result > 0
+
+  if self is not :habit { return max_candidates }
+  max(max_jobs_for_whole_habit.pow(2) / job_count, max_candidates)
+}
 
 // Each kind that still has jobs, apart from the one being run, is in `not_ready` or in `ready`.
 // They only have keys, but a SortedSet has no claims to prove anything from.
@@ -41,9 +54,11 @@ internal fn build(jobs: [Job], cost: pure fn(Int, Int) -> Cost, rule: Rule) -> L
     decreases jobs.size - builder.order.size
 
     builder.wake_kinds()
-    kind =
-      builder.choose_kind(rule, next => if last_kind is some(last) { cost(last, next) } else { 1 })
-    builder.add_run(kind)
+    kind = builder.choose_kind(rule, rule.candidate_count(jobs.size), next => {
+      if last_kind is some(last) { cost(last, next) } else { 1 }
+    })
+
+    builder.add_run(kind, if rule is :habit { builder.order.size + 1 } else { jobs.size })
     last_kind = kind
   }
 
@@ -109,15 +124,15 @@ fn Builder.wake_kinds(edit self) {
   }
 }
 
-fn Builder.choose_kind(self, rule: Rule, cost_to: fn(Int) -> Cost) -> Int {
-  proved require @order.size < @jobs.size, @is_awake()
+fn Builder.choose_kind(self, rule: Rule, candidates: Int, cost_to: fn(Int) -> Cost) -> Int {
+  proved require @order.size < @jobs.size, @is_awake(), candidates > 0
   claim never panics
   claim terminates
   claim @can_run(result)
 
   tight = @deadlines.first_tight_place()
   proof some_kind_is_due(self, tight)
-  var best: Int? = none, best_score = 0.0, compared = 0
+  var best: Int? = none, best_score = (0.0, 0, 0), compared = 0
   for entry in @ready.iter() {
     invariant if best is some(kind) {
       @can_run(kind)
@@ -126,17 +141,20 @@ fn Builder.choose_kind(self, rule: Rule, cost_to: fn(Int) -> Cost) -> Int {
     }
 
     invariant best is not none or (_rest.entries().size > 0 and _rest.entries()[0].key.0 <= tight)
-    invariant 0 <= compared <= max_candidates
+    invariant 0 <= compared <= candidates
     invariant every other in _rest.entries() { @ready.entries().has(other) }
 
-    (latest, _, kind) = entry.key
-    if latest > tight or compared == max_candidates { break }
+    (latest, index, kind) = entry.key
+    if latest > tight or compared == candidates { break }
     prove @can_run(kind)
     compared += 1
-    score = match rule {
+
+    // The habit has to tell any two costs apart, which a float can't.
+    score: (F64, Int, Int) = match rule {
       :most_urgent => return kind
-      :cheapest => F64(cost_to(kind))
-      :cheapest_per_job => F64(cost_to(kind)) / F64(@longest_run(kind, tight))
+      :cheapest => (F64(cost_to(kind)), 0, 0)
+      :cheapest_per_job => (F64(cost_to(kind)) / F64(@longest_run(kind, tight)), 0, 0)
+      :habit => (0.0, cost_to(kind), index)
     }
 
     if best is none or score < best_score { (best, best_score) = (kind, score) }
@@ -165,8 +183,9 @@ fn Builder.longest_run(self, kind: Int, tight: Int) -> Int {
   low
 }
 
-fn Builder.add_run(edit self, kind: Int) {
-  proved require @can_run(kind)
+// The run stops before the place `end`, if the limits haven't stopped it by then.
+fn Builder.add_run(edit self, kind: Int, end: Int) {
+  proved require @can_run(kind), @order.size < end
   claim never panics
   claim terminates
   claim @jobs == old @jobs and @order.size > old @order.size
@@ -182,7 +201,9 @@ fn Builder.add_run(edit self, kind: Int) {
 
     prove next_job(@waiting, kind) == job
     proof next_is_waiting(@jobs, @order, @deadlines, @waiting, kind)
-    if job.earliest > @order.size or job.latest > @deadlines.first_tight_place() {
+    if @order.size == end
+        or job.earliest > @order.size
+        or job.latest > @deadlines.first_tight_place() {
       add_key(edit @not_ready, (job.earliest, kind))
       return
     }

@@ -29,3 +29,31 @@ test "each rule chooses its own next kind" {
   (rule, second) = each((Rule.most_urgent, 1), (Rule.cheapest, 2), (Rule.cheapest_per_job, 3))
   expect build(all, (_, to) => costs[to], rule)[1] == second
 }
+
+test "the habit takes the cheapest item that some allowed order goes on with" (
+  sample: Sample,
+  is_mostly_free: Bool,
+) {
+  // With only two costs, many switches tie with staying on a kind.
+  costs = sample.costs.map(cost => if is_mostly_free { cost % 2 } else { cost })
+  items = sample.items()
+  queue = queue_of(items)
+  order = build(queue.jobs, (a, b) => price(costs, queue.kinds[a], queue.kinds[b]), :habit)
+
+  var orders = model.allowed_orders(items)
+  for place, index in order {
+    kind = items[if place == 0 { 0 } else { order[place - 1] }].kind
+    choices = orders.map(other => other[place])
+    expect choices.min_by(next => (price(costs, kind, items[next].kind), next)) == index
+    orders.retain(other => other[place] == index)
+  }
+}
+
+fn price(costs: [u8], from: Int, to: Int) -> Cost {
+  if from == to { 0 } else { costs[from * 4 + to] }
+}
+
+test "the habit tells the largest costs apart" {
+  all = queue_of(letters("abc", 9, 9)).jobs
+  expect build(all, (_, to) => Int.max_value() - to, :habit) == [0, 2, 1]
+}

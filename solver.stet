@@ -114,8 +114,9 @@ fn solve_jobs<Kind: Equal>(
   if budget >= cut_budget { best = better(jobs, best, best_cut_order(jobs, cost), cost) }
   best = better(jobs, best, improve.anneal(jobs, best, cost), cost)
 
-  // Sorted blocks are a poor start for annealing, which seldom finds its way out of them.
+  // These are poor starts for annealing, which seldom finds its way out of them.
   best = better(jobs, best, best_sorted_order(items, jobs, cost), cost)
+  best = better(jobs, best, greedy.build(jobs, cost, :habit), cost)
 
   // Tidying never adds to the cost, but now and then it adds to the movement.
   order = better(jobs, best, improve.tidy(jobs, best, cost), cost)
@@ -142,7 +143,8 @@ fn best_cut_order(jobs: [Job], cost: pure fn(Int, Int) -> Cost) -> List<Int> {
     else panic("with narrow limits and no budget to run out, the exact search finishes")
 }
 
-// No rule suits every queue, so this tries each. It returns the original order if none is cheaper.
+// No rule suits every queue, so this tries several. It returns the original order if none is
+// cheaper.
 fn best_greedy_order(jobs: [Job], cost: pure fn(Int, Int) -> Cost) -> List<Int> {
   proved require is_queue(jobs), is_narrowed(jobs)
   claim never panics
@@ -157,7 +159,7 @@ fn best_greedy_order(jobs: [Job], cost: pure fn(Int, Int) -> Cost) -> List<Int> 
 
   var best = jobs.map(job => job.index)
   for variant in variants {
-    for rule in greedy.Rule.all {
+    for rule in [greedy.Rule.most_urgent, :cheapest, :cheapest_per_job] {
       best = better(jobs, best, greedy.build(variant, cost, rule), cost)
     }
   }

@@ -1,6 +1,8 @@
 // Checks that a slow `switch_cost` isn't asked about the same kinds over and over. It compares one
-// plan's time with another's, so that the machine's speed doesn't matter.
-import changeover { Cost, Item, Places }
+// plan's time with another's, so that the machine's speed doesn't matter. An argument says how many
+// queues to draw.
+import changeover { Cost, Item, LiveQueue, Places }
+import random
 import tasks
 
 // The aim is twice as long at most. The rest is for a machine that gets busier during the test.
@@ -64,6 +66,62 @@ fn are_names_quick() -> Bool {
   not passes.has(false)
 }
 
+const max_kinds = 2_000
+type Kind = Int where 0 <= it < max_kinds
+
+// Working out every pair's cost takes this many rounds, however many kinds there are.
+const rounds_for_all_pairs = 400_000_000
+
+// If there's a `table`, it has a row for each kind to switch from.
+data Prices { rounds: Size, table: List<Cost>? }
+
+fn Prices.of(self, from: Kind, to: Kind) -> Cost {
+  if @table is some(table) { return table.get(from * max_kinds + to) else 0 }
+  var hash = u64(from * max_kinds + to)
+  for _ in 0..@rounds { hash = (hash ^ (hash >> 29)) *% 0x9e37_79b9_7f4a_7c15 }
+  Int(hash % 1_000)
+}
+
+fn Prices.tabled(self, kinds: Size) -> Prices {
+  var table = List<Cost>.filled(kinds * max_kinds, 0)
+  for from in 0..kinds {
+    for to in 0..kinds { table[from * max_kinds + to] = @of(from, to) }
+  }
+
+  Prices { ..self, table }
+}
+
+fn replan(edit queue: LiveQueue<Kind>, prices: Prices) -> Int {
+  (queue.replan((from, to) => prices.of(from, to)).cost) catch _ { -1 }
+}
+
+fn cost_of_replan(queue: LiveQueue<Kind>, prices: Prices) -> Int {
+  var replanned = copy queue
+  replan(edit replanned, prices)
+}
+
+// A replan does all that a plan does. Half of the queues have had one before, with other costs, so
+// they stand out of their order of arrival.
+fn is_drawn_queue_quick(seed: Int) -> Bool {
+  var rng = random.new(seed)
+  kinds = [2 + rng.below(30), 200 + rng.below(400), max_kinds][seed % 3]
+  (size, limit) = [(300_000, 1), (10_000, 5), (3_000, 10), (3_000, 3_000)][seed % 4]
+  var queue = LiveQueue<Kind>.new(set_up: 0)
+  for _ in 0..size {
+    queue.add(Item { kind: rng.below(kinds), earlier: limit, later: limit })
+  }
+
+  if seed % 2 == 1 { _ = replan(edit queue, Prices { rounds: 1, table: none }) }
+
+  prices = Prices { rounds: rounds_for_all_pairs / (kinds * kinds), table: none }
+  (cost, time) = time_of(() => cost_of_replan(queue, prices.tabled(kinds)))
+  Console.print("seed {seed}: {kinds} kinds with limits of {limit} took {time} with a table")
+  is_done_in(time * max_slowdown, cost, () => cost_of_replan(queue, prices))
+}
+
 fn main() -> u8 {
-  if are_names_quick() { 0 } else { 1 }
+  draws = Env.args().first()?.to_int() else 6
+  failed = List.filled_by(draws, seed => seed).filter(seed => not is_drawn_queue_quick(seed))
+  Console.print("seeds that failed: {failed}")
+  if are_names_quick() and failed.is_empty() { 0 } else { 1 }
 }

@@ -142,6 +142,8 @@ That stops holding where the kinds don't lie on one line, or where tight limits 
 | the difference | every fiftieth | 14,527 | not allowed, but 4,997 with the rush orders first |
 
 ### Time and memory
+**With up to 2,000 kinds, you needn't put your costs in a table,** however slow `switch_cost` is. A plan or a replan keeps one of its own, of up to 32 MB, and takes at most about twice as long as it would with yours, counting the time to fill it. With more kinds, the same pair may be asked about thousands of times.
+
 A plan that isn't proven best includes the search with limits cut to 5, which is often most of its time. To save that, pass a budget below the default, and go without the bound above.
 
 These queues are random, except where it says otherwise.
@@ -205,6 +207,7 @@ Below, an order is *allowed* if it keeps your limits and the order of each kind.
 - That a replan with no limit above 5 is called best, and that it asks `switch_cost` about no kinds but the waiting ones and the one that the line is on.
 - That a live queue's time and memory don't grow as items run. test/long_shift.stet runs a million within 200 KB, with and without changes of kind, and times changes in a long backlog.
 - That a repeating queue takes under 1 KB an item to solve exactly. The test has at most 12 kinds, and REVIEWS.md gives a queue with 37 that takes 2 KB.
+- That a slow `switch_cost` takes little longer than a table would, which test/slow_costs.stet times.
 - That free switches don't make the other search many times slower.
 
 The tests also compare plans with two slow models. One tries every order of a short queue, and the other solves queues of hundreds of items with few kinds and limits of up to 31. shifts.tests runs any mix of a live queue's calls beside a third, which remembers the whole shift and tries every order.

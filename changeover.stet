@@ -95,23 +95,19 @@ pub fn plan<Kind: Key + Copy>(
     rules.is_unbeaten_within(items, result.order, switch_cost, 5)
   }
 
-  original_cost = Int.of(rules.total_cost(items.map(item => item.kind), switch_cost))
-    else fail CostOverflow {}
-
-  solver.Solution { order, is_exact } = solver.solve(items, switch_cost, budget)
+  solver.Solution { order, is_exact, cost, original_cost } =
+    solver.solve(items, switch_cost, budget)
 
   // These two checks are proved to pass. They stay for the callers whom the proofs don't cover,
   // such as one whose kinds have a faulty `==` of their own.
   if not rules.is_allowed(items, order) { panic("the search found an order that isn't allowed") }
-  kinds = order.map(index => items[index].kind)
-  cost = rules.total_cost(kinds, switch_cost)
   if cost > original_cost {
     panic("the search found an order that costs more than the original")
   }
 
   Plan {
+    runs: runs_of(order.map(index => items[index].kind)),
     order,
-    runs: runs_of(kinds),
     cost: Int(cost),
     saving: original_cost - Int(cost),
     is_proven_best: is_exact,

@@ -34,6 +34,16 @@ test "nothing moves unless that saves something" {
   expect plan(letters("abab", 3, 3), (_, _) => 0, each(0, default_budget)).order == [0, 1, 2, 3]
 }
 
+fn up_is_dearer(from: Int, to: Int) -> Cost {
+  if from < to { 10 } else { 1 }
+}
+
+test "only a change of kind costs anything, and its direction matters" {
+  expect plan(letters("", 0, 0), up_is_dearer).cost == 0
+  expect plan(letters("aaa", 0, 0), up_is_dearer).cost == 0
+  expect plan(letters("aabbab", 0, 0), up_is_dearer).cost == 21
+}
+
 test "an item that can't move stands for the kind that's already loaded" {
   var items = letters("bab", 2, 2)
   expect plan(items, (from, _) => if from == 'a' { 1 } else { 5 }).order == [1, 0, 2]
@@ -82,7 +92,8 @@ test "switch_cost is only asked about two different kinds that are in the queue"
 
 test "costs are the same whether or not there are too many kinds for a table" {
   // The padding can't move, and switching to it or from it is free.
-  padding = List.filled_by(each(0, 300), n => Item<Int> { kind: 100 + n, earlier: 0, later: 0 })
+  padding =
+    List.filled_by(each(0, 300, 2_100), n => Item<Int> { kind: 100 + n, earlier: 0, later: 0 })
   items = random_items(3, 9, 4, 2, 2)
   found =
     plan(items + padding, (a, b) => if max(a, b) >= 100 and a != b { 0 } else { picky_cost(a, b) })

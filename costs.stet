@@ -1,55 +1,110 @@
-// Says what a switch costs between two kinds that are known by their numbers.
+// Remembers what the switches cost, since the caller's function may be slow, and the searches ask
+// about the same ones again and again. Kinds are known by their numbers.
 
+import hint
+import ./jobs { Job, cost_after }
 import ./rules { Cost }
 
-// With more kinds than this, a table of every switch would take longer to fill than it saves.
-const max_tabled_kinds = 256
+// A table for this many kinds takes 32 MB.
+const max_tabled_kinds = 2_048
 
-// A kind's number is its position in `kinds`. `table` has a row for each kind to switch from.
-pub type Costs<Kind> { pub readonly kinds: List<Kind>, table: List<Cost> }
-  where kinds.size > max_tabled_kinds or table.size == kinds.size * kinds.size
+// A short queue with narrow limits has few switches to choose from, and even an empty table would
+// slow it down. So there's none until there has been one question for this many of its cells.
+const cells_per_question = 4
 
-pub fn Costs.new(take kinds: List<Kind>, switch_cost: pure fn(Kind, Kind) -> Cost) -> Costs<Kind> {
-  claim never panics
-  claim identical(result.kinds, kinds) and result.is_for(switch_cost)
+// A table for up to this many kinds stays in the processor's cache.
+const max_cached_kinds = 256
 
-  if kinds.size > max_tabled_kinds { return Costs { kinds, table: [] } }
-  table = List.filled_by(kinds.size * kinds.size, cell => {
-    ask(kinds, cell / kinds.size, cell % kinds.size, switch_cost)
-  })
+// Once there's a `table`, it has a row for each kind to switch from. A cell has 1 more than the
+// cost, or 0 if that isn't known, since zeroed memory takes no time until it's used.
+pub type Costs { kind_count: Size, table: List<u64>, questions_before_table: Size }
+  claim @table.size == 0
+    or (@kind_count <= max_tabled_kinds and @table.size == @kind_count * @kind_count)
+  claim every cell in @table { cell - 1 <= Int.max_value() }
 
-  Costs { kinds, table }
-}
-
-// The table agrees with this function.
-pub spec fn Costs.is_for(self, switch_cost: pure fn(Kind, Kind) -> Cost) -> Bool {
-  @kinds.size > max_tabled_kinds or every from in 0..@kinds.size {
-    every to in 0..@kinds.size {
-      @table[from * @kinds.size + to]
-        == if from == to { 0 } else { switch_cost(@kinds[from], @kinds[to]) }
+// Whatever is in the table came from this function.
+pub spec fn Costs.is_for(self, cost: pure fn(Int, Int) -> Cost) -> Bool {
+  @table.size == 0 or every from in 0..@kind_count {
+    every to in 0..@kind_count {
+      cell = @table[from * @kind_count + to]
+      cell == 0 or cell - 1 == cost_after(from, to, cost)
     }
   }
 }
 
+pub fn Costs.new(kind_count: Size) -> Costs {
+  cells = min(kind_count, max_tabled_kinds).pow(2)
+  Costs { kind_count, table: [], questions_before_table: cells / cells_per_question }
+}
+
+pub inline fn Costs.between(
+  edit self,
+  from: Int,
+  to: Int,
+  cost: pure fn(Int, Int) -> Cost,
+) -> Cost {
+  @known(from, to) else @ask(from, to, cost)
+}
+
+// This is for code that can't change the table, so `fill` it first.
+pub inline fn Costs.look_up(self, from: Int, to: Int, cost: pure fn(Int, Int) -> Cost) -> Cost {
+  @known(from, to) else cost(from, to)
+}
+
+// Asks about every switch that isn't in the table yet, unless there are too many kinds for one.
+pub fn Costs.fill(edit self, cost: pure fn(Int, Int) -> Cost) {
+  @open_table()
+  if @table.is_empty() { return }
+  for from in 0..@kind_count {
+    for to in 0..@kind_count { _ = @between(from, to, cost) }
+  }
+}
+
+// Starts to load the switches between the job at `index` and the few before it. With a large table
+// and narrow limits, the exact search would otherwise spend most of its time waiting for them.
+pub inline fn Costs.prefetch(self, jobs: [Job], index: Int, span: Int) {
+  if @kind_count <= max_cached_kinds or @table.is_empty() { return }
+  kind = jobs.get(index)?.kind else return
+  for job in jobs[..index].last_items(Size(span.clamp(0, 8))) {
+    if @cell_of(job.kind, kind) is some(cell) { @table.prefetch(cell) }
+    if @cell_of(kind, job.kind) is some(cell) { @table.prefetch(cell) }
+  }
+}
+
+inline fn Costs.known(self, from: Int, to: Int) -> Cost? {
+  cell = @table[try @cell_of(from, to)]
+  if cell == 0 { none } else { Cost(cell - 1) }
+}
+
+fn Costs.ask(edit self, from: Int, to: Int, cost: pure fn(Int, Int) -> Cost) -> Cost {
+  // This keeps the exact search's inner loop small.
+  hint.no_inline()
+
+  answer = cost(from, to)
+  if @questions_before_table > 0 { @questions_before_table -= 1 } else { @open_table() }
+  if @cell_of(from, to) is some(cell) { @table[cell] = u64(answer) + 1 }
+  answer
+}
+
+fn Costs.open_table(edit self) {
+  if @table.is_empty() and @kind_count <= max_tabled_kinds {
+    @table = List.filled(@kind_count * @kind_count, 0)
+  }
+}
+
+inline fn Costs.cell_of(self, from: Int, to: Int) -> Int? {
+  if @table.is_empty() or not (0 <= from < @kind_count and 0 <= to < @kind_count) { return none }
+  from * @kind_count + to
+}
+
 // The searches' proofs need a cost for any two numbers, so one that's no kind's is free. That can't
 // hide a wrong cost, since `plan`'s claims are about the caller's own kinds and function.
-pub inline fn Costs.between(
-  self,
+pub inline fn by_number<Kind>(
+  kinds: [Kind],
   from: Int,
   to: Int,
   switch_cost: pure fn(Kind, Kind) -> Cost,
 ) -> Cost {
-  count = @kinds.size
-  if not (0 <= from < count and 0 <= to < count) { return 0 }
-  if count > max_tabled_kinds {
-    ask(@kinds, from, to, switch_cost)
-  } else {
-    @table[from * count + to]
-  }
-}
-
-fn ask<Kind>(kinds: [Kind], from: Int, to: Int, switch_cost: pure fn(Kind, Kind) -> Cost) -> Cost {
-  require 0 <= from < kinds.size, 0 <= to < kinds.size
-
-  if from == to { 0 } else { switch_cost(kinds[from], kinds[to]) }
+  if from == to or not (0 <= from < kinds.size and 0 <= to < kinds.size) { return 0 }
+  switch_cost(kinds[from], kinds[to])
 }

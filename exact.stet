@@ -7,6 +7,7 @@
 
 part proofs/exact
 
+import ./costs { Costs }
 import ./jobs {
   Job, are_within, cost_after, fits, fits_so_far, has_every_job, is_last_of_kind, is_queue,
   last_kind, order_cost, previous_of_kind,
@@ -19,6 +20,9 @@ const max_span = 63
 
 // Unused budget is saved up for this many places, and the search starts with all of that in hand.
 const places_saved_up = 1_000
+
+// Costs are loaded this many places before they're needed.
+const places_to_prefetch = 3
 
 // No list can be longer than this, so a search with this budget never runs out.
 pub const unlimited: Size = 1 << 56
@@ -60,10 +64,16 @@ pub spec fn is_best(jobs: [Job], order: [Int], cost: pure fn(Int, Int) -> Cost) 
 
 // Returns a cheapest order, and among those, one that moves the jobs least. Returns none if that
 // takes more than `budget` states for each place, or if the limits are too wide to try.
-internal fn search(jobs: [Job], cost: pure fn(Int, Int) -> Cost, budget: Size) -> List<Int>? {
-  proved require is_queue(jobs)
+internal fn search(
+  jobs: [Job],
+  edit costs: Costs,
+  cost: pure fn(Int, Int) -> Cost,
+  budget: Size,
+) -> List<Int>? {
+  proved require is_queue(jobs), costs.is_for(cost)
   claim never panics
   claim terminates
+  claim costs.is_for(cost)
   claim if result is some(order) { fits(jobs, order) and is_best(jobs, order, cost) }
   claim if budget == unlimited and are_within(jobs, max_span / 2) { result is not none }
 
@@ -91,6 +101,7 @@ internal fn search(jobs: [Job], cost: pure fn(Int, Int) -> Cost, budget: Size) -
     invariant are_sound(layer.states, jobs, place, first_open[place], cost)
     invariant beat_all(layer.states, jobs, place, first_open[place], cost)
 
+    costs.prefetch(jobs, place + span + places_to_prefetch, span)
     frame = frame_at(jobs, first_open, span, place)
     for placed, states in layer.sets {
       invariant next.states.size <= allowance
@@ -99,7 +110,7 @@ internal fn search(jobs: [Job], cost: pure fn(Int, Int) -> Cost, budget: Size) -
       }
 
       spec before = next.states
-      next.extend(layer, placed, states, jobs, previous, frame, cost, edit trail)
+      next.extend(layer, placed, states, jobs, previous, frame, edit costs, cost, edit trail)
       prove every set, _ in layer.sets {
         if is_extended(before, layer.states, set, jobs, frame, cost) {
           is_extended(next.states, layer.states, set, jobs, frame, cost)
@@ -210,9 +221,11 @@ inline fn Layer.extend(
   jobs: [Job],
   previous: [Int?],
   frame: Frame,
+  edit costs: Costs,
   cost: pure fn(Int, Int) -> Cost,
   edit trail: Trail,
 ) {
+  proved require costs.is_for(cost)
   proved require is_queue(jobs), is_frame(frame, jobs), are_previous(previous, jobs)
   proved require states is not none, is_last_with(layer.states, placed, layer.states.size, states)
   proved require are_sound(layer.states, jobs, frame.place, frame.first, cost)
@@ -222,7 +235,7 @@ inline fn Layer.extend(
   claim terminates
   claim are_sound(@states, jobs, frame.place + 1, frame.first + frame.closing, cost)
   claim are_in_trail(layer.states, trail) and are_in_trail(@states, trail)
-  claim grew_from(@states, old @states)
+  claim grew_from(@states, old @states) and costs.is_for(cost)
   claim is_extended(@states, layer.states, placed, jobs, frame, cost)
 
   var choices = choices_after(placed, frame.ready, frame.due)
@@ -256,7 +269,7 @@ inline fn Layer.extend(
     prove can_follow(placed, job.index, jobs, frame)
 
     // A set and its last kind say which job came last, so no state is reached twice.
-    var state = layer.best_before(states, job.kind, cost)
+    var state = layer.best_before(states, job.kind, edit costs, cost)
     spec from = layer.states[state.source]
     state.distance += (frame.place - job.index).abs()
     state.step = trail.add(state.step, frame.place, job.index)
@@ -297,14 +310,22 @@ fn Layer.prune(edit self, edit trail: Trail) {
 }
 
 // Returns the best of one set's states to switch to `kind` from, with that switch paid for.
-fn Layer.best_before(self, states: Int?, kind: Int, cost: pure fn(Int, Int) -> Cost) -> State {
+fn Layer.best_before(
+  self,
+  states: Int?,
+  kind: Int,
+  edit costs: Costs,
+  cost: pure fn(Int, Int) -> Cost,
+) -> State {
   spec placed = @states[states else 0].placed
 
   proved require states is some(last) and 0 <= last < @states.size
   proved require is_last_with(@states, placed, @states.size, states)
   proved require every state in @states { 0 <= state.cost <= 1 << 120 }
+  proved require costs.is_for(cost)
   claim never panics
   claim terminates
+  claim costs.is_for(cost)
   claim result.kind == kind and has_source(result, @states, placed, cost)
   claim every state in @states {
     if state.placed == placed {
@@ -330,7 +351,7 @@ fn Layer.best_before(self, states: Int?, kind: Int, cost: pure fn(Int, Int) -> C
 
     state = @states[at]
     rest = state.sibling
-    total = state.cost + if state.kind is some(last) { cost(last, kind) } else { 0 }
+    total = state.cost + if state.kind is some(last) { costs.between(last, kind, cost) } else { 0 }
     prove total == state.cost + cost_after(state.kind, kind, cost)
 
     if best is some(other) and (other.cost, other.distance) <= (total, state.distance) { continue }

@@ -4,8 +4,10 @@ import ./rules { Item, is_allowed }
 
 fn solve(items: [Item<Int>], cost: pure fn(Int, Int) -> Cost, budget: Size = 2_000) -> List<Int>? {
   queue = queue_of(items)
+  var costs = Costs.new(queue.kinds.size)
   search(
     queue.jobs,
+    edit costs,
     (a, b) => if a == b { 0 } else { cost(queue.kinds[a], queue.kinds[b]) },
     budget,
   )

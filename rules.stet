@@ -145,15 +145,3 @@ pub spec fn is_unbeaten_within<Kind: Equal>(
     }
   }
 }
-
-// No sum of Costs can overflow an i128.
-pub fn total_cost<Kind: Equal>(kinds: [Kind], switch_cost: pure fn(Kind, Kind) -> Cost) -> i128 {
-  claim result == switching_cost(kinds, switch_cost)
-
-  var total: i128 = 0
-  for place in 1..kinds.size {
-    if kinds[place - 1] != kinds[place] { total += switch_cost(kinds[place - 1], kinds[place]) }
-  }
-
-  total
-}

@@ -24,13 +24,3 @@ test "an order that loses, repeats or invents an item isn't allowed" {
 test "the original order is always allowed" (items: List<Item<u8>>) {
   expect is_allowed(items, List.filled_by(items.size, index => index))
 }
-
-fn up_is_dearer(from: u8, to: u8) -> Cost {
-  if from < to { 10 } else { 1 }
-}
-
-test "only a change of kind costs anything, and its direction matters" {
-  expect total_cost("".bytes, up_is_dearer) == 0
-  expect total_cost("aaa".bytes, up_is_dearer) == 0
-  expect total_cost("aabbab".bytes, up_is_dearer) == 21
-}

@@ -3,13 +3,14 @@
 part proofs/solver
 
 import ./blocks
-import ./costs { Costs }
+import ./changeover { CostOverflow }
+import ./costs { Costs, by_number }
 import ./exact
 import ./greedy
 import ./improve
 import ./jobs {
-  Job, Queue, are_numbered, cost_after, fits, is_narrowed, is_queue, is_tighter, last_kind,
-  order_cost, queue_of, with_limits_cut, without_long_jumps,
+  Job, Queue, are_numbered, cost_after, fits, is_narrowed, is_queue, is_tighter, kind_count,
+  last_kind, order_cost, queue_of, with_limits_cut, without_long_jumps,
 }
 import ./rules { Cost, Item, is_original }
 
@@ -17,7 +18,9 @@ import ./rules { Cost, Item, is_original }
 pub const cut_limit = 5
 pub const cut_budget = 2_000
 
-pub data Solution { order: List<Int>, is_exact: Bool }
+data Found { order: List<Int>, is_exact: Bool }
+
+pub data Solution { order: List<Int>, is_exact: Bool, cost: i128, original_cost: Int }
 
 // The order keeps the rules, and saves something or else leaves the queue alone. An exact one is
 // best, and with enough of a budget, any is as good as the best with the limits cut.
@@ -29,13 +32,20 @@ pub spec fn is_answer<Kind: Equal>(
 ) -> Bool {
   order = solution.order
   rules.keeps_rules(items, order)
-    and (is_original(order)
-      or rules.cost_of_order(items, order, switch_cost)
-        < rules.switching_cost(items.map(item => item.kind), switch_cost))
+    and solution.cost == rules.cost_of_order(items, order, switch_cost)
+    and solution.original_cost == original_cost_of(items, switch_cost)
+    and (is_original(order) or solution.cost < solution.original_cost)
     and (if solution.is_exact { rules.is_best(items, order, switch_cost) })
     and if budget >= cut_budget {
       rules.is_unbeaten_within(items, order, switch_cost, cut_limit)
     }
+}
+
+pub spec fn original_cost_of<Kind: Equal>(
+  items: [Item<Kind>],
+  switch_cost: pure fn(Kind, Kind) -> Cost,
+) -> Int {
+  rules.switching_cost(items.map(item => item.kind), switch_cost)
 }
 
 // `switch_cost` doesn't panic for any two of these kinds.
@@ -56,16 +66,16 @@ pub fn solve<Kind: Key + Copy>(
   items: [Item<Kind>],
   switch_cost: pure fn(Kind, Kind) -> Cost,
   budget: Size,
-) -> Solution {
+) -> Solution fails CostOverflow {
   claim never panics
   claim terminates
   claim if always_returns(items.map(item => item.kind), switch_cost) {
-    is_answer(items, result, switch_cost, budget)
+    fails == (original_cost_of(items, switch_cost) > Int.max_value())
+      and if succeeds { is_answer(items, result, switch_cost, budget) }
   }
 
   Queue { jobs, kinds } = queue_of(items)
-  costs = Costs.new(kinds, switch_cost)
-  solve_for(items, switch_cost, jobs, (from, to) => costs.between(from, to, switch_cost), budget)
+  solve_for(items, switch_cost, jobs, (from, to) => by_number(kinds, from, to, switch_cost), budget)
 }
 
 // Only the proof reads the caller's costs. It shows that solving the jobs solves the items.
@@ -75,15 +85,31 @@ fn solve_for<Kind: Key + Copy>(
   jobs: [Job],
   cost: pure fn(Int, Int) -> Cost,
   budget: Size,
-) -> Solution {
+) -> Solution fails CostOverflow {
   proved require are_jobs_of(jobs, items)
   claim never panics
   claim terminates
   claim if are_priced_alike(jobs, items, cost, switch_cost) {
-    is_answer(items, result, switch_cost, budget)
+    fails == (original_cost_of(items, switch_cost) > Int.max_value())
+      and if succeeds { is_answer(items, result, switch_cost, budget) }
   }
 
-  solution = solve_jobs(items, jobs, cost, budget)
+  proof if are_priced_alike(jobs, items, cost, switch_cost) {
+    same_original_cost(jobs, items, cost, switch_cost)
+  }
+
+  var costs = Costs.new(Size(kind_count(jobs)))
+  original_cost = Int.of(cost_of(jobs, jobs.map(job => job.index), edit costs, cost))
+    else fail CostOverflow {}
+
+  Found { order, is_exact } = solve_jobs(items, jobs, edit costs, cost, budget)
+  solution = Solution {
+    cost: cost_of(jobs, order, edit costs, cost),
+    order,
+    is_exact,
+    original_cost,
+  }
+
   proof if are_priced_alike(jobs, items, cost, switch_cost) {
     same_answer(jobs, items, solution, cost, switch_cost, budget)
   }
@@ -94,42 +120,52 @@ fn solve_for<Kind: Key + Copy>(
 fn solve_jobs<Kind: Equal>(
   items: [Item<Kind>],
   jobs: [Job],
+  edit costs: Costs,
   cost: pure fn(Int, Int) -> Cost,
   budget: Size,
-) -> Solution {
-  proved require are_jobs_of(jobs, items)
+) -> Found {
+  proved require are_jobs_of(jobs, items), costs.is_for(cost)
   claim never panics
   claim terminates
-  claim fits(jobs, result.order) and is_worth_it(jobs, result.order, cost)
+  claim costs.is_for(cost)
+  claim fits(jobs, result.order) and is_as_good(jobs, result.order, original_of(jobs), cost)
   claim if result.is_exact { exact.is_best(jobs, result.order, cost) }
   claim if budget >= cut_budget { beats_cut_orders(jobs, result.order, cost) }
   claim if budget < cut_budget { best_cut_order never called }
 
-  if exact.search(jobs, cost, budget) is some(order) {
-    proof as_good_is_worth_it(jobs, order, cost)
-    return Solution { order, is_exact: true }
+  if exact.search(jobs, edit costs, cost, budget) is some(order) {
+    return Found { order, is_exact: true }
   }
 
-  var best = best_greedy_order(jobs, cost)
-  if budget >= cut_budget { best = better(jobs, best, best_cut_order(jobs, cost), cost) }
-  best = better(jobs, best, improve.anneal(jobs, best, cost), cost)
+  // The other searches ask far more questions than there are pairs of kinds.
+  costs.fill(cost)
+  var best = best_greedy_order(jobs, edit costs, cost)
+  if budget >= cut_budget {
+    cut = best_cut_order(jobs, edit costs, cost)
+    best = better(jobs, best, cut, edit costs, cost)
+  }
+
+  annealed = improve.anneal(jobs, best, (from, to) => costs.look_up(from, to, cost))
+  best = better(jobs, best, annealed, edit costs, cost)
 
   // These are poor starts for annealing, which seldom finds its way out of them.
-  best = better(jobs, best, best_sorted_order(items, jobs, cost), cost)
-  best = better(jobs, best, greedy.build(jobs, cost, :habit), cost)
+  sorted = best_sorted_order(items, jobs, edit costs, cost)
+  best = better(jobs, best, sorted, edit costs, cost)
+  by_habit = greedy_order(jobs, costs, cost, :habit)
+  best = better(jobs, best, by_habit, edit costs, cost)
 
   // Tidying never adds to the cost, but now and then it adds to the movement.
-  order = better(jobs, best, improve.tidy(jobs, best, cost), cost)
-  proof as_good_is_worth_it(jobs, order, cost)
-  Solution { order, is_exact: false }
+  tidied = improve.tidy(jobs, best, (from, to) => costs.look_up(from, to, cost))
+  Found { order: better(jobs, best, tidied, edit costs, cost), is_exact: false }
 }
 
 // One wide limit can put the exact search out of reach of a whole queue. This is what it would have
 // found with narrower ones.
-fn best_cut_order(jobs: [Job], cost: pure fn(Int, Int) -> Cost) -> List<Int> {
-  proved require is_queue(jobs)
+fn best_cut_order(jobs: [Job], edit costs: Costs, cost: pure fn(Int, Int) -> Cost) -> List<Int> {
+  proved require is_queue(jobs), costs.is_for(cost)
   claim never panics
   claim terminates
+  claim costs.is_for(cost)
   claim fits(jobs, result) and beats_cut_orders(jobs, result, cost)
 
   cut = with_limits_cut(jobs, cut_limit)
@@ -139,16 +175,17 @@ fn best_cut_order(jobs: [Job], cost: pure fn(Int, Int) -> Cost) -> List<Int> {
     tighter_costs_the_same(cut, jobs, order, cost)
   }
 
-  exact.search(cut, cost, exact.unlimited)
+  exact.search(cut, edit costs, cost, exact.unlimited)
     else panic("with narrow limits and no budget to run out, the exact search finishes")
 }
 
 // No rule suits every queue, so this tries several. It returns the original order if none is
 // cheaper.
-fn best_greedy_order(jobs: [Job], cost: pure fn(Int, Int) -> Cost) -> List<Int> {
-  proved require is_queue(jobs), is_narrowed(jobs)
+fn best_greedy_order(jobs: [Job], edit costs: Costs, cost: pure fn(Int, Int) -> Cost) -> List<Int> {
+  proved require is_queue(jobs), is_narrowed(jobs), costs.is_for(cost)
   claim never panics
   claim terminates
+  claim costs.is_for(cost)
   claim fits(jobs, result) and is_as_good(jobs, result, original_of(jobs), cost)
 
   // A job that's pulled far forward delays all those that it passes. That can leave a long stretch
@@ -160,28 +197,42 @@ fn best_greedy_order(jobs: [Job], cost: pure fn(Int, Int) -> Cost) -> List<Int> 
   var best = jobs.map(job => job.index)
   for variant in variants {
     for rule in [greedy.Rule.most_urgent, :cheapest, :cheapest_per_job] {
-      best = better(jobs, best, greedy.build(variant, cost, rule), cost)
+      order = greedy_order(variant, costs, cost, rule)
+      best = better(jobs, best, order, edit costs, cost)
     }
   }
 
   best
 }
 
+fn greedy_order(
+  jobs: [Job],
+  costs: Costs,
+  cost: pure fn(Int, Int) -> Cost,
+  rule: greedy.Rule,
+) -> List<Int> {
+  proved require is_queue(jobs), is_narrowed(jobs)
+
+  greedy.build(jobs, (from, to) => costs.look_up(from, to, cost), rule)
+}
+
 // Nothing says which end of the line of kinds is the better one to start at, so this tries both.
 fn best_sorted_order<Kind: Equal>(
   items: [Item<Kind>],
   jobs: [Job],
+  edit costs: Costs,
   cost: pure fn(Int, Int) -> Cost,
 ) -> List<Int> {
-  proved require are_jobs_of(jobs, items)
+  proved require are_jobs_of(jobs, items), costs.is_for(cost)
   claim never panics
   claim terminates
+  claim costs.is_for(cost)
   claim fits(jobs, result)
 
-  distances = blocks.line_up(jobs, cost)
+  distances = blocks.line_up(jobs, (from, to) => costs.look_up(from, to, cost))
   rising = blocks.sort(items, jobs, distances, starts_rising: true)
   falling = blocks.sort(items, jobs, distances, starts_rising: false)
-  better(jobs, rising, falling, cost)
+  better(jobs, rising, falling, edit costs, cost)
 }
 
 // Returns the cheaper order, or if they cost the same, the one that moves the jobs less.
@@ -189,15 +240,17 @@ fn better(
   jobs: [Job],
   take first: List<Int>,
   take second: List<Int>,
+  edit costs: Costs,
   cost: pure fn(Int, Int) -> Cost,
 ) -> List<Int> {
-  proved require fits(jobs, first), fits(jobs, second)
+  proved require fits(jobs, first), fits(jobs, second), costs.is_for(cost)
   claim never panics
+  claim costs.is_for(cost)
   claim fits(jobs, result)
   claim is_as_good(jobs, result, first, cost) and is_as_good(jobs, result, second, cost)
 
-  first_score = (cost_of(jobs, first, cost), movement_of(first))
-  second_score = (cost_of(jobs, second, cost), movement_of(second))
+  first_score = (cost_of(jobs, first, edit costs, cost), movement_of(first))
+  second_score = (cost_of(jobs, second, edit costs, cost), movement_of(second))
   if first_score <= second_score { first } else { second }
 }
 
@@ -211,9 +264,10 @@ fn movement_of(order: [Int]) -> i128 {
   total
 }
 
-fn cost_of(jobs: [Job], order: [Int], cost: pure fn(Int, Int) -> Cost) -> i128 {
-  proved require fits(jobs, order)
+fn cost_of(jobs: [Job], order: [Int], edit costs: Costs, cost: pure fn(Int, Int) -> Cost) -> i128 {
+  proved require fits(jobs, order), costs.is_for(cost)
   claim never panics
+  claim costs.is_for(cost)
   claim result == order_cost(jobs, order, cost)
 
   var total: i128 = 0, last: Int? = none
@@ -223,7 +277,7 @@ fn cost_of(jobs: [Job], order: [Int], cost: pure fn(Int, Int) -> Cost) -> i128 {
     invariant last == last_kind(jobs, order[..place])
 
     kind = jobs[index].kind
-    if last is some(from) { total += cost(from, kind) }
+    if last is some(from) { total += costs.between(from, kind, cost) }
     last = kind
   }
 

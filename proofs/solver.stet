@@ -97,6 +97,19 @@ proof fn same_cost<Kind: Equal>(
   }
 }
 
+proof fn same_original_cost<Kind: Equal>(
+  jobs: [Job],
+  items: [Item<Kind>],
+  cost: pure fn(Int, Int) -> Cost,
+  switch_cost: pure fn(Kind, Kind) -> Cost,
+) {
+  require is_queue(jobs), are_priced_alike(jobs, items, cost, switch_cost)
+  claim order_cost(jobs, original_of(jobs), cost) == original_cost_of(items, switch_cost)
+
+  same_cost(jobs, items, original_of(jobs), cost, switch_cost)
+  prove original_of(jobs).map(index => items[index].kind) == items.map(item => item.kind)
+}
+
 proof fn same_answer<Kind: Equal>(
   jobs: [Job],
   items: [Item<Kind>],
@@ -109,7 +122,9 @@ proof fn same_answer<Kind: Equal>(
 
   require is_queue(jobs),
     are_priced_alike(jobs, items, cost, switch_cost),
-    is_worth_it(jobs, order, cost)
+    is_as_good(jobs, order, original_of(jobs), cost)
+  require jobs.size <= 1 << 48, solution.cost == order_cost(jobs, order, cost)
+  require solution.original_cost == original_cost_of(items, switch_cost)
   require every other: List<Int> { fits(jobs, other) == rules.keeps_rules(items, other) }
   require fits(jobs, order), if solution.is_exact { exact.is_best(jobs, order, cost) }
   require if budget >= cut_budget { beats_cut_orders(jobs, order, cost) }
@@ -124,5 +139,6 @@ proof fn same_answer<Kind: Equal>(
     same_cost(jobs, items, other, cost, switch_cost)
   }
 
-  prove original_of(jobs).map(index => items[index].kind) == items.map(item => item.kind)
+  as_good_is_worth_it(jobs, order, cost)
+  same_original_cost(jobs, items, cost, switch_cost)
 }

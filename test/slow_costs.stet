@@ -2,6 +2,7 @@
 // plan's time with another's, so that the machine's speed doesn't matter. An argument says how many
 // queues to draw.
 import changeover { Cost, Item, LiveQueue, Places }
+import hint
 import random
 import tasks
 
@@ -77,8 +78,15 @@ data Prices { rounds: Size, table: List<Cost>? }
 
 fn Prices.of(self, from: Kind, to: Kind) -> Cost {
   if @table is some(table) { return table.get(from * max_kinds + to) else 0 }
+  slow_cost(from, to, @rounds)
+}
+
+fn slow_cost(from: Kind, to: Kind, rounds: Size) -> Cost {
+  // Otherwise the compiler works out four of a table's cells at once, in the time of one call.
+  hint.no_inline()
+
   var hash = u64(from * max_kinds + to)
-  for _ in 0..@rounds { hash = (hash ^ (hash >> 29)) *% 0x9e37_79b9_7f4a_7c15 }
+  for _ in 0..rounds { hash = (hash ^ (hash >> 29)) *% 0x9e37_79b9_7f4a_7c15 }
   Int(hash % 1_000)
 }
 

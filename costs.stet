@@ -43,6 +43,7 @@ pub inline fn Costs.between(
   to: Int,
   cost: pure fn(Int, Int) -> Cost,
 ) -> Cost {
+  if @kind_count > max_tabled_kinds { return cost(from, to) }
   @known(from, to) else @ask(from, to, cost)
 }
 

@@ -281,7 +281,7 @@ inline fn Layer.extend(
   }
 }
 
-fn Layer.add(edit self, placed: u64, state: State) {
+inline fn Layer.add(edit self, placed: u64, state: State) {
   claim @states.size == old @states.size + 1 and grew_from(@states, old @states)
   claim identical(@states[@states.size - 1], State {
     ..state,
@@ -334,16 +334,23 @@ fn Layer.best_before(
     }
   }
 
-  var best: State? = none, rest = states
+  var best = states else panic("every set has a state")
+  var best_score = (i128.max_value(), 0), rest = states
   while rest is some(at) {
+    invariant costs.is_for(cost)
     invariant if rest is some(next) { 0 <= next < @states.size and @states[next].placed == placed }
-    invariant if best is none { rest == states }
+    invariant 0 <= best < @states.size and @states[best].placed == placed
+    invariant if rest == states {
+      best_score.0 == i128.max_value()
+    } else {
+      best_score
+        == (@states[best].cost + cost_after(@states[best].kind, kind, cost), @states[best].distance)
+    }
 
+    invariant (rest else -1) <= (states else -1)
     invariant every done, state in @states {
       if state.placed == placed and done > (rest else -1) {
-        best is some(found)
-          and (found.cost, found.distance)
-            <= (state.cost + cost_after(state.kind, kind, cost), state.distance)
+        best_score <= (state.cost + cost_after(state.kind, kind, cost), state.distance)
       }
     }
 
@@ -354,9 +361,11 @@ fn Layer.best_before(
     total = state.cost + if state.kind is some(last) { costs.between(last, kind, cost) } else { 0 }
     prove total == state.cost + cost_after(state.kind, kind, cost)
 
-    if best is some(other) and (other.cost, other.distance) <= (total, state.distance) { continue }
-    best = State { ..state, cost: total, kind, source: proof_only(at) }
+    // Which state is best is hard to predict, so this is written to need no branch.
+    is_better = (total < best_score.0) | ((total == best_score.0) & (state.distance < best_score.1))
+    best = if is_better { at } else { best }
+    best_score = if is_better { (total, state.distance) } else { best_score }
   }
 
-  best else panic("every set has a state")
+  State { ..@states[best], cost: best_score.0, kind, source: proof_only(best) }
 }

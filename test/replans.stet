@@ -1,13 +1,23 @@
-// Checks that replanning as items arrive doesn't leave a dearer order than replanning once.
+// Checks that replanning as items arrive doesn't leave a dearer order than replanning once. An
+// argument says how many shifts to draw.
 import changeover { Cost, Item, LiveQueue, Places, default_budget }
+import random
 
 // `replan` is proved never to panic for its call here, so these costs can't overflow.
 type Width = Int where 0 <= it < 1_000_000
 
 fn width_cost(from: Width, to: Width) -> Cost { (from - to).abs() }
 
-fn replan(edit queue: LiveQueue<Width>, budget: Size = default_budget) -> Int {
-  queue.replan(width_cost, budget).cost
+// On a circle, many kinds tie for being the farthest from another.
+data Prices { circle: Width? = none, budget: Size = default_budget }
+
+fn Prices.of(self, from: Width, to: Width) -> Cost {
+  distance = width_cost(from, to)
+  if @circle is some(circle) { min(distance, (circle - distance).abs()) } else { distance }
+}
+
+fn replan(edit queue: LiveQueue<Width>, prices: Prices = Prices {}) -> Int {
+  queue.replan((from, to) => prices.of(from, to), prices.budget).cost
 }
 
 fn cubes(size: Size, prime: Size, kinds: Size, limit: Places) -> List<Item<Width>> {
@@ -42,6 +52,52 @@ fn is_at_most(name: Str, cost: Int, most: Int) -> Bool {
   cost <= most
 }
 
+// A new queue in which the waiting items stand in their order of arrival, with what's left of their
+// limits. Returns none if that order isn't allowed.
+fn as_they_arrived(items: [Item<Width>], waiting: [Int], set_up: Width?) -> LiveQueue<Width>? {
+  var queue = LiveQueue<Width>.new(set_up)
+  for at, number in waiting.sorted() {
+    slip = items.size - waiting.size + at - number
+    item = items[number]
+    later = try Places.of(item.later - slip)
+    queue.add(Item { kind: item.kind, earlier: item.earlier + slip, later })
+  }
+
+  queue
+}
+
+fn is_drawn_shift_cheap(seed: Int) -> Bool {
+  var rng = random.new(seed)
+  kinds = [4, 30, 1_000][seed % 3]
+  limit = [17, 40, 100, 300][seed % 4]
+  prices = Prices {
+    circle: if rng.chance(0.3) { kinds } else { none },
+    budget: [0, 50, default_budget][rng.below(3)],
+  }
+
+  has_rush_orders = rng.chance(0.3)
+  var queue = LiveQueue<Width>.new(), items = List<Item<Width>>(), on: Width? = none
+  for round in 0..5 {
+    for _ in 0..20 + rng.below(80) {
+      later = if has_rush_orders and rng.chance(0.02) { 0 } else { limit }
+      items.push(Item { kind: rng.below(kinds), earlier: limit, later })
+      queue.add(items[items.size - 1])
+    }
+
+    in_turn = as_they_arrived(items, queue.order(), on)
+    cost = replan(edit queue, prices)
+    if in_turn is some(other) {
+      var fresh = copy other
+      most = replan(edit fresh, prices)
+      if not is_at_most("seed {seed}, round {round}", cost, most) { return false }
+    }
+
+    for _ in 0..rng.below(2) * rng.below(20) { on = items[queue.run_first() else break].kind }
+  }
+
+  true
+}
+
 fn main() -> u8 {
   passes = [
     is_at_most("100 widths", cost_of_last_replan(cubes(1_000, 1_009, 100, 200), 50), 495),
@@ -49,5 +105,8 @@ fn main() -> u8 {
     is_at_most("a running line", cost_of_shift(cubes(2_000, 10_007, 1_000, 100)), 24_697),
   ]
 
-  if passes.has(false) { 1 } else { 0 }
+  draws = Env.args().first()?.to_int() else 12
+  failed = List.filled_by(draws, seed => seed).filter(seed => not is_drawn_shift_cheap(seed))
+  Console.print("seeds that failed: {failed}")
+  if passes.has(false) or not failed.is_empty() { 1 } else { 0 }
 }

@@ -26,6 +26,7 @@ For a live queue, rules 5 to 7 hold of each replan, and also:
 16. A change of kind adds, loses and runs no item, and alters no item's number or limits, and no other item's kind. It moves none if the standing order is still allowed.
 17. Every cost, saving and run that I'm told after a change counts the item as its new kind.
 18. A change is refused only if the item isn't waiting, or if no allowed order would be left. It takes a look through the waiting items if the standing order stays, and otherwise about as long as sorting them.
+19. Whenever the waiting items' order of arrival is allowed, a replan costs no more than it would with the same budget if they stood in that order.
 
 ## Other rules
 - If nothing is saved, the order is the original one. In this rule and those below, a replan's original is the standing order.

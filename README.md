@@ -81,6 +81,8 @@ The waiting items always have a *standing order*, which is *allowed*: it runs th
 
 **`replan`** searches as `plan` does, with the standing order as the original. It returns a `Replan`, which has a plan's fields, but whose `order` is numbers. Its `cost` includes the switch from the kind that ran last, or else from the set-up kind, so `switch_cost` may be asked about that kind too. It fails with `CostOverflow` if the standing order's cost doesn't fit in an Int. With the default budget or more, no allowed order that keeps every item within 5 places of its standing place is cheaper, and it's proven best if no waiting item was given a limit above 5.
 
+A replan that isn't proven best also searches from the waiting items' order of arrival, if that's allowed. So it costs no more than it would with the same budget if they stood in that order, however often you've replanned. It isn't called best just because that search finished.
+
 **`run`** is refused for the first of these reasons that applies. If it's accepted, the others keep their standing order if that's still allowed. Otherwise they get one that is, which may cost more, so it's worth replanning.
 
 | `Refusal` | Means |
@@ -101,7 +103,7 @@ A refusal from any of these calls changes nothing.
 
 **A whole shift may cost more than the best order in hindsight, or even than the order of arrival,** since arrivals can't be foreseen. On a line that's set up for 14, running widths 20 and 10 the other way round saves 2. If another 10 arrives once they've run, the shift costs 24, where the order of arrival costs 16. In a longer shift, 480 cars with 20 widths and limits of 5, seen 30 at a time and replanned after every 5, cost 1,049. The best in hindsight is 1,018, and the order of arrival costs 3,192.
 
-**Time and memory depend on the waiting items,** and not on how many have run. `add` and `run_first` take constant time on average, and `run` looks at the items that stand ahead of the one named, or at all of them if it isn't waiting. `change_kind` looks through them once, which takes about 5 ms for a million. A replan takes about as long as `plan` does for the waiting items, and frees the room that a burst of arrivals left behind.
+**Time and memory depend on the waiting items,** and not on how many have run. `add` and `run_first` take constant time on average, and `run` looks at the items that stand ahead of the one named, or at all of them if it isn't waiting. `change_kind` looks through them once, which takes about 5 ms for a million. A replan takes about as long as `plan` does for the waiting items, or twice that if it also searches from their order of arrival. It frees the room that a burst of arrivals left behind.
 
 | Waiting | Kinds | Limits | Time for a replan |
 |-:|-:|-:|-:|
@@ -205,6 +207,7 @@ Below, an order is *allowed* if it keeps your limits and the order of each kind.
 - That `switch_cost` is only asked about two different kinds that are in the queue.
 - That the same call gives the same plan.
 - That a replan with no limit above 5 is called best, and that it asks `switch_cost` about no kinds but the waiting ones and the one that the line is on.
+- That a replan costs no more than one from the order of arrival, which test/replans.stet tries on drawn shifts.
 - That a live queue's time and memory don't grow as items run. test/long_shift.stet runs a million within 200 KB, with and without changes of kind, and times changes in a long backlog.
 - That a repeating queue takes under 1 KB an item to solve exactly. The test has at most 12 kinds, and REVIEWS.md gives a queue with 37 that takes 2 KB.
 - That a slow `switch_cost` takes little longer than a table would, which test/slow_costs.stet times.

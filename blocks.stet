@@ -15,8 +15,12 @@ internal fn line_up(jobs: [Job], cost: pure fn(Int, Int) -> Cost) -> List<Distan
   claim every job in jobs { job.kind < result.size }
 
   count = kind_count(jobs)
-  end = distances_from(0, count, cost).find_max_by(distance => distance) else return []
-  distances_from(end, count, cost)
+  first = jobs.first() else return []
+
+  // This goes by the jobs, so that it doesn't matter how the kinds are numbered.
+  from_first = distances_from(first.kind, count, cost)
+  end = jobs.max_by(job => from_first[job.kind]) else first
+  distances_from(end.kind, count, cost)
 }
 
 fn distances_from(from: Int, count: Size, cost: pure fn(Int, Int) -> Cost) -> List<Distance> {

@@ -95,8 +95,18 @@ pub fn plan<Kind: Key + Copy>(
     rules.is_unbeaten_within(items, result.order, switch_cost, 5)
   }
 
+  plan_numbered(items, [], switch_cost, budget)
+}
+
+// This is `plan`, for items that may not stand in their order of arrival, which `numbers` gives.
+internal fn plan_numbered<Kind: Key + Copy>(
+  items: [Item<Kind>],
+  numbers: [Int],
+  switch_cost: pure fn(Kind, Kind) -> Cost,
+  budget: Size,
+) -> Plan<Kind> fails CostOverflow {
   solver.Solution { order, is_exact, cost, original_cost } =
-    solver.solve(items, switch_cost, budget)
+    solver.solve(items, numbers, switch_cost, budget)
 
   // These two checks are proved to pass. They stay for the callers whom the proofs don't cover,
   // such as one whose kinds have a faulty `==` of their own.

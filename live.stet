@@ -433,7 +433,7 @@ fn LiveQueue.reorder(
   budget: Size,
 ) -> Plan<Kind> fails CostOverflow {
   front = @front(@waiting.size)
-  plan = plan_after(@current_kind, front, switch_cost, budget)
+  plan = plan_after(@current_kind, front, @order(), switch_cost, budget)
   @rearrange(proof_only(front), plan.order)
 
   // Otherwise one burst of arrivals would hold its memory for as long as the line runs.

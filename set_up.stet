@@ -2,13 +2,14 @@
 
 part proofs/set_up
 
-import ./changeover { CostOverflow, Plan, are_runs_of, default_budget, runs_of }
+import ./changeover { CostOverflow, Plan, are_runs_of, default_budget, plan_numbered, runs_of }
 import ./rules { Cost, Item, cost_from, is_original, keeps_rules, movement, moves_at_most }
 
-// This is `plan`, but the costs include the switch from `current_kind` to the first item.
+// This is `plan_numbered`, but the costs include the switch from `current_kind` to the first item.
 pub fn plan_after<Kind: Key + Copy>(
   current_kind: Kind?,
   items: [Item<Kind>],
+  numbers: [Int],
   switch_cost: pure fn(Kind, Kind) -> Cost,
   budget: Size,
 ) -> Plan<Kind> fails CostOverflow {
@@ -37,7 +38,7 @@ pub fn plan_after<Kind: Key + Copy>(
   if current_kind is some(kind) and not items.is_empty() {
     // An extra item that can't move stands for the set-up.
     padded = [Item { kind, earlier: 0, later: 0 }] + items
-    plan = changeover.plan(padded, switch_cost, budget)
+    plan = plan_numbered(padded, [-1] + numbers, switch_cost, budget)
     proof starts_with_padding(padded, items, plan.order)
     order = plan.order[1..].map(index => index - 1)
     prove plan.order == after_padding(order)
@@ -56,7 +57,7 @@ pub fn plan_after<Kind: Key + Copy>(
 
     Plan { ..plan, order, runs: runs_of(order.map(index => items[index].kind)) }
   } else {
-    changeover.plan(items, switch_cost, budget)
+    plan_numbered(items, numbers, switch_cost, budget)
   }
 }
 

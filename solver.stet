@@ -62,8 +62,10 @@ fn ask<Kind>(switch_cost: pure fn(Kind, Kind) -> Cost, from: Kind, to: Kind) -> 
   switch_cost(from, to)
 }
 
+// `numbers` says in which order the items arrived. It may be empty if they stand in that order.
 pub fn solve<Kind: Key + Copy>(
   items: [Item<Kind>],
+  numbers: [Int],
   switch_cost: pure fn(Kind, Kind) -> Cost,
   budget: Size,
 ) -> Solution fails CostOverflow {
@@ -75,12 +77,20 @@ pub fn solve<Kind: Key + Copy>(
   }
 
   Queue { jobs, kinds } = queue_of(items)
-  solve_for(items, switch_cost, jobs, (from, to) => by_number(kinds, from, to, switch_cost), budget)
+  solve_for(
+    items,
+    numbers,
+    switch_cost,
+    jobs,
+    (from, to) => by_number(kinds, from, to, switch_cost),
+    budget,
+  )
 }
 
 // Only the proof reads the caller's costs. It shows that solving the jobs solves the items.
 fn solve_for<Kind: Key + Copy>(
   items: [Item<Kind>],
+  numbers: [Int],
   switch_cost: pure fn(Kind, Kind) -> Cost,
   jobs: [Job],
   cost: pure fn(Int, Int) -> Cost,
@@ -102,7 +112,7 @@ fn solve_for<Kind: Key + Copy>(
   original_cost = Int.of(cost_of(jobs, jobs.map(job => job.index), edit costs, cost))
     else fail CostOverflow {}
 
-  Found { order, is_exact } = solve_jobs(items, jobs, edit costs, cost, budget)
+  Found { order, is_exact } = solve_both_ways(items, numbers, jobs, edit costs, cost, budget)
   solution = Solution {
     cost: cost_of(jobs, order, edit costs, cost),
     order,
@@ -117,6 +127,48 @@ fn solve_for<Kind: Key + Copy>(
   solution
 }
 
+// Earlier replans use up many items' limits in one direction, which cuts the sorted blocks short
+// and can put the exact search out of reach. So this also starts from the order of arrival.
+fn solve_both_ways<Kind: Key + Copy>(
+  items: [Item<Kind>],
+  numbers: [Int],
+  jobs: [Job],
+  edit costs: Costs,
+  cost: pure fn(Int, Int) -> Cost,
+  budget: Size,
+) -> Found {
+  proved require are_jobs_of(jobs, items), costs.is_for(cost)
+  claim never panics
+  claim terminates
+  claim costs.is_for(cost) and is_found(jobs, result, cost, budget)
+
+  found = solve_jobs(items, jobs, edit costs, cost, budget)
+  if found.is_exact or numbers.is_sorted() { return found }
+  arrival = List.filled_by(numbers.size, at => at).sorted_by(at => numbers[at])
+  if not rules.is_allowed(items, arrival) { return found }
+
+  // The kinds keep their numbers, so that no cost is asked about twice.
+  arrived_items = List.filled_by(items.size, place => moved_item(items, arrival[place], place))
+  arrived_jobs = List.filled_by(jobs.size, place => Job { ..jobs[arrival[place]], index: place })
+  proof moving_keeps_jobs(jobs, items, arrival, arrived_jobs, arrived_items)
+  other = solve_jobs(arrived_items, arrived_jobs, edit costs, cost, budget)
+  proof moved_fits(jobs, arrival, arrived_jobs, other.order)
+
+  // Even an exact search from there may not move the items least from where they stand.
+  order = other.order.map(place => arrival[place])
+  Found { order: better(jobs, found.order, order, edit costs, cost), is_exact: false }
+}
+
+// The item, with what's left of its limits if it stood at `place`.
+fn moved_item<Kind: Copy>(items: [Item<Kind>], index: Int, place: Int) -> Item<Kind> {
+  item = items[index]
+  Item {
+    kind: item.kind,
+    earlier: min(item.earlier, index) + (place - index),
+    later: min(item.later, items.size - 1 - index) - (place - index),
+  }
+}
+
 fn solve_jobs<Kind: Equal>(
   items: [Item<Kind>],
   jobs: [Job],
@@ -127,10 +179,7 @@ fn solve_jobs<Kind: Equal>(
   proved require are_jobs_of(jobs, items), costs.is_for(cost)
   claim never panics
   claim terminates
-  claim costs.is_for(cost)
-  claim fits(jobs, result.order) and is_as_good(jobs, result.order, original_of(jobs), cost)
-  claim if result.is_exact { exact.is_best(jobs, result.order, cost) }
-  claim if budget >= cut_budget { beats_cut_orders(jobs, result.order, cost) }
+  claim costs.is_for(cost) and is_found(jobs, result, cost, budget)
   claim if budget < cut_budget { best_cut_order never called }
 
   if exact.search(jobs, edit costs, cost, budget) is some(order) {

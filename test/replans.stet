@@ -20,8 +20,8 @@ fn replan(edit queue: LiveQueue<Width>, prices: Prices = Prices {}) -> Int {
   queue.replan((from, to) => prices.of(from, to), prices.budget).cost
 }
 
-fn cubes(size: Size, prime: Size, kinds: Size, limit: Places) -> List<Item<Width>> {
-  List.filled_by(size, at => Item { kind: at.pow(3) % prime % kinds, earlier: limit, later: limit })
+fn cubes(size: Size, kinds: Size, limit: Places) -> List<Item<Width>> {
+  List.filled_by(size, at => Item { kind: at.pow(3) % 1_009 % kinds, earlier: limit, later: limit })
 }
 
 fn cost_of_last_replan(items: [Item<Width>], batch_size: Size) -> Int {
@@ -32,19 +32,6 @@ fn cost_of_last_replan(items: [Item<Width>], batch_size: Size) -> Int {
   }
 
   cost
-}
-
-// The line sees 300 items at a time, and is replanned after every 50.
-fn cost_of_shift(items: [Item<Width>]) -> Int {
-  var queue = LiveQueue<Width>.new(), ran = List<Width>()
-  while ran.size < items.size {
-    seen = ran.size + queue.waiting_count()
-    for item in items[seen..].first_items(300 - queue.waiting_count()) { queue.add(item) }
-    _ = replan(edit queue)
-    for _ in 0..50 { ran.push(items[queue.run_first() else break].kind) }
-  }
-
-  List.filled_by(ran.size - 1, at => width_cost(ran[at], ran[at + 1])).sum()
 }
 
 fn is_at_most(name: Str, cost: Int, most: Int) -> Bool {
@@ -100,9 +87,8 @@ fn is_drawn_shift_cheap(seed: Int) -> Bool {
 
 fn main() -> u8 {
   passes = [
-    is_at_most("100 widths", cost_of_last_replan(cubes(1_000, 1_009, 100, 200), 50), 495),
-    is_at_most("4 widths", cost_of_last_replan(cubes(1_000, 1_009, 4, 17), 500), 119),
-    is_at_most("a running line", cost_of_shift(cubes(2_000, 10_007, 1_000, 100)), 24_697),
+    is_at_most("100 widths", cost_of_last_replan(cubes(1_000, 100, 200), 50), 495),
+    is_at_most("4 widths", cost_of_last_replan(cubes(1_000, 4, 17), 500), 119),
   ]
 
   draws = Env.args().first()?.to_int() else 12

@@ -32,7 +32,7 @@ For a live queue, rules 5 to 7 hold of each replan, and also:
 - If nothing is saved, the order is the original one. In this rule and those below, a replan's original is the standing order.
 - Among equally cheap orders, less movement wins, and not fewer runs, so kinds with free switches between them are left mixed. The exact search returns an order that moves the items the fewest places in all. The other search only tries to undo needless movement.
 - With up to 2,000 items whose kinds are widths, by any names, one limit for all and the default budget, `plan` costs at most a quarter more than sorting blocks by hand.
-- Limits are "small" if the exact search finishes within its budget.
+- Limits are "small" if the exact search finishes within its budget and its memory.
 - A queue whose original cost doesn't fit in an Int is refused even if another order's would fit. So a switch that's forbidden by a cost of `Int.max_value()` fails the call if the original order makes it and pays for any other.
 - The same call always gives the same plan.
 - An order that the exact search didn't finish on isn't called best, even if it plainly is, as when it costs nothing.

@@ -116,6 +116,8 @@ A refusal from any of these calls changes nothing.
 ## How it searches
 It tries an exact search first, which may keep `budget` partial orders for each item, on average, and a thousand times that in one burst. With the default, it always finishes if no limit is above 5, however long the queue. With a short queue or few kinds it often finishes with limits of 10 or 20. Whatever the budget, it isn't tried if the items that may still be waiting or may go next at some place span more than 63 positions, as they do in a long, mixed queue with limits above 31 each way. A single item with no limit can be enough.
 
+**Whatever the budget, up to 2,000 items take at most 2 GB.** The exact search gives up once it holds a little over 1 GB, as it does when its budget runs out. A longer queue may take as much again for each further 2,048 items that the search reaches, which is more than the default budget ever needs.
+
 Otherwise it takes the cheapest of these, and doesn't call it best:
 - **Several greedy orders,** the best of which is improved by simulated annealing. On 185 varied queues that could also be solved exactly, that alone made at least 90% of the best saving nine times in ten, and two thirds of it at worst.
 - **The best order with every limit above 5 cut to 5,** from a second exact search. Annealing starts from this one if it beats the greedy ones. A budget below the default skips it.
@@ -193,7 +195,7 @@ Below, an order is *allowed* if it keeps your limits and the order of each kind.
 
 **Where the proofs stop:**
 - They cover kinds that are Ints or Texts, with any table of costs. `arrange` is covered for a list of Texts, with Int kinds and a flat cost. The same code serves other types and cost functions, but is only proved for yours if a claim of your own relies on it. That proof takes about a minute the first time.
-- They say nothing about time or memory. A long queue can run out of memory, and so can a short one with a large `budget`: 60 different kinds with no limits take 2 GB with a budget of 20,000.
+- They say nothing about time or memory. A long queue can run out of memory.
 - A `switch_cost` that panics or never ends does the same to `plan` and `replan`. `add` would panic after 2^63 items.
 - They assume what Stet's own libraries claim.
 
@@ -210,6 +212,7 @@ Below, an order is *allowed* if it keeps your limits and the order of each kind.
 - That a replan costs no more than one from the order of arrival, which test/replans.stet tries on drawn shifts.
 - That a live queue's time and memory don't grow as items run. test/long_shift.stet runs a million within 200 KB, with and without changes of kind, and times changes in a long backlog.
 - That a repeating queue takes under 1 KB an item to solve exactly. The test has at most 12 kinds, and REVIEWS.md gives a queue with 37 that takes 2 KB.
+- That up to 2,000 items take at most 2 GB, which test/large_budget.stet tries in a native build.
 - That a slow `switch_cost` takes little longer than a table would, which test/slow_costs.stet times.
 - That free switches don't make the other search many times slower.
 

@@ -24,8 +24,16 @@ const places_saved_up = 1_000
 // Costs are loaded this many places before they're needed.
 const places_to_prefetch = 3
 
-// No list can be longer than this, so a search with this budget never runs out.
+// No list can be longer than this, so as a budget or a number of bytes, it never runs out.
 pub const unlimited: Size = 1 << 56
+
+// The search may take `max_bytes` for each this many places that it has begun. The default budget
+// needs less than that, so a long queue isn't cut short.
+const places_per_memory_limit = 2_048
+
+// The least that each takes in a native build.
+const bytes_per_state = 56
+const bytes_per_set = 32
 
 // The best partial order for one set of jobs and one last kind.
 type State {
@@ -41,7 +49,8 @@ type State {
 
 // All the states that have filled the same number of places. Bit i of a set stands for the job
 // that's i after the first open one. `sets` leads to one state, and its siblings to the rest.
-type Layer { sets: Map<u64, Int?> = Map(), states: List<State> = [] }
+type Layer { sets: Map<u64, Int?> = Map(), states: List<State> = [], bytes_kept: Int = 0 }
+  claim 0 <= @bytes_kept <= (bytes_per_state + bytes_per_set) * Size.max_items()
   claim every state in @states { @sets.has(state.placed) }
   claim every set, last in @sets {
     last is not none and is_last_with(@states, set, @states.size, last)
@@ -63,19 +72,23 @@ pub spec fn is_best(jobs: [Job], order: [Int], cost: pure fn(Int, Int) -> Cost) 
 }
 
 // Returns a cheapest order, and among those, one that moves the jobs least. Returns none if that
-// takes more than `budget` states for each place, or if the limits are too wide to try.
+// takes more than `budget` states for each place, or more memory than `max_bytes` allows, or if the
+// limits are too wide to try.
 internal fn search(
   jobs: [Job],
   edit costs: Costs,
   cost: pure fn(Int, Int) -> Cost,
   budget: Size,
+  max_bytes: Size,
 ) -> List<Int>? {
   proved require is_queue(jobs), costs.is_for(cost)
   claim never panics
   claim terminates
   claim costs.is_for(cost)
   claim if result is some(order) { fits(jobs, order) and is_best(jobs, order, cost) }
-  claim if budget == unlimited and are_within(jobs, max_span / 2) { result is not none }
+  claim if budget == unlimited and max_bytes == unlimited and are_within(jobs, max_span / 2) {
+    result is not none
+  }
 
   first_open = first_open_jobs(jobs)
   span = jobs.map(job => job.index - first_open[job.earliest] + 1).max() else 0
@@ -103,6 +116,7 @@ internal fn search(
 
     costs.prefetch(jobs, place + span + places_to_prefetch, span)
     frame = frame_at(jobs, first_open, span, place)
+    bytes_left = max_bytes.saturating_mul(1 + place / places_per_memory_limit) - layer.bytes()
     for placed, states in layer.sets {
       invariant next.states.size <= allowance
       invariant every set, _ in layer.sets {
@@ -119,7 +133,7 @@ internal fn search(
         stays_extended(before, next.states, layer.states, set, jobs, frame, cost)
       }
 
-      if next.states.size > allowance { return none }
+      if next.states.size > allowance or next.bytes() + trail.bytes() > bytes_left { return none }
     }
 
     proof still_beat_all(layer.states, next.states, jobs, frame, cost)
@@ -293,7 +307,13 @@ inline fn Layer.add(edit self, placed: u64, state: State) {
   @states.push(State { ..state, sibling, placed: proof_only(placed) })
 }
 
+// A layer keeps its memory when it's cleared, so this is the most that it has needed.
+fn Layer.bytes(self) -> Int {
+  max(@bytes_kept, bytes_per_state * @states.size + bytes_per_set * @sets.size)
+}
+
 fn Layer.clear(edit self) {
+  @bytes_kept = @bytes()
   @sets.clear()
   @states.clear()
 }

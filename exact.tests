@@ -2,7 +2,12 @@ import ./jobs { queue_of }
 import ./model { Sample, flat_cost, letters, random_items, uneven_cost }
 import ./rules { Item, is_allowed }
 
-fn solve(items: [Item<Int>], cost: pure fn(Int, Int) -> Cost, budget: Size = 2_000) -> List<Int>? {
+fn solve(
+  items: [Item<Int>],
+  cost: pure fn(Int, Int) -> Cost,
+  budget: Size = 2_000,
+  max_bytes: Size = unlimited,
+) -> List<Int>? {
   queue = queue_of(items)
   var costs = Costs.new(queue.kinds.size)
   search(
@@ -10,6 +15,7 @@ fn solve(items: [Item<Int>], cost: pure fn(Int, Int) -> Cost, budget: Size = 2_0
     edit costs,
     (a, b) => if a == b { 0 } else { cost(queue.kinds[a], queue.kinds[b]) },
     budget,
+    max_bytes,
   )
 }
 
@@ -51,6 +57,18 @@ test "it gives up when its budget runs out" {
   items = random_items(1, 300, 6, 4, 4)
   expect solve(items, flat_cost, budget: 1) is none
   expect solve(items, flat_cost, budget: 100) is not none
+}
+
+test "it gives up when its memory runs out, whatever its budget" {
+  items = random_items(1, 300, 6, 4, 4)
+  expect solve(items, flat_cost, budget: unlimited, max_bytes: 100_000) is none
+  expect solve(items, flat_cost, budget: unlimited, max_bytes: 1_000_000) is not none
+}
+
+test "a longer queue may take more memory" {
+  // With one kind, each place adds one step, and none is pruned.
+  expect solve(letters("a".repeat(2_000), 1, 1), flat_cost, max_bytes: 70_000) is none
+  expect solve(letters("a".repeat(9_000), 1, 1), flat_cost, max_bytes: 90_000) is not none
 }
 
 test "a long queue's best cost is the sum of its independent parts" {

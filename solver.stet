@@ -18,6 +18,10 @@ import ./rules { Cost, Item, is_original }
 pub const cut_limit = 5
 pub const cut_budget = 2_000
 
+// This is a little over 1 GB. With spare room in its lists and what pruning takes, the exact search
+// stays below 2 GB.
+const max_search_bytes = 1_100_000_000
+
 data Found { order: List<Int>, is_exact: Bool }
 
 pub data Solution { order: List<Int>, is_exact: Bool, cost: i128, original_cost: Int }
@@ -182,7 +186,7 @@ fn solve_jobs<Kind: Equal>(
   claim costs.is_for(cost) and is_found(jobs, result, cost, budget)
   claim if budget < cut_budget { best_cut_order never called }
 
-  if exact.search(jobs, edit costs, cost, budget) is some(order) {
+  if exact.search(jobs, edit costs, cost, budget, max_search_bytes) is some(order) {
     return Found { order, is_exact: true }
   }
 
@@ -224,7 +228,7 @@ fn best_cut_order(jobs: [Job], edit costs: Costs, cost: pure fn(Int, Int) -> Cos
     tighter_costs_the_same(cut, jobs, order, cost)
   }
 
-  exact.search(cut, edit costs, cost, exact.unlimited)
+  exact.search(cut, edit costs, cost, exact.unlimited, exact.unlimited)
     else panic("with narrow limits and no budget to run out, the exact search finishes")
 }
 

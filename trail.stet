@@ -10,13 +10,17 @@ const min_steps_to_prune = 10_000
 // How many places a step can hold. With their count, that makes 32 bytes.
 const max_shifts = 31
 
+// What a step takes in a native build.
+const bytes_per_step = 40
+
 // An index less its place in the order.
 type Shift = i8
 
 // The last `size` places of an order. `before` has the places before those, and `order` has all.
 type Step { before: Int?, shifts: [Shift; max_shifts], size: u8, order: ProofOnly<List<Int>> }
 
-pub type Trail { steps: List<Step>, prune_at: Int }
+pub type Trail { steps: List<Step>, prune_at: Int, most_steps: Size = 0 }
+  claim @most_steps <= Size.max_items()
   claim every at in 0..@steps.size { is_linked(@steps, at) }
 
 // A step adds its indexes to the order of an earlier step.
@@ -97,6 +101,9 @@ internal fn Trail.order_up_to(self, last: Int?) -> List<Int> {
   List.filled_by(from_end.size, place => place + from_end[from_end.size - 1 - place])
 }
 
+// Pruning frees no memory, so this is the most that the steps have needed.
+pub fn Trail.bytes(self) -> Int { bytes_per_step * max(@most_steps, @steps.size) }
+
 // Pruning only when this is true takes constant time for each step that was added.
 pub fn Trail.is_overgrown(self) -> Bool { @steps.size >= @prune_at }
 
@@ -129,6 +136,7 @@ internal fn Trail.prune(edit self, ends: [Int?]) -> List<Int?> {
     kept += 1
   }
 
+  @most_steps = max(@most_steps, @steps.size)
   @steps.truncate(kept)
   @prune_at = max(2 * kept, min_steps_to_prune)
   ends.map(end => end.map(at => new_number[at]))

@@ -106,6 +106,15 @@ internal fn plan_numbered<Kind: Key + Copy>(
   switch_cost: pure fn(Kind, Kind) -> Cost,
   budget: Size,
 ) -> Plan<Kind> fails CostOverflow {
+  claim never panics
+  claim terminates
+  claim fails == (solver.original_cost_of(items, switch_cost) > Int.max_value())
+  claim if succeeds { rules.keeps_rules(items, result.order) }
+  claim if succeeds { is_plan_of(result, items, switch_cost, budget) }
+  claim if succeeds and result.is_proven_best {
+    last exact.search returned found and found == some(result.order)
+  }
+
   solver.Solution { order, is_exact, cost, original_cost } =
     solver.solve(items, numbers, switch_cost, budget)
 
@@ -134,6 +143,22 @@ pub fn Plan.arrange<Kind, Value: Copy>(self, queue: [Value]) -> List<Value> {
   }
 
   @order.map(index => queue[index])
+}
+
+// What `plan` claims of its result's costs and runs.
+internal spec fn is_plan_of<Kind: Equal>(
+  plan: Plan<Kind>,
+  items: [Item<Kind>],
+  switch_cost: pure fn(Kind, Kind) -> Cost,
+  budget: Size,
+) -> Bool {
+  rules.keeps_rules(items, plan.order)
+    and plan.cost == rules.cost_of_order(items, plan.order, switch_cost)
+    and plan.saving == solver.original_cost_of(items, switch_cost) - plan.cost
+    and (plan.saving > 0 or (plan.saving == 0 and rules.is_original(plan.order)))
+    and are_runs_of(plan.runs, plan.order.map(index => items[index].kind))
+    and (if plan.is_proven_best { rules.is_best(items, plan.order, switch_cost) })
+    and if budget >= default_budget { rules.is_unbeaten_within(items, plan.order, switch_cost, 5) }
 }
 
 // The runs follow one another from the first place to the last. Each has items of its kind alone,

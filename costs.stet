@@ -24,6 +24,8 @@ pub type Costs { kind_count: Size, table: List<u64>, questions_before_table: Siz
 
 // Whatever is in the table came from this function.
 pub spec fn Costs.is_for(self, cost: pure fn(Int, Int) -> Cost) -> Bool {
+  opaque
+
   @table.size == 0 or every from in 0..@kind_count {
     every to in 0..@kind_count {
       cell = @table[from * @kind_count + to]
@@ -43,6 +45,8 @@ pub inline fn Costs.between(
   to: Int,
   cost: pure fn(Int, Int) -> Cost,
 ) -> Cost {
+  claim if (old self).is_for(cost) { @is_for(cost) and result == cost_after(from, to, cost) }
+
   if @kind_count > max_tabled_kinds { return cost(from, to) }
   @known(from, to) else @ask(from, to, cost)
 }
@@ -54,10 +58,19 @@ pub inline fn Costs.look_up(self, from: Int, to: Int, cost: pure fn(Int, Int) ->
 
 // Asks about every switch that isn't in the table yet, unless there are too many kinds for one.
 pub fn Costs.fill(edit self, cost: pure fn(Int, Int) -> Cost) {
+  claim if (old self).is_for(cost) { @is_for(cost) }
+
   @open_table()
   if @table.is_empty() { return }
-  for from in 0..@kind_count {
-    for to in 0..@kind_count { _ = @between(from, to, cost) }
+  count = @kind_count
+  for from in 0..count {
+    invariant if (old self).is_for(cost) { @is_for(cost) }
+
+    for to in 0..count {
+      invariant if (old self).is_for(cost) { @is_for(cost) }
+
+      _ = @between(from, to, cost)
+    }
   }
 }
 
@@ -78,6 +91,8 @@ inline fn Costs.known(self, from: Int, to: Int) -> Cost? {
 }
 
 fn Costs.ask(edit self, from: Int, to: Int, cost: pure fn(Int, Int) -> Cost) -> Cost {
+  claim if (old self).is_for(cost) { @is_for(cost) and result == cost_after(from, to, cost) }
+
   // This keeps the exact search's inner loop small.
   hint.no_inline()
 

@@ -398,18 +398,11 @@ fn LiveQueue.repaired(self, at: Int, kind: Kind) -> List<Entry<Kind>>? {
   prove numbers_of(entries) == @standing()
   prove are_entries_of(entries, items)
   prove are_waiting(entries, items, @ran)
-  spec unsorted = entries
   entries.sort_by_int(entry => entry.number)
   prove are_waiting(entries, items, @ran)
   prove repair.are_in_turn(entries, @ran.size)
-  order = repair.allowed_order(entries, @arrivals - @waiting.size) else {
-    prove every order: List<Int> { not can_follow(items, @ran, order) } by {
-      if can_follow(items, @ran, order) { allowed_is_on_time(items, @ran, entries, order) }
-    }
-
-    return none
-  }
-
+  proof allowed_is_on_time(items, @ran, entries)
+  order = try repair.allowed_order(entries, @arrivals - @waiting.size)
   proof on_time_is_allowed(items, @ran, entries, order)
   order.map(index => entries[index])
 }

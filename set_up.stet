@@ -2,7 +2,9 @@
 
 part proofs/set_up
 
-import ./changeover { CostOverflow, Plan, are_runs_of, default_budget, plan_numbered, runs_of }
+import ./changeover {
+  CostOverflow, Plan, are_runs_of, default_budget, is_plan_of, plan_numbered, runs_of,
+}
 import ./rules { Cost, Item, cost_from, is_original, keeps_rules, movement, moves_at_most }
 
 // This is `plan_numbered`, but the costs include the switch from `current_kind` to the first item.
@@ -52,7 +54,7 @@ pub fn plan_after<Kind: Key + Copy>(
           )
       }
     } by {
-      padding_changes_nothing(padded, items, other)
+      stays_unbeaten(current_kind, padded, items, plan, other, switch_cost, budget)
     }
 
     Plan { ..plan, order, runs: runs_of(order.map(index => items[index].kind)) }

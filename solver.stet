@@ -80,6 +80,10 @@ pub fn solve<Kind: Key + Copy>(
       and if succeeds { is_answer(items, result, switch_cost, budget) }
   }
 
+  claim if succeeds and result.is_exact {
+    last exact.search returned found and found == some(result.order)
+  }
+
   Queue { jobs, kinds } = queue_of(items)
   solve_for(
     items,
@@ -106,6 +110,10 @@ fn solve_for<Kind: Key + Copy>(
   claim if are_priced_alike(jobs, items, cost, switch_cost) {
     fails == (original_cost_of(items, switch_cost) > Int.max_value())
       and if succeeds { is_answer(items, result, switch_cost, budget) }
+  }
+
+  claim if succeeds and result.is_exact {
+    last exact.search returned found and found == some(result.order)
   }
 
   proof if are_priced_alike(jobs, items, cost, switch_cost) {
@@ -145,32 +153,73 @@ fn solve_both_ways<Kind: Key + Copy>(
   claim never panics
   claim terminates
   claim costs.is_for(cost) and is_found(jobs, result, cost, budget)
+  claim if result.is_exact {
+    last exact.search returned found and found == some(result.order)
+  }
 
-  found = solve_jobs(items, jobs, edit costs, cost, budget)
-  if found.is_exact or numbers.is_sorted() { return found }
-  arrival = List.filled_by(numbers.size, at => at).sorted_by(at => numbers[at])
-  if not rules.is_allowed(items, arrival) { return found }
-
-  // The kinds keep their numbers, so that no cost is asked about twice.
-  arrived_items = List.filled_by(items.size, place => moved_item(items, arrival[place], place))
-  arrived_jobs = List.filled_by(jobs.size, place => Job { ..jobs[arrival[place]], index: place })
-  proof moving_keeps_jobs(jobs, items, arrival, arrived_jobs, arrived_items)
-  other = solve_jobs(arrived_items, arrived_jobs, edit costs, cost, budget)
-  proof moved_fits(jobs, arrival, arrived_jobs, other.order)
+  first = solve_jobs(items, jobs, edit costs, cost, budget)
+  if first.is_exact or numbers.is_sorted() { return first }
+  arrival = order_of_arrival(numbers)
+  if not rules.is_allowed(items, arrival) { return first }
 
   // Even an exact search from there may not move the items least from where they stand.
-  order = other.order.map(place => arrival[place])
-  Found { order: better(jobs, found.order, order, edit costs, cost), is_exact: false }
+  second = solve_from(arrival, items, jobs, edit costs, cost, budget)
+  Found { order: better(jobs, first.order, second, edit costs, cost), is_exact: false }
 }
 
-// The item, with what's left of its limits if it stood at `place`.
-fn moved_item<Kind: Copy>(items: [Item<Kind>], index: Int, place: Int) -> Item<Kind> {
-  item = items[index]
-  Item {
-    kind: item.kind,
-    earlier: min(item.earlier, index) + (place - index),
-    later: min(item.later, items.size - 1 - index) - (place - index),
-  }
+fn order_of_arrival(numbers: [Int]) -> List<Int> {
+  claim never panics
+  claim terminates
+
+  List.filled_by(numbers.size, at => at).sorted_by(at => numbers[at])
+}
+
+// Searches as if the items stood in the order `start`. The kinds keep their numbers, so that no
+// cost is asked about twice.
+fn solve_from<Kind: Key + Copy>(
+  start: [Int],
+  items: [Item<Kind>],
+  jobs: [Job],
+  edit costs: Costs,
+  cost: pure fn(Int, Int) -> Cost,
+  budget: Size,
+) -> List<Int> {
+  proved require are_jobs_of(jobs, items), rules.keeps_rules(items, start), costs.is_for(cost)
+  claim never panics
+  claim terminates
+  claim costs.is_for(cost) and fits(jobs, result)
+
+  moved_items = items_in_order(items, start)
+  moved_jobs = jobs_in_order(jobs, start)
+  proof moving_keeps_jobs(jobs, items, start, moved_jobs, moved_items)
+  found = solve_jobs(moved_items, moved_jobs, edit costs, cost, budget)
+  proof moved_fits(jobs, start, moved_jobs, found.order)
+  found.order.map(place => start[place])
+}
+
+// Each item has what's left of its limits, counted from its new place.
+fn items_in_order<Kind: Equal + Copy>(items: [Item<Kind>], order: [Int]) -> List<Item<Kind>> {
+  proved require rules.keeps_rules(items, order)
+  claim never panics
+  claim are_moved_items(result, items, order)
+
+  List.filled_by(items.size, place => {
+    index = order[place]
+    item = items[index]
+    Item {
+      kind: item.kind,
+      earlier: min(item.earlier, index) + (place - index),
+      later: min(item.later, items.size - 1 - index) - (place - index),
+    }
+  })
+}
+
+fn jobs_in_order(jobs: [Job], order: [Int]) -> List<Job> {
+  proved require fits(jobs, order)
+  claim never panics
+  claim are_moved(result, jobs, order)
+
+  List.filled_by(jobs.size, place => Job { ..jobs[order[place]], index: place })
 }
 
 fn solve_jobs<Kind: Equal>(
@@ -184,6 +233,10 @@ fn solve_jobs<Kind: Equal>(
   claim never panics
   claim terminates
   claim costs.is_for(cost) and is_found(jobs, result, cost, budget)
+  claim if result.is_exact {
+    last exact.search returned found and found == some(result.order)
+  }
+
   claim if budget < cut_budget { best_cut_order never called }
 
   if exact.search(jobs, edit costs, cost, budget, max_search_bytes) is some(order) {

@@ -235,7 +235,7 @@ proof fn on_time_is_allowed<Kind: Equal>(
   prove rules.keeps_kinds_in_order(items, numbers)
 }
 
-proof fn allowed_is_on_time<Kind: Equal>(
+proof fn positions_are_on_time<Kind: Equal>(
   items: [Item<Kind>],
   ran: [Int],
   entries: [Entry<Kind>],
@@ -252,4 +252,18 @@ proof fn allowed_is_on_time<Kind: Equal>(
   prove every number in order { not ran.has(number) }
   prove every number in order { numbers_of(entries).has(number) }
   prove every place, at in positions { entries.get(at)?.number == order[place] }
+}
+
+proof fn allowed_is_on_time<Kind: Equal>(items: [Item<Kind>], ran: [Int], entries: [Entry<Kind>]) {
+  require are_waiting(entries, items, ran), repair.are_in_turn(entries, ran.size)
+  claim (any order: List<Int> { repair.is_on_time(entries, ran.size, order) })
+    or every order: List<Int> { not can_follow(items, ran, order) }
+
+  prove every order: List<Int> {
+    if can_follow(items, ran, order) {
+      repair.is_on_time(entries, ran.size, positions_in(numbers_of(entries), order))
+    }
+  } by {
+    positions_are_on_time(items, ran, entries, order)
+  }
 }

@@ -110,7 +110,7 @@ proof fn same_original_cost<Kind: Equal>(
   cost: pure fn(Int, Int) -> Cost,
   switch_cost: pure fn(Kind, Kind) -> Cost,
 ) {
-  require is_queue(jobs), are_priced_alike(jobs, items, cost, switch_cost)
+  require is_queue(jobs), jobs.size <= 1 << 48, are_priced_alike(jobs, items, cost, switch_cost)
   claim order_cost(jobs, original_of(jobs), cost) == original_cost_of(items, switch_cost)
 
   same_cost(jobs, items, original_of(jobs), cost, switch_cost)

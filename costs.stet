@@ -2,7 +2,7 @@
 // about the same ones again and again. Kinds are known by their numbers.
 
 import hint
-import ./jobs { Job, cost_after }
+import ./jobs { cost_after }
 import ./rules { Cost }
 
 // A table for this many kinds takes 32 MB.
@@ -74,15 +74,14 @@ pub fn Costs.fill(edit self, cost: pure fn(Int, Int) -> Cost) {
   }
 }
 
-// Starts to load the switches between the job at `index` and the few before it. With a large table
-// and narrow limits, the exact search would otherwise spend most of its time waiting for them.
-pub inline fn Costs.prefetch(self, jobs: [Job], index: Int, span: Int) {
-  if @kind_count <= max_cached_kinds or @table.is_empty() { return }
-  kind = jobs.get(index)?.kind else return
-  for job in jobs[..index].last_items(Size(span.clamp(0, 8))) {
-    if @cell_of(job.kind, kind) is some(cell) { @table.prefetch(cell) }
-    if @cell_of(kind, job.kind) is some(cell) { @table.prefetch(cell) }
-  }
+// A search that's about to ask about many switches should `prefetch` them if this is true, or it
+// will spend most of its time waiting for the table.
+pub fn Costs.is_large(self) -> Bool { @table.size > max_cached_kinds * max_cached_kinds }
+
+// Starts to load the switches between two kinds, each way.
+pub inline fn Costs.prefetch(self, first: Int, second: Int) {
+  if @cell_of(first, second) is some(cell) { @table.prefetch(cell) }
+  if @cell_of(second, first) is some(cell) { @table.prefetch(cell) }
 }
 
 inline fn Costs.known(self, from: Int, to: Int) -> Cost? {

@@ -114,7 +114,10 @@ internal fn search(
     invariant are_sound(layer.states, jobs, place, first_open[place], cost)
     invariant beat_all(layer.states, jobs, place, first_open[place], cost)
 
-    costs.prefetch(jobs, place + span + places_to_prefetch, span)
+    if costs.is_large() {
+      prefetch(costs, jobs, place + span + places_to_prefetch, span)
+    }
+
     frame = frame_at(jobs, first_open, span, place)
     bytes_left = max_bytes.saturating_mul(1 + place / places_per_memory_limit) - layer.bytes()
     for placed, states in layer.sets {
@@ -151,6 +154,13 @@ internal fn search(
   best = layer.states.min_by(state => (state.cost, state.distance))
     else panic("the original order is always allowed")
   trail.order_up_to(best.step)
+}
+
+// Loads the switches between the job at `index` and the few before it. With wider limits, each is
+// used so often that the wait doesn't matter.
+inline fn prefetch(costs: Costs, jobs: [Job], index: Int, span: Int) {
+  kind = jobs.get(index)?.kind else return
+  for job in jobs[..index].last_items(Size(span.clamp(0, 8))) { costs.prefetch(job.kind, kind) }
 }
 
 // For each place, and for the end of the queue, finds the first job that may still be waiting.

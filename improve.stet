@@ -3,6 +3,7 @@
 // the jobs that were moved for nothing.
 
 import random
+import ./costs { Costs }
 import ./jobs { Job, fits, is_narrowed, is_queue, kind_count }
 import ./line { Judge, Line, Slots }
 import ./rules { Cost }
@@ -52,7 +53,12 @@ fn random_piece(edit rng: random.Rng, run_size: Int) -> Int {
 }
 
 // Returns an order that costs no more than `order`.
-internal fn anneal(jobs: [Job], order: [Int], cost: pure fn(Int, Int) -> Cost) -> List<Int> {
+internal fn anneal(
+  jobs: [Job],
+  order: [Int],
+  costs: Costs,
+  cost: pure fn(Int, Int) -> Cost,
+) -> List<Int> {
   proved require is_queue(jobs), is_narrowed(jobs), fits(jobs, order)
   claim never panics
   claim terminates
@@ -60,11 +66,16 @@ internal fn anneal(jobs: [Job], order: [Int], cost: pure fn(Int, Int) -> Cost) -
 
   (slots, start) = line.of(jobs, order)
   counts = Counts { jobs: jobs.size, kinds: kind_count(jobs) }
-  cheapest_while_cooling(start, slots, counts, cost).order(slots)
+  cheapest_while_cooling(start, slots, counts, costs, cost).order(slots)
 }
 
 // Returns an order that costs no more than `order`, and that seldom has needless movement.
-internal fn tidy(jobs: [Job], order: [Int], cost: pure fn(Int, Int) -> Cost) -> List<Int> {
+internal fn tidy(
+  jobs: [Job],
+  order: [Int],
+  costs: Costs,
+  cost: pure fn(Int, Int) -> Cost,
+) -> List<Int> {
   proved require is_queue(jobs), is_narrowed(jobs), fits(jobs, order)
   claim never panics
   claim terminates
@@ -79,7 +90,7 @@ internal fn tidy(jobs: [Job], order: [Int], cost: pure fn(Int, Int) -> Cost) -> 
     decreases work_left
 
     work_left -= work_of_round(best, counts)
-    best.stir(slots, cost, edit tidier)
+    best.stir(slots, costs, cost, edit tidier)
   }
 
   best.order(slots)
@@ -97,6 +108,7 @@ fn cheapest_while_cooling(
   start: Line,
   slots: Slots,
   counts: Counts,
+  costs: Costs,
   cost: pure fn(Int, Int) -> Cost,
 ) -> Line {
   proved require start.is_in(slots)
@@ -114,7 +126,7 @@ fn cheapest_while_cooling(
 
     work_left = max(work_left - work_of_round(current, counts), 0)
     annealer.temperature = first_temperature * F64(typical_cost) * F64(work_left) / F64(total_work)
-    current.stir(slots, cost, edit annealer)
+    current.stir(slots, costs, cost, edit annealer)
     current_cost = total(current.switch_costs(cost))
     if current_cost < best_cost { (best, best_cost) = (current, current_cost) }
   }

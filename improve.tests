@@ -3,12 +3,14 @@ import ./jobs { queue_of }
 import ./model { Sample, flat_cost, letters, random_items, uneven_cost }
 import ./rules { is_allowed }
 
+const no_table = Costs.new(0)
+
 fn between(from: Int, to: Int) -> Cost {
   if from == to { 0 } else { uneven_cost(from, to) }
 }
 
 fn improve(jobs: [Job], order: [Int], cost: pure fn(Int, Int) -> Cost) -> List<Int> {
-  tidy(jobs, anneal(jobs, order, cost), cost)
+  tidy(jobs, anneal(jobs, order, no_table, cost), no_table, cost)
 }
 
 test "it finds a cheaper order than every greedy rule does" {
@@ -43,8 +45,9 @@ test "neither step returns a dearer order than it was given" (sample: Sample, pi
   orders = model.allowed_orders(items)
   order = orders[Int(pick) % orders.size]
   queue = queue_of(items)
-  annealed = anneal(queue.jobs, order, (a, b) => cost_by_number(sample, queue.kinds, a, b))
-  tidied = tidy(queue.jobs, annealed, (a, b) => cost_by_number(sample, queue.kinds, a, b))
+  annealed =
+    anneal(queue.jobs, order, no_table, (a, b) => cost_by_number(sample, queue.kinds, a, b))
+  tidied = tidy(queue.jobs, annealed, no_table, (a, b) => cost_by_number(sample, queue.kinds, a, b))
 
   expect orders.has(annealed) and orders.has(tidied)
   expect [tidied, annealed, order]

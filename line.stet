@@ -3,6 +3,7 @@
 
 part proofs/line
 
+import ./costs { Costs }
 import ./jobs { Job, fits, fits_so_far, is_narrowed, is_queue }
 import ./rules { Cost }
 
@@ -183,10 +184,11 @@ pub fn Line.switch_costs(self, cost: pure fn(Int, Int) -> Cost) -> List<Cost> {
 }
 
 // Offers the judge moves of the end of each run to a later place, and then of the start of each run
-// to an earlier one.
+// to an earlier one. `costs` is the table that `cost` reads, which is only here to be prefetched.
 internal fn Line.stir(
   edit self,
   slots: Slots,
+  costs: Costs,
   cost: pure fn(Int, Int) -> Cost,
   edit judge: any Judge,
 ) {
@@ -195,11 +197,12 @@ internal fn Line.stir(
   claim terminates
   claim @is_in(slots)
 
-  mirrored = sweep(@runs.take(), slots.forward, proof_only(slots.mirrored), cost, edit judge)
+  mirrored = sweep(@runs.take(), slots.forward, proof_only(slots.mirrored), costs, cost, edit judge)
   @runs = sweep(
     mirrored,
     slots.mirrored,
     proof_only(slots.forward),
+    costs,
     (from, to) => cost(to, from),
     edit judge,
   )
@@ -211,6 +214,7 @@ fn sweep(
   take runs: List<Run>,
   slots: [Slot],
   mirrored: ProofOnly<List<Slot>>,
+  costs: Costs,
   cost: pure fn(Int, Int) -> Cost,
   edit judge: any Judge,
 ) -> List<Run> {
@@ -229,6 +233,7 @@ fn sweep(
     spec unswept = rest
     run = pop_first(edit rest)
     proof pop_keeps_tail(slots, unswept, rest, run)
+    if costs.is_large() { prefetch(costs, rest) }
     var kept = copy run
     if best_move(run, place, done.last()?.kind, rest, slots, cost, edit judge) is some(move) {
       kept.end -= move.size
@@ -257,6 +262,12 @@ fn sweep(
   }
 
   done
+}
+
+// Loads the switches that the next run's moves will need.
+inline fn prefetch(costs: Costs, rest: [Run]) {
+  next = rest.last() else return
+  for other in rest.last_items(max_runs_passed + 2) { costs.prefetch(next.kind, other.kind) }
 }
 
 // `run` starts at `place`, follows the kind `before`, and is followed by `rest`, from last to

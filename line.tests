@@ -31,7 +31,7 @@ test "any moves at all keep the order allowed" {
   (slots, start) = of(queue.jobs, queue.jobs.map(job => job.index))
   var line = start, judge = Reckless { rng: random.new(2) }
   for _ in 0..20 {
-    line.stir(slots, uneven_cost, edit judge)
+    line.stir(slots, Costs.new(0), uneven_cost, edit judge)
     expect is_allowed(items, line.order(slots))
     expect line.runs.size == line.order(slots).chunks_by(index => items[index].kind).size
   }
@@ -54,6 +54,7 @@ test "a move does what the judge was told" (sample: Sample, pick: u16, skip: mod
   var line = start, judge = OneMove { skip }
   line.stir(
     slots,
+    Costs.new(0),
     (a, b) => if a == b { 0 } else { sample.cost(queue.kinds[a], queue.kinds[b]) },
     edit judge,
   )
@@ -68,6 +69,6 @@ test "as much of a run moves as the limits allow" {
   queue = queue_of(letters("aaab", 2, 9))
   (slots, start) = of(queue.jobs, [0, 1, 2, 3])
   var line = start, judge = OneMove { skip: 0 }
-  line.stir(slots, flat_cost, edit judge)
+  line.stir(slots, Costs.new(0), flat_cost, edit judge)
   expect line.order(slots) == [0, 3, 1, 2]
 }

@@ -251,7 +251,7 @@ fn solve_jobs<Kind: Equal>(
     best = better(jobs, best, cut, edit costs, cost)
   }
 
-  annealed = improve.anneal(jobs, best, (from, to) => costs.look_up(from, to, cost))
+  annealed = improve.anneal(jobs, best, costs, (from, to) => costs.look_up(from, to, cost))
   best = better(jobs, best, annealed, edit costs, cost)
 
   // These are poor starts for annealing, which seldom finds its way out of them.
@@ -261,7 +261,7 @@ fn solve_jobs<Kind: Equal>(
   best = better(jobs, best, by_habit, edit costs, cost)
 
   // Tidying never adds to the cost, but now and then it adds to the movement.
-  tidied = improve.tidy(jobs, best, (from, to) => costs.look_up(from, to, cost))
+  tidied = improve.tidy(jobs, best, costs, (from, to) => costs.look_up(from, to, cost))
   Found { order: better(jobs, best, tidied, edit costs, cost), is_exact: false }
 }
 

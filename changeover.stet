@@ -110,7 +110,9 @@ internal fn plan_numbered<Kind: Key + Copy>(
   claim terminates
   claim fails == (solver.original_cost_of(items, switch_cost) > Int.max_value())
   claim if succeeds { rules.keeps_rules(items, result.order) }
-  claim if succeeds { is_plan_of(result, items, switch_cost, budget) }
+  claim if succeeds { is_report_of(result, items, switch_cost) }
+  claim if succeeds { is_unbeaten(result, items, switch_cost, budget) }
+  claim if succeeds and result.saving == 0 { rules.is_original(result.order) }
   claim if succeeds and result.is_proven_best {
     last exact.search returned found and found == some(result.order)
   }
@@ -145,8 +147,20 @@ pub fn Plan.arrange<Kind, Value: Copy>(self, queue: [Value]) -> List<Value> {
   @order.map(index => queue[index])
 }
 
-// What `plan` claims of its result's costs and runs.
-internal spec fn is_plan_of<Kind: Equal>(
+// The cost, the saving and the runs are those of the plan's order.
+spec fn is_report_of<Kind: Equal>(
+  plan: Plan<Kind>,
+  items: [Item<Kind>],
+  switch_cost: pure fn(Kind, Kind) -> Cost,
+) -> Bool {
+  rules.keeps_rules(items, plan.order)
+    and plan.cost == rules.cost_of_order(items, plan.order, switch_cost)
+    and plan.saving == solver.original_cost_of(items, switch_cost) - plan.cost
+    and plan.saving >= 0
+    and are_runs_of(plan.runs, plan.order.map(index => items[index].kind))
+}
+
+internal spec fn is_unbeaten<Kind: Equal>(
   plan: Plan<Kind>,
   items: [Item<Kind>],
   switch_cost: pure fn(Kind, Kind) -> Cost,
@@ -154,9 +168,6 @@ internal spec fn is_plan_of<Kind: Equal>(
 ) -> Bool {
   rules.keeps_rules(items, plan.order)
     and plan.cost == rules.cost_of_order(items, plan.order, switch_cost)
-    and plan.saving == solver.original_cost_of(items, switch_cost) - plan.cost
-    and (plan.saving > 0 or (plan.saving == 0 and rules.is_original(plan.order)))
-    and are_runs_of(plan.runs, plan.order.map(index => items[index].kind))
     and (if plan.is_proven_best { rules.is_best(items, plan.order, switch_cost) })
     and if budget >= default_budget { rules.is_unbeaten_within(items, plan.order, switch_cost, 5) }
 }

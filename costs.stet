@@ -2,7 +2,7 @@
 // about the same ones again and again. Kinds are known by their numbers.
 
 import hint
-import ./jobs { cost_after }
+import ./jobs { cost_after, has_cost }
 import ./rules { Cost }
 
 // A table for this many kinds takes 32 MB.
@@ -29,7 +29,7 @@ pub spec fn Costs.is_for(self, cost: pure fn(Int, Int) -> Cost) -> Bool {
   @table.size == 0 or every from in 0..@kind_count {
     every to in 0..@kind_count {
       cell = @table[from * @kind_count + to]
-      cell == 0 or cell - 1 == cost_after(from, to, cost)
+      cell == 0 or (has_cost(from, to, cost) and cell - 1 == cost_after(from, to, cost))
     }
   }
 }
@@ -45,7 +45,9 @@ pub inline fn Costs.between(
   to: Int,
   cost: pure fn(Int, Int) -> Cost,
 ) -> Cost {
-  claim if (old self).is_for(cost) { @is_for(cost) and result == cost_after(from, to, cost) }
+  claim if (old self).is_for(cost) {
+    @is_for(cost) and has_cost(from, to, cost) and result == cost_after(from, to, cost)
+  }
 
   if @kind_count > max_tabled_kinds { return cost(from, to) }
   @known(from, to) else @ask(from, to, cost)
@@ -90,7 +92,9 @@ inline fn Costs.known(self, from: Int, to: Int) -> Cost? {
 }
 
 fn Costs.ask(edit self, from: Int, to: Int, cost: pure fn(Int, Int) -> Cost) -> Cost {
-  claim if (old self).is_for(cost) { @is_for(cost) and result == cost_after(from, to, cost) }
+  claim if (old self).is_for(cost) {
+    @is_for(cost) and has_cost(from, to, cost) and result == cost_after(from, to, cost)
+  }
 
   // This keeps the exact search's inner loop small.
   hint.no_inline()

@@ -75,6 +75,11 @@ pub spec fn cost_after(from: Int?, to: Int?, cost: pure fn(Int, Int) -> Cost) ->
   }
 }
 
+// Asking about this switch doesn't panic.
+pub spec fn has_cost(from: Int, to: Int, cost: pure fn(Int, Int) -> Cost) -> Bool {
+  fits_int(from) and fits_int(to) and ask(cost, from, to) returns _
+}
+
 fn ask(cost: pure fn(Int, Int) -> Cost, from: Int, to: Int) -> Cost { cost(from, to) }
 
 spec fn fits_int(n: Int) -> Bool { Int.min_value() <= n <= Int.max_value() }

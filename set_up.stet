@@ -3,7 +3,7 @@
 part proofs/set_up
 
 import ./changeover {
-  CostOverflow, Plan, are_runs_of, default_budget, is_plan_of, plan_numbered, runs_of,
+  CostOverflow, Plan, are_runs_of, default_budget, is_unbeaten, plan_numbered, runs_of,
 }
 import ./rules { Cost, Item, cost_from, is_original, keeps_rules, movement, moves_at_most }
 

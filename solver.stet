@@ -9,8 +9,8 @@ import ./exact
 import ./greedy
 import ./improve
 import ./jobs {
-  Job, Queue, are_numbered, cost_after, fits, is_narrowed, is_queue, is_tighter, kind_count,
-  last_kind, order_cost, queue_of, with_limits_cut, without_long_jumps,
+  Job, Queue, are_numbered, cost_after, fits, has_cost, is_narrowed, is_queue, is_tighter,
+  kind_count, last_kind, order_cost, queue_of, with_limits_cut, without_long_jumps,
 }
 import ./rules { Cost, Item, is_original }
 
@@ -35,14 +35,22 @@ pub spec fn is_answer<Kind: Equal>(
   budget: Size,
 ) -> Bool {
   order = solution.order
-  rules.keeps_rules(items, order)
-    and solution.cost == rules.cost_of_order(items, order, switch_cost)
-    and solution.original_cost == original_cost_of(items, switch_cost)
+  is_priced(items, solution, switch_cost)
     and (is_original(order) or solution.cost < solution.original_cost)
     and (if solution.is_exact { rules.is_best(items, order, switch_cost) })
     and if budget >= cut_budget {
       rules.is_unbeaten_within(items, order, switch_cost, cut_limit)
     }
+}
+
+pub spec fn is_priced<Kind: Equal>(
+  items: [Item<Kind>],
+  solution: Solution,
+  switch_cost: pure fn(Kind, Kind) -> Cost,
+) -> Bool {
+  rules.keeps_rules(items, solution.order)
+    and solution.cost == rules.cost_of_order(items, solution.order, switch_cost)
+    and solution.original_cost == original_cost_of(items, switch_cost)
 }
 
 pub spec fn original_cost_of<Kind: Equal>(
@@ -75,9 +83,10 @@ pub fn solve<Kind: Key + Copy>(
 ) -> Solution fails CostOverflow {
   claim never panics
   claim terminates
-  claim if always_returns(items.map(item => item.kind), switch_cost) {
-    fails == (original_cost_of(items, switch_cost) > Int.max_value())
-      and if succeeds { is_answer(items, result, switch_cost, budget) }
+  claim fails == (original_cost_of(items, switch_cost) > Int.max_value())
+  claim if succeeds { is_priced(items, result, switch_cost) }
+  claim if succeeds and always_returns(items.map(item => item.kind), switch_cost) {
+    is_answer(items, result, switch_cost, budget)
   }
 
   claim if succeeds and result.is_exact {
@@ -107,29 +116,36 @@ fn solve_for<Kind: Key + Copy>(
   proved require are_jobs_of(jobs, items)
   claim never panics
   claim terminates
-  claim if are_priced_alike(jobs, items, cost, switch_cost) {
+  claim if agree_where_priced(jobs, items, cost, switch_cost) {
     fails == (original_cost_of(items, switch_cost) > Int.max_value())
-      and if succeeds { is_answer(items, result, switch_cost, budget) }
+      and if succeeds { is_priced(items, result, switch_cost) }
+  }
+
+  claim if succeeds and are_priced_alike(jobs, items, cost, switch_cost) {
+    is_answer(items, result, switch_cost, budget)
   }
 
   claim if succeeds and result.is_exact {
     last exact.search returned found and found == some(result.order)
   }
 
-  proof if are_priced_alike(jobs, items, cost, switch_cost) {
+  var costs = Costs.new(Size(kind_count(jobs)))
+  total = cost_of(jobs, jobs.map(job => job.index), edit costs, cost)
+  proof if agree_where_priced(jobs, items, cost, switch_cost) {
     same_original_cost(jobs, items, cost, switch_cost)
   }
 
-  var costs = Costs.new(Size(kind_count(jobs)))
-  original_cost = Int.of(cost_of(jobs, jobs.map(job => job.index), edit costs, cost))
-    else fail CostOverflow {}
-
+  original_cost = Int.of(total) else fail CostOverflow {}
   Found { order, is_exact } = solve_both_ways(items, numbers, jobs, edit costs, cost, budget)
   solution = Solution {
     cost: cost_of(jobs, order, edit costs, cost),
     order,
     is_exact,
     original_cost,
+  }
+
+  proof if agree_where_priced(jobs, items, cost, switch_cost) {
+    same_cost(jobs, items, solution.order, cost, switch_cost)
   }
 
   proof if are_priced_alike(jobs, items, cost, switch_cost) {
@@ -374,13 +390,13 @@ fn cost_of(jobs: [Job], order: [Int], edit costs: Costs, cost: pure fn(Int, Int)
   proved require fits(jobs, order), costs.is_for(cost)
   claim never panics
   claim costs.is_for(cost)
-  claim result == order_cost(jobs, order, cost)
+  claim result == order_cost(jobs, order, cost) and has_costs(jobs, order, cost)
 
   var total: i128 = 0, last: Int? = none
   for place, index in order {
     // The cost so far is that of the jobs so far.
     invariant total == order_cost(jobs, order[..place], cost)
-    invariant last == last_kind(jobs, order[..place])
+    invariant last == last_kind(jobs, order[..place]) and has_costs(jobs, order[..place], cost)
 
     kind = jobs[index].kind
     if last is some(from) { total += costs.between(from, kind, cost) }

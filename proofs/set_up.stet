@@ -48,7 +48,7 @@ proof fn stays_unbeaten<Kind: Equal>(
   require is_padded(padded, items), current_kind is some(kind) and identical(kind, padded[0].kind)
   require keeps_rules(items, other), is_searched(other, plan.is_proven_best, budget)
   require padded.size <= 1 << 48
-  claim if is_plan_of(plan, padded, switch_cost, budget) {
+  claim if is_unbeaten(plan, padded, switch_cost, budget) {
     (plan.cost, movement(plan.order))
       <= (
         cost_from(current_kind, other.map(index => items[index].kind), switch_cost),
@@ -61,7 +61,7 @@ proof fn stays_unbeaten<Kind: Equal>(
   prove keeps_rules(padded, longer) and (plan.is_proven_best or moves_at_most(longer, 5))
   prove rules.cost_of_order(padded, longer, switch_cost)
     == cost_from(current_kind, other.map(index => items[index].kind), switch_cost)
-  prove if is_plan_of(plan, padded, switch_cost, budget) {
+  prove if is_unbeaten(plan, padded, switch_cost, budget) {
     (plan.cost, movement(plan.order))
       <= (rules.cost_of_order(padded, longer, switch_cost), movement(longer))
   }

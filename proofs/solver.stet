@@ -43,21 +43,43 @@ spec fn is_found(jobs: [Job], found: Found, cost: pure fn(Int, Int) -> Cost, bud
     and if budget >= cut_budget { beats_cut_orders(jobs, found.order, cost) }
 }
 
-// Going from one job to another costs what going from the one item to the other does.
+// Going from one job to another costs what going from the one item to the other does, if it doesn't
+// panic. That's enough to add up an order, even for an importer whose costs may panic.
+spec fn agree_where_priced<Kind: Equal>(
+  jobs: [Job],
+  items: [Item<Kind>],
+  cost: pure fn(Int, Int) -> Cost,
+  switch_cost: pure fn(Kind, Kind) -> Cost,
+) -> Bool {
+  jobs.size == items.size and every a, from in items {
+    every b, to in items {
+      if has_cost(jobs[a].kind, jobs[b].kind, cost) {
+        (from.kind == to.kind or ask(switch_cost, from.kind, to.kind) returns _)
+          and cost_after(jobs[a].kind, jobs[b].kind, cost)
+            == if from.kind == to.kind { 0 } else { switch_cost(from.kind, to.kind) }
+      }
+    }
+  }
+}
+
+// They agree, and no switch panics.
 spec fn are_priced_alike<Kind: Equal>(
   jobs: [Job],
   items: [Item<Kind>],
   cost: pure fn(Int, Int) -> Cost,
   switch_cost: pure fn(Kind, Kind) -> Cost,
 ) -> Bool {
-  jobs.size == items.size
+  agree_where_priced(jobs, items, cost, switch_cost)
     and always_returns(items.map(item => item.kind), switch_cost)
-    and every a, from in items {
-      every b, to in items {
-        cost_after(jobs[a].kind, jobs[b].kind, cost)
-          == if from.kind == to.kind { 0 } else { switch_cost(from.kind, to.kind) }
-      }
+    and every from in jobs {
+      every to in jobs { has_cost(from.kind, to.kind, cost) }
     }
+}
+
+spec fn has_costs(jobs: [Job], order: [Int], cost: pure fn(Int, Int) -> Cost) -> Bool {
+  (every index in order { 0 <= index < jobs.size }) and every place in 1..order.size {
+    has_cost(jobs[order[place - 1]].kind, jobs[order[place]].kind, cost)
+  }
 }
 
 proof fn only_original_is_still(order: [Int]) {
@@ -95,8 +117,7 @@ proof fn same_cost<Kind: Equal>(
   cost: pure fn(Int, Int) -> Cost,
   switch_cost: pure fn(Kind, Kind) -> Cost,
 ) {
-  require are_priced_alike(jobs, items, cost, switch_cost)
-  require every index in order { 0 <= index < items.size }
+  require agree_where_priced(jobs, items, cost, switch_cost), has_costs(jobs, order, cost)
   claim order_cost(jobs, order, cost) == rules.cost_of_order(items, order, switch_cost)
 
   if order.size > 0 {
@@ -110,7 +131,8 @@ proof fn same_original_cost<Kind: Equal>(
   cost: pure fn(Int, Int) -> Cost,
   switch_cost: pure fn(Kind, Kind) -> Cost,
 ) {
-  require is_queue(jobs), jobs.size <= 1 << 48, are_priced_alike(jobs, items, cost, switch_cost)
+  require is_queue(jobs), jobs.size <= 1 << 48, agree_where_priced(jobs, items, cost, switch_cost)
+  require has_costs(jobs, original_of(jobs), cost)
   claim order_cost(jobs, original_of(jobs), cost) == original_cost_of(items, switch_cost)
 
   same_cost(jobs, items, original_of(jobs), cost, switch_cost)

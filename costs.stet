@@ -64,15 +64,8 @@ pub fn Costs.fill(edit self, cost: pure fn(Int, Int) -> Cost) {
 
   @open_table()
   if @table.is_empty() { return }
-  count = @kind_count
-  for from in 0..count {
-    invariant if (old self).is_for(cost) { @is_for(cost) }
-
-    for to in 0..count {
-      invariant if (old self).is_for(cost) { @is_for(cost) }
-
-      _ = @between(from, to, cost)
-    }
+  for from in 0..@kind_count {
+    for to in 0..@kind_count { _ = @between(from, to, cost) }
   }
 }
 

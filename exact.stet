@@ -367,9 +367,7 @@ fn Layer.best_before(
   var best = states else panic("every set has a state")
   var best_score = (i128.max_value(), 0), rest = states
   while rest is some(at) {
-    invariant costs.is_for(cost)
     invariant if rest is some(next) { 0 <= next < @states.size and @states[next].placed == placed }
-    invariant 0 <= best < @states.size and @states[best].placed == placed
     invariant if rest == states {
       best_score.0 == i128.max_value()
     } else {
@@ -377,7 +375,6 @@ fn Layer.best_before(
         == (@states[best].cost + cost_after(@states[best].kind, kind, cost), @states[best].distance)
     }
 
-    invariant (rest else -1) <= (states else -1)
     invariant every done, state in @states {
       if state.placed == placed and done > (rest else -1) {
         best_score <= (state.cost + cost_after(state.kind, kind, cost), state.distance)
@@ -389,7 +386,6 @@ fn Layer.best_before(
     state = @states[at]
     rest = state.sibling
     total = state.cost + if state.kind is some(last) { costs.between(last, kind, cost) } else { 0 }
-    prove total == state.cost + cost_after(state.kind, kind, cost)
 
     // Which state is best is hard to predict, so this is written to need no branch.
     is_better = (total < best_score.0) | ((total == best_score.0) & (state.distance < best_score.1))

@@ -141,7 +141,6 @@ fn Builder.choose_kind(self, rule: Rule, candidates: Int, cost_to: fn(Int) -> Co
     }
 
     invariant best is not none or (_rest.entries().size > 0 and _rest.entries()[0].key.0 <= tight)
-    invariant 0 <= compared <= candidates
     invariant every other in _rest.entries() { @ready.entries().has(other) }
 
     (latest, index, kind) = entry.key

@@ -104,16 +104,6 @@ fn FreePlaces.take_last(edit self, latest: Int) -> Int? {
 
   var place = latest
   while place >= 0 and @to_try[place] != place {
-    invariant -1 <= place <= latest and @to_try.size == old @to_try.size
-    invariant every at, lower in @to_try {
-      -1 <= lower <= at and (lower == at) == (old @to_try[at] == at)
-    }
-
-    invariant every at, lower in @to_try {
-      every between in lower + 1..at { old @to_try[between] != between }
-    }
-
-    invariant every passed in place + 1..latest + 1 { old @to_try[passed] != passed }
     decreases place + 1
 
     // Each search halves the way for the next, so it takes logarithmic time on average.

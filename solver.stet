@@ -144,6 +144,7 @@ fn solve_for<Kind: Key + Copy>(
     original_cost,
   }
 
+  // Only an importer whose costs may panic needs this step.
   proof if agree_where_priced(jobs, items, cost, switch_cost) {
     same_cost(jobs, items, solution.order, cost, switch_cost)
   }

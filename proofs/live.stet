@@ -227,12 +227,6 @@ proof fn on_time_is_allowed<Kind: Equal>(
   require repair.is_on_time(entries, ran.size, order)
   require every place, index in order { entries[index].number <= ran.size + place }
   claim is_shift(items, ran, order.map(index => entries[index]))
-
-  spec numbers = numbers_of(order.map(index => entries[index]))
-  prove every place, number in numbers { number == entries[order[place]].number }
-  prove rules.has_each_item_once(ran + numbers, items.size)
-  prove rules.keeps_limits(items, ran + numbers)
-  prove rules.keeps_kinds_in_order(items, numbers)
 }
 
 proof fn positions_are_on_time<Kind: Equal>(
@@ -248,10 +242,7 @@ proof fn positions_are_on_time<Kind: Equal>(
 
   claim repair.is_on_time(entries, ran.size, positions)
 
-  prove every place, number in order { (ran + order)[ran.size + place] == number }
   prove every number in order { not ran.has(number) }
-  prove every number in order { numbers_of(entries).has(number) }
-  prove every place, at in positions { entries.get(at)?.number == order[place] }
 }
 
 proof fn allowed_is_on_time<Kind: Equal>(items: [Item<Kind>], ran: [Int], entries: [Entry<Kind>]) {

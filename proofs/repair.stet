@@ -130,26 +130,9 @@ proof fn stays_placed<Kind: Equal>(
     after,
   )
 
+  // The entry's own place is past, or else it's still free, so the entry isn't early.
   spec own = entries[index].number - next_place
   prove own < 0 or (own <= latest and before.has(own))
-  prove own <= place
-}
-
-proof fn is_held_by_bound<Kind: Equal>(
-  entries: [Entry<Kind>],
-  next_place: Int,
-  index: Int,
-  places: [Int],
-  order: [Int],
-  free: FreePlaces,
-  latest: Int,
-) {
-  require is_bound(latest, entries, next_place, index, places)
-  require are_placed(entries, next_place, index + 1, places, order, free)
-  require are_packed(entries, next_place, index + 1, places, free)
-  claim every place in 0..entries.size {
-    if place > latest and free.has(place) { is_held_before(entries, index, next_place + place) }
-  }
 }
 
 proof fn stays_packed<Kind: Equal>(
@@ -168,8 +151,6 @@ proof fn stays_packed<Kind: Equal>(
   require are_packed(entries, next_place, index + 1, places, before)
   require place >= 0, is_last_taken(place, latest, before, after)
   claim are_packed(entries, next_place, index, places.with_item_at(index, place), after)
-
-  is_held_by_bound(entries, next_place, index, places, order, before, latest)
 }
 
 proof fn ends_on_time<Kind: Equal>(
@@ -184,7 +165,6 @@ proof fn ends_on_time<Kind: Equal>(
   claim every place, index in order { entries[index].number <= next_place + place }
 
   pigeonhole_in_range(places, place => place, 0, entries.size)
-  prove every place, index in order { 0 <= index < entries.size and places[index] == place }
 }
 
 // No order has room for more entries before a place than there are places.
@@ -200,9 +180,7 @@ proof fn few_are_held<Kind: Equal>(
   claim held.size <= end
 
   pigeonhole_in_range(order, index => index, 0, entries.size)
-  prove every index in 0..entries.size { order.has(index) }
   spec places = held.map(index => order.find(index) else 0)
-  prove every at, index in held { 0 <= places[at] < end and order[places[at]] == index }
   pigeonhole_in_range(places, place => place, 0, end)
 }
 
@@ -221,19 +199,14 @@ proof fn has_no_room<Kind: Equal>(
   require every place in 0..latest + 1 { not free.has(place) }
   claim every other: List<Int> { not is_on_time(entries, next_place, other) }
 
-  is_held_by_bound(entries, next_place, index, places, order, free, latest)
   if range_list(0, entries.size).find_where(place => free.has(place)) is some(end) {
-    prove free.has(end) and every place in 0..end { not free.has(place) }
     spec held = order[..end] + [index]
-    prove every other in held { is_held_before(entries, other, next_place + end) }
-    prove held.all_distinct(other => other)
     prove every other: List<Int> { not is_on_time(entries, next_place, other) } by {
       if is_on_time(entries, next_place, other) {
         few_are_held(entries, next_place, held, end, other)
       }
     }
   } else {
-    prove every place in 0..entries.size { not free.has(place) }
     pigeonhole_in_range(order, other => other, index + 1, entries.size)
   }
 }

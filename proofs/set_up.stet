@@ -56,6 +56,7 @@ proof fn stays_unbeaten<Kind: Equal>(
       )
   }
 
+  // Without these steps, whether the proof is found can hang on the caller's costs.
   spec longer = after_padding(other)
   padding_changes_nothing(padded, items, other)
   prove keeps_rules(padded, longer) and (plan.is_proven_best or moves_at_most(longer, 5))

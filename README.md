@@ -103,7 +103,7 @@ A refusal from any of these calls changes nothing.
 
 **A whole shift may cost more than the best order in hindsight, or even than the order of arrival,** since arrivals can't be foreseen. On a line that's set up for 14, running widths 20 and 10 the other way round saves 2. If another 10 arrives once they've run, the shift costs 24, where the order of arrival costs 16. In a longer shift, 480 cars with 20 widths and limits of 5, seen 30 at a time and replanned after every 5, cost 1,049. The best in hindsight is 1,018, and the order of arrival costs 3,192.
 
-**Time and memory depend on the waiting items,** and not on how many have run. `add` and `run_first` take constant time on average, and `run` looks at the items that stand ahead of the one named, or at all of them if it isn't waiting. `change_kind` looks through them once, which takes about 5 ms for a million. A replan takes about as long as `plan` does for the waiting items, or twice that if it also searches from their order of arrival. It frees the room that a burst of arrivals left behind.
+**Time and memory depend on the waiting items,** and not on how many have run. `add` and `run_first` take constant time on average, and `run` looks at the items that stand ahead of the one named, or at all of them if it isn't waiting. `change_kind` looks through them once, which takes about 5 ms for a million. If it needs a new standing order it also sorts them, and takes 0.1 to 0.2 s. A replan takes about as long as `plan` does for the waiting items, or twice that if it also searches from their order of arrival. It frees the room that a burst of arrivals left behind.
 
 | Waiting | Kinds | Limits | Time for a replan |
 |-:|-:|-:|-:|
@@ -146,7 +146,7 @@ That stops holding where the kinds don't lie on one line, or where tight limits 
 | the difference | every fiftieth | 14,527 | not allowed, but 4,997 with the rush orders first |
 
 ### Time and memory
-**With up to 2,000 kinds, you needn't put your costs in a table,** however slow `switch_cost` is. A plan or a replan keeps one of its own, of up to 32 MB, and takes at most about twice as long as it would with yours, counting the time to fill it. With more kinds, the same pair may be asked about thousands of times.
+**With up to 2,000 kinds, you needn't put your costs in a table,** however slow `switch_cost` is. A plan or a replan keeps one of its own, of up to 32 MB, and takes at most about twice as long as it would with yours, counting the time to fill it. With more kinds, the same pair may be asked about thousands of times. The table has a price if your costs are as quick as a subtraction: with 2,000 kinds, a long queue takes about a quarter longer than it would without one.
 
 A plan that isn't proven best includes the search with limits cut to 5, which is often most of its time. To save that, pass a budget below the default, and go without the bound above.
 
@@ -158,12 +158,13 @@ These queues are random, except where it says otherwise.
 | 1,000 | 8 | 5 | yes | 0.01 s | under 15 MB |
 | 1,000 | 8 | 20 | no | 0.5 s | 90 MB |
 | 1,000 | 8 | 50 | no | 0.05 s | under 15 MB |
-| 2,000 | 2,000 widths | none | no | 2 s | under 15 MB |
+| 2,000 | 2,000 widths | none | no | 2 s | 35 MB |
 | 1,000,000 | 8 | 3 | yes | 1.4 s | 80 MB |
 | 1,000,000 | 8 | 5 | yes | 11 s | 80 MB |
 | 1,000,000 | 8 | 5, and no deadline for every fiftieth | no | 14 s | 200 MB |
-| 1,000,000 | 8 | 50 | no | 14 s | 190 MB |
+| 1,000,000 | 8 | 50 | no | 16 s | 190 MB |
 | 1,000,000 | 10, in rotation | 5 | yes | 30 to 50 s, by the costs | up to 460 MB |
+| 1,000,000 | 2,000 | 50 | no | 180 s | 310 MB |
 | 1,000,000 | 630,000 | 5 | yes | 55 s | 100 MB |
 | 1,000,000 | 630,000 | none | no | 125 s | 300 MB |
 
@@ -194,7 +195,7 @@ Below, an order is *allowed* if it keeps your limits and the order of each kind.
 - `replan`, `run` and `change_kind` always end, and neither they nor `run_first` ever panic.
 
 **Where the proofs stop:**
-- They cover kinds that are Ints or Texts, with any table of costs. `arrange` is covered for a list of Texts, with Int kinds and a flat cost. The same code serves other types and cost functions, but is only proved for yours if a claim of your own relies on it. That proof takes about a minute the first time.
+- They cover kinds that are Ints or Texts, with any table of costs. `arrange` is covered for a list of Texts, with Int kinds and a flat cost. The same code serves other types and cost functions, but is only proved for yours if a claim of your own relies on it. That proof takes a few minutes the first time.
 - They say nothing about time or memory. A long queue can run out of memory.
 - A `switch_cost` that panics or never ends does the same to `plan` and `replan`. `add` would panic after 2^63 items.
 - They assume what Stet's own libraries claim.
@@ -208,6 +209,7 @@ Below, an order is *allowed* if it keeps your limits and the order of each kind.
 - How much is saved by moving items more than 5 places, or with a budget below the default, in a plan that isn't called best. That includes the comparisons with sorting by hand and with the habit, which test/widths.stet and test/habit.stet make on drawn queues.
 - That `switch_cost` is only asked about two different kinds that are in the queue.
 - That the same call gives the same plan.
+- That a change of kind which needs a new standing order takes about as long as a sort.
 - That a replan with no limit above 5 is called best, and that it asks `switch_cost` about no kinds but the waiting ones and the one that the line is on.
 - That a replan costs no more than one from the order of arrival, which test/replans.stet tries on drawn shifts.
 - That a live queue's time and memory don't grow as items run. test/long_shift.stet runs a million within 200 KB, with and without changes of kind, and times changes in a long backlog.

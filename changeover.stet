@@ -60,8 +60,8 @@ pub const default_budget = 2_000
 //
 // `budget` is how many partial orders the exact search may keep for each item, on average. A larger
 // one proves more plans best, and takes more time and memory, but at most 2 GB for up to 2,000
-// items. With 0, that search is skipped.
-// With the default or more, no plan costs more than the best order with every limit cut to 5.
+// items. With 0, that search is skipped. With the default or more, no plan costs more than the best
+// order with every limit cut to 5.
 pub fn plan<Kind: Key + Copy>(
   items: [Item<Kind>],
   switch_cost: pure fn(Kind, Kind) -> Cost,

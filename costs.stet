@@ -1,7 +1,6 @@
 // Remembers what the switches cost, since the caller's function may be slow, and the searches ask
 // about the same ones again and again. Kinds are known by their numbers.
 
-import hint
 import ./jobs { cost_after, has_cost }
 import ./rules { Cost }
 
@@ -88,9 +87,6 @@ fn Costs.ask(edit self, from: Int, to: Int, cost: pure fn(Int, Int) -> Cost) -> 
   claim if (old self).is_for(cost) {
     @is_for(cost) and has_cost(from, to, cost) and result == cost_after(from, to, cost)
   }
-
-  // This keeps the exact search's inner loop small.
-  hint.no_inline()
 
   answer = cost(from, to)
   if @questions_before_table > 0 { @questions_before_table -= 1 } else { @open_table() }

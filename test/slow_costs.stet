@@ -2,7 +2,6 @@
 // plan's time with another's, so that the machine's speed doesn't matter. An argument says how many
 // queues to draw.
 import changeover { Cost, Item, LiveQueue, Places }
-import hint
 import random
 import tasks
 
@@ -70,7 +69,7 @@ fn are_names_quick() -> Bool {
 const max_kinds = 2_000
 type Kind = Int where 0 <= it < max_kinds
 
-// Working out every pair's cost takes this many rounds, however many kinds there are.
+// Working out every pair's cost takes about this many rounds, however many kinds there are.
 const rounds_for_all_pairs = 400_000_000
 
 // If there's a `table`, it has a row for each kind to switch from.
@@ -82,11 +81,13 @@ fn Prices.of(self, from: Kind, to: Kind) -> Cost {
 }
 
 fn slow_cost(from: Kind, to: Kind, rounds: Size) -> Cost {
-  // Otherwise the compiler works out four of a table's cells at once, in the time of one call.
-  hint.no_inline()
+  // With a fixed count, the compiler works out four of a table's cells in the time of one call.
+  var hash = u64(from * max_kinds + to), left: Int = rounds
+  while left > 0 {
+    hash = (hash ^ (hash >> 29)) *% 0x9e37_79b9_7f4a_7c15
+    left -= 1 + Int(hash % 64 == 0)
+  }
 
-  var hash = u64(from * max_kinds + to)
-  for _ in 0..rounds { hash = (hash ^ (hash >> 29)) *% 0x9e37_79b9_7f4a_7c15 }
   Int(hash % 1_000)
 }
 

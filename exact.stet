@@ -13,7 +13,7 @@ import ./jobs {
   last_kind, order_cost, previous_of_kind,
 }
 import ./rules { Cost, movement }
-import ./trail { Trail }
+import ./trail { Trail, make_room }
 
 // The most jobs that a set can span. One bit of a u64 is spare, so that a shift can drop them all.
 const max_span = 63
@@ -314,6 +314,7 @@ inline fn Layer.add(edit self, placed: u64, state: State) {
   })
 
   sibling = replace(edit @sets.get_or_insert(placed, none), @states.size)
+  make_room(edit @states)
   @states.push(State { ..state, sibling, placed: proof_only(placed) })
 }
 

@@ -18,9 +18,9 @@ import ./rules { Cost, Item, is_original }
 pub const cut_limit = 5
 pub const cut_budget = 2_000
 
-// This is a little over 1 GB. With spare room in its lists and what pruning takes, the exact search
-// stays below 2 GB.
-const max_search_bytes = 1_100_000_000
+// With what pruning takes, the exact search then stays below 2 GB, even in a development build,
+// whose records are larger.
+const max_search_bytes = 1 << 30
 
 data Found { order: List<Int>, is_exact: Bool }
 

@@ -13,6 +13,9 @@ const max_shifts = 31
 // What a step takes in a native build.
 const bytes_per_step = 40
 
+// A long list grows by this many items at a time.
+const items_per_growth = 1 << 20
+
 // An index less its place in the order.
 type Shift = i8
 
@@ -47,6 +50,16 @@ pub spec fn Trail.order_of(self, last: Int?) -> List<Int>? {
   some(step.order)
 }
 
+// Call this before each push. A list that doubled could reserve twice the memory that it uses, and
+// a limit on memory would count it all.
+pub inline fn make_room<T>(edit list: List<T>) {
+  claim identical(list, old list)
+
+  if list.size % items_per_growth == 0 and not list.is_empty() {
+    list.reserve_exact(items_per_growth)
+  }
+}
+
 pub fn Trail.new() -> Trail { Trail { steps: [], prune_at: min_steps_to_prune } }
 
 // Returns the order that is `before`, which fills the places up to `place`, followed by `index`.
@@ -60,6 +73,7 @@ internal fn Trail.add(edit self, before: Int?, place: Int, index: Int) -> Int {
 
   // A step that has room is copied and not linked to, so pruning can drop it.
   spec order = @order_of(before) else []
+  make_room(edit @steps)
   @steps.push(
     if before is some(at) and @steps[at].size < max_shifts {
       @steps[at]

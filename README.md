@@ -221,4 +221,4 @@ Below, an order is *allowed* if it keeps your limits and the order of each kind.
 The tests also compare plans with two slow models. One tries every order of a short queue, and the other solves queues of hundreds of items with few kinds and limits of up to 31. shifts.tests runs any mix of a live queue's calls beside a third, which remembers the whole shift and tries every order.
 
 ## Changing it
-The rules are stated in rules.stet and in the claims of `plan` and live.stet, and the lemmas are in proofs/. An importer has to prove a `proved require` again if it's on a `pub fn`, so such functions are `internal`. For the same reason the package has no `must not panic` line, which no importer whose costs might overflow could meet. test/importer.sh releases an importing program. After changing a claim, also run slow/importer_with_claim.sh, which the gate leaves out.
+The rules are stated in rules.stet and in the claims of `plan` and live.stet, and the lemmas are in proofs/. An importer has to prove a `proved require` again if it's on a `pub fn`, so such functions are `internal`. For the same reason the package has no `must not panic` line, which no importer whose costs might overflow could meet. test/importer.sh releases an importing program. After changing a claim, also run slow/importer_with_claim.sh, which the gate leaves out. After changing a search, run slow/more_habits.sh and slow/many_replans.stet too.

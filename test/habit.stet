@@ -139,7 +139,7 @@ fn main() -> u8 {
     is_plan_near("a circle", on_a_circle, 1_999),
   ]
 
-  draws = Env.args().first()?.to_int() else 14
+  draws = Env.args().first()?.to_int() else 7
   failed = List.filled_by(draws, seed => seed).filter(seed => not is_drawn_plan_near(seed))
   Console.print("seeds that failed: {failed}")
   if passes.has(false) or not failed.is_empty() { 1 } else { 0 }

@@ -86,13 +86,9 @@ fn is_drawn_shift_cheap(seed: Int) -> Bool {
 }
 
 fn main() -> u8 {
-  passes = [
-    is_at_most("100 widths", cost_of_last_replan(cubes(1_000, 100, 200), 50), 495),
-    is_at_most("4 widths", cost_of_last_replan(cubes(1_000, 4, 17), 500), 119),
-  ]
-
+  is_best = is_at_most("4 widths", cost_of_last_replan(cubes(1_000, 4, 17), 500), 119)
   draws = Env.args().first()?.to_int() else 12
   failed = List.filled_by(draws, seed => seed).filter(seed => not is_drawn_shift_cheap(seed))
   Console.print("seeds that failed: {failed}")
-  if passes.has(false) or not failed.is_empty() { 1 } else { 0 }
+  if is_best and failed.is_empty() { 0 } else { 1 }
 }

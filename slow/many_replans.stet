@@ -1,0 +1,46 @@
+// Checks long series of replans with wide limits, which take too long for the gate.
+import changeover { Cost, Item, LiveQueue }
+
+const size = 2_000
+const cost_by_hand = 19_758
+
+type Width = Int where 0 <= it < 1_000
+
+fn width_of(number: Int) -> Width { number.pow(3) % 10_007 % 1_000 }
+
+fn width_cost(from: Width, to: Width) -> Cost { (from - to).abs() }
+
+fn replan(edit queue: LiveQueue<Width>) -> Int { queue.replan(width_cost).cost }
+
+// Nothing runs, and a single replan at the end costs 495.
+fn is_backlog_cheap() -> Bool {
+  var queue = LiveQueue<Width>.new(), cost = 0
+  for number in 0..1_000 {
+    queue.add(Item { kind: number.pow(3) % 1_009 % 100, earlier: 200, later: 200 })
+    if number % 50 == 49 { cost = replan(edit queue) }
+  }
+
+  Console.print("the last replan costs {cost}")
+  cost <= 495
+}
+
+// The line sees 300 items at a time, and is replanned after every 50.
+fn is_shift_cheap() -> Bool {
+  var queue = LiveQueue<Width>.new(), ran = List<Width>()
+  while ran.size < size {
+    for number in ran.size + queue.waiting_count()..min(ran.size + 300, size) {
+      queue.add(Item { kind: width_of(number), earlier: 100, later: 100 })
+    }
+
+    _ = replan(edit queue)
+    for _ in 0..50 { ran.push(width_of(queue.run_first() else break)) }
+  }
+
+  cost = List.filled_by(size - 1, at => width_cost(ran[at], ran[at + 1])).sum()
+  Console.print("the shift costs {cost}, and {cost_by_hand} by hand")
+  cost <= cost_by_hand * 5 / 4
+}
+
+fn main() -> u8 {
+  if is_backlog_cheap() and is_shift_cheap() { 0 } else { 1 }
+}

@@ -233,3 +233,22 @@ test "a live queue can be opened through this module, with or without a set-up k
   queue.add(Item { kind: "blue", earlier: 1, later: 1 })
   expect queue.run_first() == 0
 }
+
+test "kinds with a free switch between them stay mixed" {
+  items = [10, 11, 10, 20, 11].map(kind => Item<Int> { kind, earlier: 4, later: 4 })
+  found = plan(items, (from, to) => if max(from, to) == 11 { 0 } else { 10 })
+  expect found.order == [0, 1, 2, 4, 3] and found.runs.size == 5
+  expect found.cost == 10 and found.saving == 10 and found.is_proven_best
+}
+
+test "a queue whose own cost doesn't fit is refused, though another order's would" {
+  items = [10, 20, 10].map(kind => Item<Int> { kind, earlier: 1, later: 1 })
+  expect plan(items, model.down_is_forbidden) fails CostOverflow {}
+  expect "{CostOverflow {}}" == "the queue's switching costs add up to more than an Int can hold"
+}
+
+test "arrange refuses a plan that was built by hand with a position outside the list" {
+  sim.allow_panics(1)
+  by_hand = Plan<Int> { order: [0, 2], runs: [], cost: 0, saving: 0, is_proven_best: false }
+  expect tasks.isolated(() => by_hand.arrange([10, 11])) fails
+}

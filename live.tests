@@ -309,3 +309,41 @@ test "each refused change says why" {
     "the waiting items of that kind wouldn't stand in order of arrival",
   ]
 }
+
+test "a replan doesn't fail just because the order of arrival's cost wouldn't fit" {
+  var queue = queue_with(10, [(10, 1, 1), (20, 1, 1), (10, 1, 1)])
+  first = queue.replan(width_cost)
+  expect first.order == [0, 2, 1] and first.cost == 10
+  second = queue.replan(model.down_is_forbidden, budget: 0)
+  expect second.order == [0, 2, 1] and second.cost == 1 and second.saving == 0
+  expect not second.is_proven_best
+}
+
+test "replans and changes work once the order of arrival is no longer allowed" {
+  var queue = queue_with(none, [(10, 4, 4), (20, 4, 0), (40, 4, 4), (30, 4, 4), (50, 4, 4)])
+  queue.run(4)
+  expect queue.order() == [1, 0, 2, 3]
+  first = queue.replan(width_cost)
+  expect first.order == [1, 0, 3, 2] and first.cost == 70 and first.saving == 10
+
+  queue.change_kind(3, 40)
+  expect queue.order() == [1, 0, 2, 3]
+  second = queue.replan(width_cost)
+  expect second.cost == 70 and second.saving == 0
+}
+
+test "a copy of a queue is replanned and run without changing the original" {
+  original = queue_with(10, [(10, 1, 1), (20, 1, 1), (10, 1, 1)])
+  var trial = copy original
+  _ = trial.replan(width_cost)
+  expect trial.run_first() == 0
+  expect trial.order() == [2, 1] and original.order() == [0, 1, 2]
+}
+
+test "a second replan can keep the order and no longer call it best" {
+  var queue = LiveQueue<Int>.new()
+  for item in cubes(1_000, 4, 16) { queue.add(item) }
+  first = queue.replan(width_cost)
+  expect first.cost == 128 and first.is_proven_best
+  expect queue.replan(width_cost) == Replan { ..first, saving: 0, is_proven_best: false }
+}

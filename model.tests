@@ -52,6 +52,10 @@ pub fn flat_cost(_from: Int, _to: Int) -> Cost { 1 }
 
 pub fn uneven_cost(from: Int, to: Int) -> Cost { 1 + (from * 7 + to * 13 + from * to) % 10 }
 
+pub fn down_is_forbidden(from: Int, to: Int) -> Cost {
+  if from < to { 1 } else { Int.max_value() }
+}
+
 pub fn cost_of(items: [Item<Int>], order: [Int], cost: fn(Int, Int) -> Cost) -> Int {
   var total = 0
   for place in 1..order.size {

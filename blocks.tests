@@ -1,6 +1,7 @@
 import ./jobs { queue_of }
-import ./model { Limit, Sample, letters, mixed_items, uneven_cost, width_cost }
+import ./model { Limit, Sample, letters, mixed_items, uneven_cost }
 import ./rules { is_allowed }
+import ./test/support/widths { width_cost }
 
 // The orders that start at each end of the line.
 fn both_orders(items: [Item<Int>], cost: pure fn(Int, Int) -> Cost) -> List<List<Int>> {

@@ -1,8 +1,7 @@
 import sim
 import tasks
-import ./model {
-  Sample, cubes, flat_cost, letters, mixed_items, random_items, uneven_cost, width_cost,
-}
+import ./model { Sample, flat_cost, letters, mixed_items, random_items, uneven_cost }
+import ./test/support/widths { cubes, width_cost, with_limits }
 
 test "a plan has the order, its runs and the saving" {
   colors: List<Text> = ["red", "blue", "red", "blue", "blue"]
@@ -176,13 +175,13 @@ test "so does one in which a rare kind fills the widest span" {
 
 // Every fiftieth item is stock, which may run any number of places later.
 fn cubes_with_stock(limit: Places) -> List<Item<Int>> {
-  var items = cubes(480, 20, limit)
+  var items = with_limits<Int>(cubes(480, 20), limit)
   for at in 0..items.size by 50 { items[at].later = Int.max_value() }
   items
 }
 
 test "a queue of widths with limits of 5 gets its best order" {
-  items = cubes(480, 20, 5)
+  items = with_limits<Int>(cubes(480, 20), 5)
   expect items[..12].map(item => item.kind) == [0, 1, 8, 7, 4, 5, 16, 3, 12, 9, 0, 2]
   found = plan(items, width_cost)
   expect found.cost == 1_018 and found.saving == 2_174 and found.is_proven_best

@@ -1,5 +1,6 @@
-import ./model { cubes, width_cost }
+import ./model
 import ./rules { Places, is_allowed }
+import ./test/support/widths { cubes, width_cost, with_limits }
 
 // Each item is written (width, earlier, later).
 fn queue_with(set_up: Int?, items: [(Int, Places, Places)]) -> LiveQueue<Int> {
@@ -88,7 +89,7 @@ test "switch_cost is only asked about the waiting kinds and the one that the lin
 }
 
 test "a whole queue gets the order that `plan` gives it, and keeps it as it runs" {
-  items = cubes(480, 20, 5)
+  items = with_limits<Int>(cubes(480, 20), 5)
   var queue = LiveQueue<Int>.new(), ran = List<Int>()
   for item in items { queue.add(item) }
   first = queue.replan(width_cost)
@@ -110,7 +111,7 @@ test "a whole queue gets the order that `plan` gives it, and keeps it as it runs
 }
 
 test "a queue that's seen 30 items at a time keeps its limits, and costs little more" {
-  items = cubes(480, 20, 5)
+  items = with_limits<Int>(cubes(480, 20), 5)
   var queue = LiveQueue<Int>.new(), ran = List<Int>()
   while ran.size < items.size {
     for item in items[ran.size + queue.waiting_count()..].first_items(30 - queue.waiting_count()) {
@@ -342,7 +343,7 @@ test "a copy of a queue is replanned and run without changing the original" {
 
 test "a second replan can keep the order and no longer call it best" {
   var queue = LiveQueue<Int>.new()
-  for item in cubes(1_000, 4, 16) { queue.add(item) }
+  for item in with_limits<Int>(cubes(1_000, 4), 16) { queue.add(item) }
   first = queue.replan(width_cost)
   expect first.cost == 128 and first.is_proven_best
   expect queue.replan(width_cost) == Replan { ..first, saving: 0, is_proven_best: false }

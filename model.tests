@@ -41,13 +41,6 @@ pub fn mixed_items(seed: Int, size: Size, kinds: Size, max_limit: Size) -> List<
   })
 }
 
-// A queue of widths that look random, but are easy to work out by hand.
-pub fn cubes(size: Size, kinds: Size, limit: Places) -> List<Item<Int>> {
-  List.filled_by(size, at => Item { kind: at.pow(3) % 1_009 % kinds, earlier: limit, later: limit })
-}
-
-pub fn width_cost(from: Int, to: Int) -> Cost { (from - to).abs() }
-
 pub fn flat_cost(_from: Int, _to: Int) -> Cost { 1 }
 
 pub fn uneven_cost(from: Int, to: Int) -> Cost { 1 + (from * 7 + to * 13 + from * to) % 10 }

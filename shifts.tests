@@ -4,6 +4,7 @@ import random
 import ./changeover { ChangeRefusal, Cost, Item, LiveQueue, Refusal, default_budget }
 import ./model { Color, Limit, mixed_items, random_items, uneven_cost }
 import ./rules { is_allowed }
+import ./test/support/widths { width_cost }
 
 // Remembers every item that has arrived, and the order of those that have run.
 type Shift { set_up: Int?, items: List<Item<Int>> = [], ran: List<Int> = [] }
@@ -230,7 +231,7 @@ test "a replan that isn't proven best beats every order within 5 places of the s
   items = random_items(each(0..3), 150, 30, 40, 40)
   var queue = LiveQueue<Int>.new()
   for item in items { queue.add(item) }
-  _ = queue.replan(model.width_cost, budget: 0)
+  _ = queue.replan(width_cost, budget: 0)
   ran = List.filled_by(10, _ => queue.run_first() else panic("150 items were waiting"))
 
   var near: List<Item<Int>> = [Item { kind: items[ran[9]].kind, earlier: 0, later: 0 }]

@@ -1,27 +1,24 @@
 // Checks long series of replans with wide limits, which take too long for the gate.
-import changeover { Cost, Item, LiveQueue }
+import changeover { Item, LiveQueue }
+import ../test/support/checks { is_at_most }
+import ../test/support/widths { Width, cubes, width_cost, with_limits }
 
 const size = 2_000
 const cost_by_hand = 19_758
 
-type Width = Int where 0 <= it < 1_000
-
 fn width_of(number: Int) -> Width { number.pow(3) % 10_007 % 1_000 }
-
-fn width_cost(from: Width, to: Width) -> Cost { (from - to).abs() }
 
 fn replan(edit queue: LiveQueue<Width>) -> Int { queue.replan(width_cost).cost }
 
 // Nothing runs, and a single replan at the end costs 495.
 fn is_backlog_cheap() -> Bool {
   var queue = LiveQueue<Width>.new(), cost = 0
-  for number in 0..1_000 {
-    queue.add(Item { kind: number.pow(3) % 1_009 % 100, earlier: 200, later: 200 })
+  for number, item in with_limits(cubes(1_000, 100), 200) {
+    queue.add(item)
     if number % 50 == 49 { cost = replan(edit queue) }
   }
 
-  Console.print("the last replan costs {cost}")
-  cost <= 495
+  is_at_most("the last replan", cost, 495)
 }
 
 // The line sees 300 items at a time, and is replanned after every 50.
@@ -37,8 +34,7 @@ fn is_shift_cheap() -> Bool {
   }
 
   cost = List.filled_by(size - 1, at => width_cost(ran[at], ran[at + 1])).sum()
-  Console.print("the shift costs {cost}, and {cost_by_hand} by hand")
-  cost <= cost_by_hand * 5 / 4
+  is_at_most("the shift", cost, cost_by_hand * 5 / 4)
 }
 
 fn main() -> u8 {

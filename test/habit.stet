@@ -3,6 +3,7 @@
 // how many queues to draw.
 import changeover { Cost, Item, Places }
 import random
+import ./support/checks { all_seeds_pass }
 
 // `plan` is proved never to panic for its call here, so looking up a cost can't overflow.
 const max_size = 2_000
@@ -139,8 +140,5 @@ fn main() -> u8 {
     is_plan_near("a circle", on_a_circle, 1_999),
   ]
 
-  draws = Env.args().first()?.to_int() else 7
-  failed = List.filled_by(draws, seed => seed).filter(seed => not is_drawn_plan_near(seed))
-  Console.print("seeds that failed: {failed}")
-  if passes.has(false) or not failed.is_empty() { 1 } else { 0 }
+  if all_seeds_pass(7, is_drawn_plan_near) and not passes.has(false) { 0 } else { 1 }
 }

@@ -1,15 +1,12 @@
 // Checks that a live queue's time and memory depend on the waiting items, and not on how many have
 // run. Every item has a kind of its own, so nothing can be kept for each kind either.
-import changeover { Cost, Item, LiveQueue }
-import tasks
-
-type Width = Int where 0 <= it < 1_000_003
+import changeover { Item, LiveQueue }
+import ./support/checks { passes_in_memory, passes_in_time }
+import ./support/widths { Width, width_cost }
 
 const limit = 2
 const max_bytes = 200_000
 const max_slowdown = 3
-
-fn width_cost(from: Width, to: Width) -> Cost { (from - to).abs() }
 
 // Returns whether every item ran once, and within its limits.
 fn run_shift(size: Size) -> Bool {
@@ -38,15 +35,7 @@ fn run_shift(size: Size) -> Bool {
 fn time_of_shifts(count: Size, size: Size) -> Duration? {
   start = Clock.monotonic()
   for _ in 0..count {
-    is_right = tasks.isolated(
-      limits: tasks.Limits { memory: max_bytes },
-      () => run_shift(size),
-    ) catch tasks.StopReport(report) {
-      Log.line("stopped: {report}")
-      false
-    }
-
-    if not is_right { return none }
+    if not passes_in_memory(max_bytes, () => run_shift(size)) { return none }
   }
 
   Clock.monotonic() - start
@@ -54,7 +43,7 @@ fn time_of_shifts(count: Size, size: Size) -> Duration? {
 
 // Running an item from near the front mustn't take longer for the many that wait behind it.
 fn is_backlog_run_in(time: Duration) -> Bool {
-  tasks.isolated(limits: tasks.Limits { cpu: :total(time) }, () => {
+  passes_in_time(time, () => {
     var queue = LiveQueue<Width>.new()
     for kind in 0..1_000_000 { queue.add(Item { kind, earlier: limit, later: limit }) }
     for first in 0..1_000_000 by 2 {
@@ -63,10 +52,7 @@ fn is_backlog_run_in(time: Duration) -> Bool {
     }
 
     true
-  }) catch e {
-    Log.line("stopped: {e}")
-    false
-  }
+  })
 }
 
 // Returns whether items that are given their widths by a change run in the same order as those that
@@ -104,31 +90,25 @@ fn change_overtaken_item() -> Bool {
 }
 
 fn do_changes_fit_in_memory() -> Bool {
-  tasks.isolated(limits: tasks.Limits { memory: max_bytes }, () => {
+  passes_in_memory(max_bytes, () => {
     run_changed_shift(10_000) and run_changed_shift(1_000_000) and change_overtaken_item()
-  }) catch e {
-    Log.line("stopped: {e}")
-    false
-  }
+  })
 }
 
 // A change only looks through the waiting items, so a few are quick even if a million wait.
 fn is_backlog_changed_in(time: Duration) -> Bool {
-  tasks.isolated(limits: tasks.Limits { cpu: :total(time) }, () => {
+  passes_in_time(time, () => {
     var queue = LiveQueue<Width>.new()
     for _ in 0..1_000_000 { queue.add(Item { kind: 0, earlier: limit, later: limit }) }
     for number in 0..1_000_000 by 50_000 { queue.change_kind(number, 1) }
     queue.waiting_count() == 1_000_000
-  }) catch e {
-    Log.line("stopped: {e}")
-    false
-  }
+  })
 }
 
 // Looking for a new standing order takes about as long as a sort. Here every item's search for a
 // free place starts at the end of the queue, and only the last one shows that there's no order.
 fn is_backlog_repaired_in(time: Duration) -> Bool {
-  tasks.isolated(limits: tasks.Limits { cpu: :total(time) }, () => {
+  passes_in_time(time, () => {
     var queue = LiveQueue<Width>.new()
     queue.add(Item { kind: 0, earlier: 0, later: 2 })
     queue.add(Item { kind: 1, earlier: 0, later: 0 })
@@ -137,10 +117,7 @@ fn is_backlog_repaired_in(time: Duration) -> Bool {
     queue.run(2)
     queue.change_kind(0, 1) catch _ { return queue.order()[..2] == [1, 0] }
     false
-  }) catch e {
-    Log.line("stopped: {e}")
-    false
-  }
+  })
 }
 
 fn main() -> u8 {

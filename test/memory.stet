@@ -2,20 +2,16 @@
 // partial orders stay as good as one another without ever agreeing on how to begin.
 import changeover { Cost, Item }
 import random
-import tasks
+import ./support/checks { all_seeds_pass, passes_in_memory }
 
 const size = 10_000
 const max_bytes_per_item = 1_000
 
 fn is_solved_in_memory(items: [Item<Int>], switch_cost: pure fn(Int, Int) -> Cost) -> Bool {
-  limits = tasks.Limits { memory: max_bytes_per_item * items.size }
-  tasks.isolated(
-    limits: limits,
+  passes_in_memory(
+    max_bytes_per_item * items.size,
     () => changeover.plan(items, switch_cost).is_proven_best,
-  ) catch tasks.StopReport(report) {
-    Log.line("stopped: {report}")
-    false
-  }
+  )
 }
 
 // A rotation of batches, with limits that are as wide as the exact search always takes for so many
@@ -40,7 +36,5 @@ fn main() -> u8 {
   in_rotation = List.filled_by(size, at => Item<Int> { kind: at % 9, earlier: 5, later: 5 })
   if not is_solved_in_memory(in_rotation, (_, _) => 1) { return 1 }
 
-  failed = List.filled_by(60, seed => seed).filter(seed => not is_drawn_queue_solved(seed))
-  Console.print("seeds that failed: {failed}")
-  if failed.is_empty() { 0 } else { 1 }
+  if all_seeds_pass(60, is_drawn_queue_solved) { 0 } else { 1 }
 }

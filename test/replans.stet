@@ -2,11 +2,8 @@
 // argument says how many shifts to draw.
 import changeover { Cost, Item, LiveQueue, Places, default_budget }
 import random
-
-// `replan` is proved never to panic for its call here, so these costs can't overflow.
-type Width = Int where 0 <= it < 1_000_000
-
-fn width_cost(from: Width, to: Width) -> Cost { (from - to).abs() }
+import ./support/checks { all_seeds_pass, is_at_most }
+import ./support/widths { Width, cubes, width_cost, with_limits }
 
 // On a circle, many kinds tie for being the farthest from another.
 data Prices { circle: Width? = none, budget: Size = default_budget }
@@ -20,10 +17,6 @@ fn replan(edit queue: LiveQueue<Width>, prices: Prices = Prices {}) -> Int {
   queue.replan((from, to) => prices.of(from, to), prices.budget).cost
 }
 
-fn cubes(size: Size, kinds: Size, limit: Places) -> List<Item<Width>> {
-  List.filled_by(size, at => Item { kind: at.pow(3) % 1_009 % kinds, earlier: limit, later: limit })
-}
-
 fn cost_of_last_replan(items: [Item<Width>], batch_size: Size) -> Int {
   var queue = LiveQueue<Width>.new(), cost = 0
   for batch in items.chunks(batch_size) {
@@ -32,11 +25,6 @@ fn cost_of_last_replan(items: [Item<Width>], batch_size: Size) -> Int {
   }
 
   cost
-}
-
-fn is_at_most(name: Str, cost: Int, most: Int) -> Bool {
-  Console.print("{name}: costs {cost}, and may cost {most}")
-  cost <= most
 }
 
 // A new queue in which the waiting items stand in their order of arrival, with what's left of their
@@ -86,9 +74,6 @@ fn is_drawn_shift_cheap(seed: Int) -> Bool {
 }
 
 fn main() -> u8 {
-  is_best = is_at_most("4 widths", cost_of_last_replan(cubes(1_000, 4, 17), 500), 119)
-  draws = Env.args().first()?.to_int() else 12
-  failed = List.filled_by(draws, seed => seed).filter(seed => not is_drawn_shift_cheap(seed))
-  Console.print("seeds that failed: {failed}")
-  if is_best and failed.is_empty() { 0 } else { 1 }
+  is_best = is_at_most("4 widths", cost_of_last_replan(with_limits(cubes(1_000, 4), 17), 500), 119)
+  if all_seeds_pass(12, is_drawn_shift_cheap) and is_best { 0 } else { 1 }
 }

@@ -3,7 +3,7 @@
 // queues to draw.
 import changeover { Cost, Item, LiveQueue, Places }
 import random
-import tasks
+import ./support/checks { all_seeds_pass, passes_in_time }
 
 // The aim is twice as long at most. The rest is for a machine that gets busier during the test.
 const max_slowdown = 3
@@ -14,10 +14,7 @@ fn time_of(work: fn() -> Int) -> (Int, Duration) {
 }
 
 fn is_done_in(time: Duration, expected: Int, work: pure fn() -> Int) -> Bool {
-  tasks.isolated(limits: tasks.Limits { cpu: :total(time) }, () => work() == expected) catch e {
-    Log.line("stopped: {e}")
-    false
-  }
+  passes_in_time(time, () => work() == expected)
 }
 
 // Returns the cost of a plan that's proven best, or else -1.
@@ -129,8 +126,6 @@ fn is_drawn_queue_quick(seed: Int) -> Bool {
 }
 
 fn main() -> u8 {
-  draws = Env.args().first()?.to_int() else 6
-  failed = List.filled_by(draws, seed => seed).filter(seed => not is_drawn_queue_quick(seed))
-  Console.print("seeds that failed: {failed}")
-  if are_names_quick() and failed.is_empty() { 0 } else { 1 }
+  are_draws_quick = all_seeds_pass(6, is_drawn_queue_quick)
+  if are_names_quick() and are_draws_quick { 0 } else { 1 }
 }

@@ -2,7 +2,7 @@
 // It compares with an ordinary queue of the same size, so that the machine's speed doesn't matter.
 import changeover { Cost, Item, Places }
 import random
-import tasks
+import ./support/checks { all_seeds_pass, passes_in_time }
 
 const size = 50_000
 const max_slowdown = 8
@@ -35,15 +35,10 @@ fn ordinary_time() -> Duration {
 }
 
 fn is_planned_in(time: Duration, items: [Item<Int>], costs: Costs) -> Bool {
-  tasks.isolated(
-    limits: tasks.Limits { cpu: :total(time) },
-    () => plan(items, costs),
-  ) catch tasks.StopReport(report) {
-    Log.line("stopped: {report}")
-    return false
-  }
-
-  true
+  passes_in_time(time, () => {
+    plan(items, costs)
+    true
+  })
 }
 
 type Pattern = within_a_family | to_a_darker_color | to_most_colors | at_random
@@ -74,7 +69,5 @@ fn main() -> u8 {
   only_white_needs_a_purge = costs_by(30, (_, to) => if to == 0 { 90 } else { 0 })
   if not is_planned_in(time, queue(30, 2_000), only_white_needs_a_purge) { return 1 }
 
-  failed = List.filled_by(8, seed => seed).filter(seed => not is_drawn_queue_planned_in(time, seed))
-  Console.print("seeds that failed: {failed}")
-  if failed.is_empty() { 0 } else { 1 }
+  if all_seeds_pass(8, seed => is_drawn_queue_planned_in(time, seed)) { 0 } else { 1 }
 }

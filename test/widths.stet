@@ -1,31 +1,22 @@
 // Checks plans for many widths and wide limits against what a planner gets by sorting by hand.
 // An argument says how many queues to draw.
-import changeover { Cost, Item, Places }
+import changeover { Places }
 import random
-
-// `plan` is proved never to panic for each of its calls here, so these costs can't overflow or
-// fail.
-type Width = Int where 0 <= it < 1_000_000_000
-
-fn width_cost(from: Width, to: Width) -> Cost { (from - to).abs() }
+import ./support/checks { all_seeds_pass, is_at_most }
+import ./support/widths { Width, cubes, width_cost, with_limits }
 
 fn cost_of_plan(widths: [Width], limit: Places) -> Int {
-  changeover.plan(widths.map(kind => Item { kind, earlier: limit, later: limit }), width_cost).cost
+  changeover.plan(with_limits(widths, limit), width_cost).cost
 }
 
 // Each kind is a text that says nothing of where its width lies among the others.
 fn cost_of_named_plan(widths: [Width], limit: Places, name_of: fn(Width) -> Text) -> Int {
   width_of = Map.of(widths, width => (name_of(width), width))
-  items = widths.map(width => Item { kind: name_of(width), earlier: limit, later: limit })
+  items = with_limits(widths.map(name_of), limit)
   changeover.plan(
     items,
     (from, to) => width_cost(width_of.get(from) else 0, width_of.get(to) else 0),
   ).cost
-}
-
-fn is_at_most(name: Str, cost: Int, most: Int) -> Bool {
-  Console.print("{name}: costs {cost}, and may cost {most}")
-  cost <= most
 }
 
 // Sorts blocks of `limit + 1` items, up and down in turn.
@@ -66,12 +57,11 @@ fn is_drawn_queue_cheap(seed: Int) -> Bool {
 }
 
 fn main() -> u8 {
-  cubes = List<Width>.filled_by(1_000, at => at.pow(3) % 1_009 % 100)
   all_different = List<Width>.filled_by(2_000, at => (37 * at + 1_000) % 2_000)
   no_limit = Int.max_value()
   passes = [
-    is_at_most("limits of 100", cost_of_plan(cubes, 100), 1_237),
-    is_at_most("limits of 500", cost_of_plan(cubes, 500), 247),
+    is_at_most("limits of 100", cost_of_plan(cubes(1_000, 100), 100), 1_237),
+    is_at_most("limits of 500", cost_of_plan(cubes(1_000, 100), 500), 247),
     is_at_most("no limits", cost_of_plan(all_different, no_limit), 2_498),
     is_at_most(
       "no limits, with names",
@@ -80,8 +70,5 @@ fn main() -> u8 {
     ),
   ]
 
-  draws = Env.args().first()?.to_int() else 12
-  failed = List.filled_by(draws, seed => seed).filter(seed => not is_drawn_queue_cheap(seed))
-  Console.print("seeds that failed: {failed}")
-  if passes.has(false) or not failed.is_empty() { 1 } else { 0 }
+  if all_seeds_pass(12, is_drawn_queue_cheap) and not passes.has(false) { 0 } else { 1 }
 }

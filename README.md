@@ -212,7 +212,7 @@ Below, an order is *allowed* if it keeps your limits and the order of each kind.
 - That a change of kind which needs a new standing order takes about as long as a sort.
 - That a replan with no limit above 5 is called best, and that it asks `switch_cost` about no kinds but the waiting ones and the one that the line is on.
 - That a replan costs no more than one from the order of arrival, which test/replans.stet tries on drawn shifts.
-- That a live queue's time and memory don't grow as items run. test/long_shift.stet runs a million within 200 KB, with and without changes of kind, and times changes in a long backlog.
+- That a live queue's time and memory don't grow as items run. test/long_shift.stet runs a million within 200 KB, with and without changes of kind, and test/long_backlog.stet times changes in a long backlog.
 - That a repeating queue takes under 1 KB an item to solve exactly. The test has at most 12 kinds, and a queue with 37 can take 2 KB.
 - That up to 2,000 items take at most 2 GB, which test/large_budget.stet tries in a native build.
 - That a slow `switch_cost` takes little longer than a table would, which test/slow_costs.stet times.

@@ -1,59 +1,11 @@
 // Checks that a live queue's time and memory depend on the waiting items, and not on how many have
-// run. Every item has a kind of its own, so nothing can be kept for each kind either.
+// run, or on how many kinds there have been.
 import changeover { Item, LiveQueue }
-import ./support/checks { passes_in_memory, passes_in_time }
+import ./support/checks { passes_in_memory }
+import ./support/shift { limit, max_bytes, time_of_shifts }
 import ./support/widths { Width, width_cost }
 
-const limit = 2
-const max_bytes = 200_000
 const max_slowdown = 3
-
-// Returns whether every item ran once, and within its limits.
-fn run_shift(size: Size) -> Bool {
-  // This has a list of its own, since one of the items that have run would grow.
-  var queue = LiveQueue<Width>.new(), waiting = List<Int>(), arrivals = 0
-  for place in 0..size {
-    if place % 10 == 0 {
-      while queue.waiting_count() < 30 and arrivals < size {
-        queue.add(Item { kind: 37 * arrivals % 1_000_003, earlier: limit, later: limit })
-        waiting.push(arrivals)
-        arrivals += 1
-      }
-
-      if not queue.replan(width_cost).is_proven_best { return false }
-    }
-
-    number = queue.run_first() else return false
-    if (place - number).abs() > limit { return false }
-    _ = waiting.remove(waiting.find(number) else return false)
-  }
-
-  waiting.is_empty() and queue.run_first() is none
-}
-
-// Returns none if the shift broke a rule, or took too much memory.
-fn time_of_shifts(count: Size, size: Size) -> Duration? {
-  start = Clock.monotonic()
-  for _ in 0..count {
-    if not passes_in_memory(max_bytes, () => run_shift(size)) { return none }
-  }
-
-  Clock.monotonic() - start
-}
-
-// Running an item from near the front mustn't take longer for the many that wait behind it.
-fn is_backlog_run_in(time: Duration) -> Bool {
-  passes_in_time(time, () => {
-    var queue = LiveQueue<Width>.new()
-    for kind in 0..1_000_000 { queue.add(Item { kind, earlier: limit, later: limit }) }
-    for first in 0..1_000_000 by 2 {
-      queue.run(first + 1)
-      if queue.run_first() != first { return false }
-    }
-
-    true
-  })
-}
 
 // Returns whether items that are given their widths by a change run in the same order as those that
 // arrive with them.
@@ -95,36 +47,9 @@ fn do_changes_fit_in_memory() -> Bool {
   })
 }
 
-// A change only looks through the waiting items, so a few are quick even if a million wait.
-fn is_backlog_changed_in(time: Duration) -> Bool {
-  passes_in_time(time, () => {
-    var queue = LiveQueue<Width>.new()
-    for _ in 0..1_000_000 { queue.add(Item { kind: 0, earlier: limit, later: limit }) }
-    for number in 0..1_000_000 by 50_000 { queue.change_kind(number, 1) }
-    queue.waiting_count() == 1_000_000
-  })
-}
-
-// Looking for a new standing order takes about as long as a sort. Here every item's search for a
-// free place starts at the end of the queue, and only the last one shows that there's no order.
-fn is_backlog_repaired_in(time: Duration) -> Bool {
-  passes_in_time(time, () => {
-    var queue = LiveQueue<Width>.new()
-    queue.add(Item { kind: 0, earlier: 0, later: 2 })
-    queue.add(Item { kind: 1, earlier: 0, later: 0 })
-    queue.add(Item { kind: 2, earlier: 2, later: 2 })
-    for kind in 3..1_000_000 { queue.add(Item { kind, earlier: 0, later: Int.max_value() }) }
-    queue.run(2)
-    queue.change_kind(0, 1) catch _ { return queue.order()[..2] == [1, 0] }
-    false
-  })
-}
-
 fn main() -> u8 {
   short = time_of_shifts(100, 10_000) else return 1
   long = time_of_shifts(1, 1_000_000) else return 1
   Console.print("100 shifts of 10,000 items took {short}, and one of a million took {long}")
-  if long > short * max_slowdown or not is_backlog_run_in(short) { return 1 }
-  if not do_changes_fit_in_memory() { return 1 }
-  if is_backlog_changed_in(short) and is_backlog_repaired_in(short) { 0 } else { 1 }
+  if long <= short * max_slowdown and do_changes_fit_in_memory() { 0 } else { 1 }
 }

@@ -7,9 +7,9 @@ import ./rules { Cost, Item }
 // The cost of going from one kind to another and back, since one way may be free.
 pub type Distance = i128 where it >= 0
 
-// Puts the kinds on a line, and returns how far along it each one is. If they really lie on one, as
-// widths do, the farthest from any of them is at an end, and the distances from there sort them.
-internal fn line_up(jobs: [Job], cost: pure fn(Int, Int) -> Cost) -> List<Distance> {
+// Returns how far each kind is from one at an end of their range. If they really lie on one scale,
+// as widths do, the farthest from any of them is at an end, and the distances from there sort them.
+internal fn kind_distances(jobs: [Job], cost: pure fn(Int, Int) -> Cost) -> List<Distance> {
   proved require is_queue(jobs)
   claim never panics
   claim every job in jobs { job.kind < result.size }
@@ -27,7 +27,8 @@ fn distances_from(from: Int, count: Size, cost: pure fn(Int, Int) -> Cost) -> Li
   List.filled_by(count, to => i128(cost(from, to)) + cost(to, from))
 }
 
-// Returns an allowed order, which may cost more than the original. `distances` is from `line_up`.
+// Returns an allowed order, which may cost more than the original. `distances` is from
+// `kind_distances`.
 internal fn sort<Kind: Equal>(
   items: [Item<Kind>],
   jobs: [Job],

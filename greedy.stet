@@ -76,7 +76,7 @@ fn Builder.new(jobs: [Job]) -> Builder {
 
   var waiting = List.filled_by(kind_count(jobs), _ => Deque<Job>())
   for at, job in jobs {
-    invariant every kind, of_kind in waiting { is_line_of(of_kind.items(), kind, jobs) }
+    invariant every kind, of_kind in waiting { are_jobs_of_kind(of_kind.items(), kind, jobs) }
     invariant every of_kind in waiting {
       every other in of_kind.items() { other.index < at }
     }

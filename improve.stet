@@ -5,7 +5,7 @@
 import random
 import ./costs { Costs }
 import ./jobs { Job, fits, is_narrowed, is_queue, kind_count }
-import ./line { Judge, Line, Slots }
+import ./run_list { Judge, RunList, Slots }
 import ./rules { Cost }
 
 // An order with many runs gets fewer rounds, to stay near this much work.
@@ -64,7 +64,7 @@ internal fn anneal(
   claim terminates
   claim fits(jobs, result)
 
-  (slots, start) = line.of(jobs, order)
+  (slots, start) = run_list.of(jobs, order)
   counts = Counts { jobs: jobs.size, kinds: kind_count(jobs) }
   cheapest_while_cooling(start, slots, counts, costs, cost).order(slots)
 }
@@ -81,7 +81,7 @@ internal fn tidy(
   claim terminates
   claim fits(jobs, result)
 
-  (slots, start) = line.of(jobs, order)
+  (slots, start) = run_list.of(jobs, order)
   counts = Counts { jobs: jobs.size, kinds: kind_count(jobs) }
 
   var best = start
@@ -99,18 +99,18 @@ internal fn tidy(
 // Each run is tried behind about one run of each other kind. Long runs count for more, since
 // searching them misses the cache. This has to be asked before every round, since free switches can
 // split a few runs into thousands.
-fn work_of_round(current: Line, counts: Counts) -> Int {
-  work = current.run_count() * min(counts.kinds, line.max_runs_passed) + counts.jobs / 3
+fn work_of_round(current: RunList, counts: Counts) -> Int {
+  work = current.run_count() * min(counts.kinds, run_list.max_runs_passed) + counts.jobs / 3
   work.clamp(total_work / max_rounds, total_work.ceil_div(min_rounds))
 }
 
 fn cheapest_while_cooling(
-  start: Line,
+  start: RunList,
   slots: Slots,
   counts: Counts,
   costs: Costs,
   cost: pure fn(Int, Int) -> Cost,
-) -> Line {
+) -> RunList {
   proved require start.is_in(slots)
   claim never panics
   claim terminates

@@ -184,7 +184,7 @@ pub fn LiveQueue.add(edit self, take item: Item<Kind>) -> ignorable Int {
   claim @ran == old @ran and identical(@set_up, old @set_up)
   claim @kind_since == old @kind_since + [0]
 
-  spec line = @ran + @standing()
+  spec whole_order = @ran + @standing()
   number = @arrivals
   @items = proof_only(@items + [item])
   @kind_since = proof_only(@kind_since + [0])
@@ -194,7 +194,7 @@ pub fn LiveQueue.add(edit self, take item: Item<Kind>) -> ignorable Int {
   earliest = max(number - item.earlier, 0)
   latest = number.saturating_add(item.later)
   @waiting.push_back(Entry { number, kind: item.kind, earliest, latest })
-  prove @ran + @standing() == line + [number]
+  prove @ran + @standing() == whole_order + [number]
   number
 }
 
@@ -348,10 +348,10 @@ pub fn LiveQueue.change_kind(edit self, number: Int, take kind: Kind) fails Chan
   }
 
   proof only_entries_wait(@items, @ran, @waiting.items())
-  var found: Int? = none, is_out_of_order = false
+  var found: Int? = none, needs_new_order = false
   for at, entry in @waiting {
     invariant found == @standing()[..at].find(number)
-    invariant is_out_of_order == any other in 0..at {
+    invariant needs_new_order == any other in 0..at {
       @waiting[other].kind == kind
         and @waiting[other].number != number
         and (other < (found else at)) == (@waiting[other].number > number)
@@ -360,8 +360,12 @@ pub fn LiveQueue.change_kind(edit self, number: Int, take kind: Kind) fails Chan
     if entry.number == number {
       found = at
     } else {
-      is_ahead = found is none
-      if is_ahead == (entry.number > number) and entry.kind == kind { is_out_of_order = true }
+      // Items of one kind have to stand in order of arrival. So one of the new kind is in the way
+      // if it stands ahead of the changed item but arrived after it, or stands behind but arrived
+      // before.
+      stands_ahead = found is none
+      arrived_after = entry.number > number
+      if stands_ahead == arrived_after and entry.kind == kind { needs_new_order = true }
     }
   }
 
@@ -369,7 +373,7 @@ pub fn LiveQueue.change_kind(edit self, number: Int, take kind: Kind) fails Chan
   if @waiting[at].kind == kind { return }
 
   spec items = with_kind(@items, number, kind)
-  if is_out_of_order {
+  if needs_new_order {
     @waiting = Deque.of(@repaired(at, kind) else fail :out_of_order)
   } else {
     @waiting[at].kind = kind

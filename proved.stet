@@ -44,16 +44,16 @@ pub fn replan_texts(
   queue.replan((from, to) => costs.get((from, to)) else 0, budget)
 }
 
-pub fn add_and_run_numbers(set_up: Int?, item: Item<Int>, number: Int) -> (List<Int>, Int) {
-  add_and_run(set_up, item, number)
+pub fn other_calls_with_numbers(set_up: Int?, item: Item<Int>, number: Int) -> (List<Int>, Int) {
+  other_calls(set_up, item, number)
 }
 
-pub fn add_and_run_texts(set_up: Text?, item: Item<Text>, number: Int) -> (List<Int>, Int) {
-  add_and_run(set_up, item, number)
+pub fn other_calls_with_texts(set_up: Text?, item: Item<Text>, number: Int) -> (List<Int>, Int) {
+  other_calls(set_up, item, number)
 }
 
 // Calls each of a live queue's other methods. Their claims are proved for any state of the queue.
-fn add_and_run<Kind: Key + Copy>(set_up: Kind?, item: Item<Kind>, number: Int) -> (List<Int>, Int) {
+fn other_calls<Kind: Key + Copy>(set_up: Kind?, item: Item<Kind>, number: Int) -> (List<Int>, Int) {
   var queue = LiveQueue<Kind>.new(set_up)
   queue.add(item)
   queue.change_kind(number, item.kind)

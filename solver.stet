@@ -339,7 +339,7 @@ fn greedy_order(
   greedy.build(jobs, (from, to) => costs.look_up(from, to, cost), rule)
 }
 
-// Nothing says which end of the line of kinds is the better one to start at, so this tries both.
+// Nothing says which end of the range of kinds is the better one to start at, so this tries both.
 fn best_sorted_order<Kind: Equal>(
   items: [Item<Kind>],
   jobs: [Job],
@@ -352,7 +352,7 @@ fn best_sorted_order<Kind: Equal>(
   claim costs.is_for(cost)
   claim fits(jobs, result)
 
-  distances = blocks.line_up(jobs, (from, to) => costs.look_up(from, to, cost))
+  distances = blocks.kind_distances(jobs, (from, to) => costs.look_up(from, to, cost))
   rising = blocks.sort(items, jobs, distances, starts_rising: true)
   falling = blocks.sort(items, jobs, distances, starts_rising: false)
   better(jobs, rising, falling, edit costs, cost)

@@ -44,9 +44,9 @@ fn print_plan(cars: [Car], limit: Places) {
     "Moving up to {limit} places: {plan.cost} s of purging, {plan.saving} s saved, {verdict}"
   )
 
-  line = plan.arrange(cars)
+  arranged = plan.arrange(cars)
   for run in plan.runs {
-    numbers = line[run.start..run.end].map(car => "#{car.number}")
+    numbers = arranged[run.start..run.end].map(car => "#{car.number}")
     Console.print("  {run.kind.name.pad_end(5)} {numbers.join(" ")}")
   }
 }

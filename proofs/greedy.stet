@@ -3,10 +3,10 @@
 part of greedy
 
 // These are jobs of one kind, in their original order.
-spec fn is_line_of(line: [Job], kind: Int, jobs: [Job]) -> Bool {
-  (every job in line { job.kind == kind and jobs.get(job.index) == some(job) })
-    and every at in 0..line.size {
-      every before in 0..at { line[before].index < line[at].index }
+spec fn are_jobs_of_kind(of_kind: [Job], kind: Int, jobs: [Job]) -> Bool {
+  (every job in of_kind { job.kind == kind and jobs.get(job.index) == some(job) })
+    and every at in 0..of_kind.size {
+      every before in 0..at { of_kind[before].index < of_kind[at].index }
     }
 }
 
@@ -24,7 +24,7 @@ spec fn is_progress(
     and order.size <= jobs.size
     and fits_so_far(jobs, order)
     and (every job in jobs { 0 <= job.kind < waiting.size })
-    and (every kind, of_kind in waiting { is_line_of(of_kind.items(), kind, jobs) })
+    and (every kind, of_kind in waiting { are_jobs_of_kind(of_kind.items(), kind, jobs) })
     and (every of_kind in waiting {
       every job in of_kind.items() { dues.get(job.index) == some(job.latest) }
     })

@@ -69,8 +69,8 @@ proof fn stays_allowed<Kind: Equal>(
   claim is_shift(items, ran, after)
 
   spec was = ran + numbers_of(before)
-  spec line = ran + numbers_of(after)
-  prove every place, number in line {
+  spec whole_order = ran + numbers_of(after)
+  prove every place, number in whole_order {
     number
       == was[if place < ran.size { place } else { ran.size + source_of(place - ran.size, order) }]
   }
@@ -81,8 +81,8 @@ proof fn only_entries_wait<Kind: Equal>(items: [Item<Kind>], ran: [Int], entries
   claim every entry in entries { 0 <= entry.number < items.size and not ran.has(entry.number) }
   claim every number in 0..items.size { ran.has(number) or numbers_of(entries).has(number) }
 
-  spec line = ran + numbers_of(entries)
-  pigeonhole_in_range(line, number => number, 0, items.size)
+  spec whole_order = ran + numbers_of(entries)
+  pigeonhole_in_range(whole_order, number => number, 0, items.size)
 }
 
 // `front` has every waiting item.

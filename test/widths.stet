@@ -21,13 +21,13 @@ fn cost_of_named_plan(widths: [Width], limit: Places, name_of: fn(Width) -> Text
 
 // Sorts blocks of `limit + 1` items, up and down in turn.
 fn cost_by_hand(widths: [Width], limit: Places) -> Int {
-  var line = List<Width>(), is_rising = true
+  var by_hand = List<Width>(), is_rising = true
   for block in widths.chunks(min(limit, widths.size) + 1) {
-    line.append(if is_rising { block.sorted() } else { block.sorted().reversed() })
+    by_hand.append(if is_rising { block.sorted() } else { block.sorted().reversed() })
     is_rising = not is_rising
   }
 
-  List.filled_by(line.size - 1, at => width_cost(line[at], line[at + 1])).sum()
+  List.filled_by(by_hand.size - 1, at => width_cost(by_hand[at], by_hand[at + 1])).sum()
 }
 
 type Shape = even | mostly_narrow | in_clusters | drifting | in_rotation | a_range_for_each_block

@@ -3,7 +3,7 @@
 // A list of runs goes from last to first, so a run's place only depends on those before it in the
 // list. Taking a run off the list's end or putting one there then moves no other.
 
-part of line
+part of run_list
 
 spec fn are_slots(slots: [Slot]) -> Bool {
   (every slot in slots {

@@ -1,7 +1,7 @@
 // Holds an order as a list of runs, and moves jobs from run to run without breaking any limit. The
 // work depends on the number of runs, and not on how long they are.
 
-part proofs/line
+part proofs/run_list
 
 import ./costs { Costs }
 import ./jobs { Job, fits, fits_so_far, is_narrowed, is_queue }
@@ -28,7 +28,7 @@ type Run { kind: Int, start: Int, end: Int }
 fn Run.size(self) -> Int { @end - @start }
 
 // An order, as its runs from last to first. Neighbors have different kinds.
-pub type Line { runs: List<Run> }
+pub type RunList { runs: List<Run> }
 
 // The slots of one queue. `mirrored` is the same queue seen from its far end.
 pub type Slots { forward: List<Slot>, mirrored: List<Slot> }
@@ -38,8 +38,8 @@ pub type Slots { forward: List<Slot>, mirrored: List<Slot> }
 // The slots hold these jobs, and their shifts are limited as the jobs' places are.
 pub spec fn Slots.are_for(self, jobs: [Job]) -> Bool { hold_jobs(@forward, jobs) }
 
-// The line has each slot once, within its limits, and has the slots of one kind in order.
-pub spec fn Line.is_in(self, slots: Slots) -> Bool { is_whole(slots.forward, @runs) }
+// The list has each slot once, within its limits, and has the slots of one kind in order.
+pub spec fn RunList.is_in(self, slots: Slots) -> Bool { is_whole(slots.forward, @runs) }
 
 // Moves the last `size` jobs of a run to just after `rest[behind]`.
 type Move { size: Int, behind: Int }
@@ -56,7 +56,7 @@ pub trait Judge {
   score(edit self, cost_change: i128, is_homeward: Bool) -> F64
 }
 
-internal fn of(jobs: [Job], order: [Int]) -> (Slots, Line) {
+internal fn of(jobs: [Job], order: [Int]) -> (Slots, RunList) {
   proved require is_queue(jobs), is_narrowed(jobs), fits(jobs, order)
   claim never panics
   claim result.0.are_for(jobs) and result.1.is_in(result.0)
@@ -77,7 +77,7 @@ internal fn of(jobs: [Job], order: [Int]) -> (Slots, Line) {
     put_first(edit runs, run)
   }
 
-  (slots, Line { runs })
+  (slots, RunList { runs })
 }
 
 fn slots_of(jobs: [Job]) -> Slots {
@@ -140,7 +140,7 @@ fn index_sum(slots: [Slot], start: Int, end: Int) -> Int {
   slots[end - 1].index_total -% slots[start].index_total +% slots[start].index
 }
 
-internal fn Line.order(self, slots: Slots) -> List<Int> {
+internal fn RunList.order(self, slots: Slots) -> List<Int> {
   proved require @is_in(slots)
   claim never panics
   claim is_listing(slots, result)
@@ -177,15 +177,15 @@ pub spec fn is_listing(slots: Slots, order: [Int]) -> Bool {
   }
 }
 
-pub fn Line.run_count(self) -> Int { @runs.size }
+pub fn RunList.run_count(self) -> Int { @runs.size }
 
-pub fn Line.switch_costs(self, cost: pure fn(Int, Int) -> Cost) -> List<Cost> {
+pub fn RunList.switch_costs(self, cost: pure fn(Int, Int) -> Cost) -> List<Cost> {
   List.filled_by(max(@runs.size - 1, 0), at => cost(@runs[at + 1].kind, @runs[at].kind))
 }
 
 // Offers the judge moves of the end of each run to a later place, and then of the start of each run
 // to an earlier one. `costs` is the table that `cost` reads, which is only here to be prefetched.
-internal fn Line.stir(
+internal fn RunList.stir(
   edit self,
   slots: Slots,
   costs: Costs,

@@ -29,14 +29,14 @@ test "any moves at all keep the order allowed" {
   items = mixed_items(1, 200, each(2, 5, 60), each(2, 10, 300))
   queue = queue_of(items)
   (slots, start) = of(queue.jobs, queue.jobs.map(job => job.index))
-  var line = start, judge = Reckless { rng: random.new(2) }
+  var list = start, judge = Reckless { rng: random.new(2) }
   for _ in 0..20 {
-    line.stir(slots, Costs.new(0), uneven_cost, edit judge)
-    expect is_allowed(items, line.order(slots))
-    expect line.runs.size == line.order(slots).chunks_by(index => items[index].kind).size
+    list.stir(slots, Costs.new(0), uneven_cost, edit judge)
+    expect is_allowed(items, list.order(slots))
+    expect list.runs.size == list.order(slots).chunks_by(index => items[index].kind).size
   }
 
-  expect model.distance_of(line.order(slots)) > 0
+  expect model.distance_of(list.order(slots)) > 0
 }
 
 fn squared_distance(order: [Int]) -> Int {
@@ -51,24 +51,24 @@ test "a move does what the judge was told" (sample: Sample, pick: u16, skip: mod
   (slots, start) = of(queue.jobs, order)
   expect start.order(slots) == order
 
-  var line = start, judge = OneMove { skip }
-  line.stir(
+  var list = start, judge = OneMove { skip }
+  list.stir(
     slots,
     Costs.new(0),
     (a, b) => if a == b { 0 } else { sample.cost(queue.kinds[a], queue.kinds[b]) },
     edit judge,
   )
-  new_cost = model.cost_of(items, line.order(slots), (a, b) => sample.cost(a, b))
-  expect orders.has(line.order(slots))
+  new_cost = model.cost_of(items, list.order(slots), (a, b) => sample.cost(a, b))
+  expect orders.has(list.order(slots))
   expect new_cost - model.cost_of(items, order, (a, b) => sample.cost(a, b)) == judge.cost_change
-  expect (squared_distance(line.order(slots)) < squared_distance(order)) == judge.is_homeward
-  expect line.switch_costs((a, b) => sample.cost(queue.kinds[a], queue.kinds[b])).sum() == new_cost
+  expect (squared_distance(list.order(slots)) < squared_distance(order)) == judge.is_homeward
+  expect list.switch_costs((a, b) => sample.cost(queue.kinds[a], queue.kinds[b])).sum() == new_cost
 }
 
 test "as much of a run moves as the limits allow" {
   queue = queue_of(letters("aaab", 2, 9))
   (slots, start) = of(queue.jobs, [0, 1, 2, 3])
-  var line = start, judge = OneMove { skip: 0 }
-  line.stir(slots, Costs.new(0), flat_cost, edit judge)
-  expect line.order(slots) == [0, 3, 1, 2]
+  var list = start, judge = OneMove { skip: 0 }
+  list.stir(slots, Costs.new(0), flat_cost, edit judge)
+  expect list.order(slots) == [0, 3, 1, 2]
 }

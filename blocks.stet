@@ -1,6 +1,7 @@
 // Builds an order as a planner would if the kinds were widths. It splits the queue into blocks
 // within which the items may go anywhere, and sorts those up and down in turn.
 
+import ./cost_table { CostTable }
 import ./jobs { Job, are_numbered, is_queue, kind_count }
 import ./rules { Cost, Item }
 
@@ -9,7 +10,11 @@ pub type Distance = i128 where it >= 0
 
 // Returns how far each kind is from one at an end of their range. If they really lie on one scale,
 // as widths do, the farthest from any of them is at an end, and the distances from there sort them.
-internal fn kind_distances(jobs: [Job], cost: pure fn(Int, Int) -> Cost) -> List<Distance> {
+internal fn kind_distances(
+  jobs: [Job],
+  table: CostTable,
+  cost: pure fn(Int, Int) -> Cost,
+) -> List<Distance> {
   proved require is_queue(jobs)
   claim never panics
   claim every job in jobs { job.kind < result.size }
@@ -18,13 +23,21 @@ internal fn kind_distances(jobs: [Job], cost: pure fn(Int, Int) -> Cost) -> List
   first = jobs.first() else return []
 
   // This goes by the jobs, so that it doesn't matter how the kinds are numbered.
-  from_first = distances_from(first.kind, count, cost)
+  from_first = distances_from(first.kind, count, table, cost)
   end = jobs.max_by(job => from_first[job.kind]) else first
-  distances_from(end.kind, count, cost)
+  distances_from(end.kind, count, table, cost)
 }
 
-fn distances_from(from: Int, count: Size, cost: pure fn(Int, Int) -> Cost) -> List<Distance> {
-  List.filled_by(count, to => i128(cost(from, to)) + cost(to, from))
+fn distances_from(
+  from: Int,
+  count: Size,
+  table: CostTable,
+  cost: pure fn(Int, Int) -> Cost,
+) -> List<Distance> {
+  List.filled_by(
+    count,
+    to => i128(table.get_or_ask(from, to, cost)) + table.get_or_ask(to, from, cost),
+  )
 }
 
 // Returns an allowed order, which may cost more than the original. `distances` is from

@@ -1,17 +1,12 @@
-import ./jobs { queue_of }
 import ./model { Limit, Sample, letters, mixed_items, uneven_cost }
+import ./numbered { Numbered }
 import ./rules { is_allowed }
 import ./test/support/widths { width_cost }
 
 // The orders that start at each end of the range of kinds.
 fn both_orders(items: [Item<Int>], cost: pure fn(Int, Int) -> Cost) -> List<List<Int>> {
-  queue = queue_of(items)
-  distances = kind_distances(queue.jobs, (a, b) => if a == b {
-    0
-  } else {
-    cost(queue.kinds[a], queue.kinds[b])
-  })
-
+  queue = Numbered.new(items, cost)
+  distances = kind_distances(queue.jobs, queue.table, queue.cost)
   [true, false].map(starts_rising => sort(items, queue.jobs, distances, starts_rising))
 }
 

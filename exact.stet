@@ -7,7 +7,7 @@
 
 part proofs/exact
 
-import ./costs { Costs }
+import ./cost_table { CostTable }
 import ./jobs {
   Job, are_within, cost_after, fits, fits_so_far, has_every_job, is_last_of_kind, is_queue,
   last_kind, order_cost, previous_of_kind,
@@ -76,15 +76,15 @@ pub spec fn is_best(jobs: [Job], order: [Int], cost: pure fn(Int, Int) -> Cost) 
 // limits are too wide to try.
 internal fn search(
   jobs: [Job],
-  edit costs: Costs,
+  edit table: CostTable,
   cost: pure fn(Int, Int) -> Cost,
   budget: Size,
   max_bytes: Size,
 ) -> List<Int>? {
-  proved require is_queue(jobs), costs.is_for(cost)
+  proved require is_queue(jobs), table.is_for(cost)
   claim never panics
   claim terminates
-  claim costs.is_for(cost)
+  claim table.is_for(cost)
   claim if result is some(order) { fits(jobs, order) and is_best(jobs, order, cost) }
   claim if budget == unlimited and max_bytes == unlimited and are_within(jobs, max_span / 2) {
     result is not none
@@ -114,8 +114,8 @@ internal fn search(
     invariant are_sound(layer.states, jobs, place, first_open[place], cost)
     invariant beat_all(layer.states, jobs, place, first_open[place], cost)
 
-    if costs.is_large() {
-      prefetch(costs, jobs, place + span + places_to_prefetch, span)
+    if table.is_large() {
+      prefetch(table, jobs, place + span + places_to_prefetch, span)
     }
 
     frame = frame_at(jobs, first_open, span, place)
@@ -127,7 +127,7 @@ internal fn search(
       }
 
       spec before = next.states
-      next.extend(layer, placed, states, jobs, previous, frame, edit costs, cost, edit trail)
+      next.extend(layer, placed, states, jobs, previous, frame, edit table, cost, edit trail)
       prove every set, _ in layer.sets {
         if is_extended(before, layer.states, set, jobs, frame, cost) {
           is_extended(next.states, layer.states, set, jobs, frame, cost)
@@ -158,9 +158,9 @@ internal fn search(
 
 // Loads the switches between the job at `index` and the few before it. With wider limits, each is
 // used so often that the wait doesn't matter.
-inline fn prefetch(costs: Costs, jobs: [Job], index: Int, span: Int) {
+inline fn prefetch(table: CostTable, jobs: [Job], index: Int, span: Int) {
   kind = jobs.get(index)?.kind else return
-  for job in jobs[..index].last_items(Size(span.clamp(0, 8))) { costs.prefetch(job.kind, kind) }
+  for job in jobs[..index].last_items(Size(span.clamp(0, 8))) { table.prefetch(job.kind, kind) }
 }
 
 // For each place, and for the end of the queue, finds the first job that may still be waiting.
@@ -245,11 +245,11 @@ inline fn Layer.extend(
   jobs: [Job],
   previous: [Int?],
   frame: Frame,
-  edit costs: Costs,
+  edit table: CostTable,
   cost: pure fn(Int, Int) -> Cost,
   edit trail: Trail,
 ) {
-  proved require costs.is_for(cost)
+  proved require table.is_for(cost)
   proved require is_queue(jobs), is_frame(frame, jobs), are_previous(previous, jobs)
   proved require states is not none, is_last_with(layer.states, placed, layer.states.size, states)
   proved require are_sound(layer.states, jobs, frame.place, frame.first, cost)
@@ -259,7 +259,7 @@ inline fn Layer.extend(
   claim terminates
   claim are_sound(@states, jobs, frame.place + 1, frame.first + frame.closing, cost)
   claim are_in_trail(layer.states, trail) and are_in_trail(@states, trail)
-  claim grew_from(@states, old @states) and costs.is_for(cost)
+  claim grew_from(@states, old @states) and table.is_for(cost)
   claim is_extended(@states, layer.states, placed, jobs, frame, cost)
 
   var choices = choices_after(placed, frame.ready, frame.due)
@@ -293,7 +293,7 @@ inline fn Layer.extend(
     prove can_follow(placed, job.index, jobs, frame)
 
     // A set and its last kind say which job came last, so no state is reached twice.
-    var state = layer.best_before(states, job.kind, edit costs, cost)
+    var state = layer.best_before(states, job.kind, edit table, cost)
     spec from = layer.states[state.source]
     state.distance += (frame.place - job.index).abs()
     state.step = trail.add(state.step, frame.place, job.index)
@@ -345,7 +345,7 @@ fn Layer.best_before(
   self,
   states: Int?,
   kind: Int,
-  edit costs: Costs,
+  edit table: CostTable,
   cost: pure fn(Int, Int) -> Cost,
 ) -> State {
   spec placed = @states[states else 0].placed
@@ -353,10 +353,10 @@ fn Layer.best_before(
   proved require states is some(last) and 0 <= last < @states.size
   proved require is_last_with(@states, placed, @states.size, states)
   proved require every state in @states { 0 <= state.cost <= 1 << 120 }
-  proved require costs.is_for(cost)
+  proved require table.is_for(cost)
   claim never panics
   claim terminates
-  claim costs.is_for(cost)
+  claim table.is_for(cost)
   claim result.kind == kind and has_source(result, @states, placed, cost)
   claim every state in @states {
     if state.placed == placed {
@@ -386,7 +386,8 @@ fn Layer.best_before(
 
     state = @states[at]
     rest = state.sibling
-    total = state.cost + if state.kind is some(last) { costs.between(last, kind, cost) } else { 0 }
+    total = state.cost
+      + if state.kind is some(last) { table.get_or_store(last, kind, cost) } else { 0 }
 
     // Which state is best is hard to predict, so this is written to need no branch.
     is_better = (total < best_score.0) | ((total == best_score.0) & (state.distance < best_score.1))

@@ -1,5 +1,5 @@
-import ./jobs { queue_of }
 import ./model { Sample, flat_cost, letters, random_items, uneven_cost }
+import ./numbered { Numbered }
 import ./rules { Item, is_allowed }
 
 fn solve(
@@ -8,15 +8,9 @@ fn solve(
   budget: Size = 2_000,
   max_bytes: Size = unlimited,
 ) -> List<Int>? {
-  queue = queue_of(items)
-  var costs = Costs.new(queue.kinds.size)
-  search(
-    queue.jobs,
-    edit costs,
-    (a, b) => if a == b { 0 } else { cost(queue.kinds[a], queue.kinds[b]) },
-    budget,
-    max_bytes,
-  )
+  queue = Numbered.new(items, cost)
+  var empty_table = CostTable.new(Size(jobs.kind_count(queue.jobs)))
+  search(queue.jobs, edit empty_table, queue.cost, budget, max_bytes)
 }
 
 expect solve([], flat_cost) == some([])

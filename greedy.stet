@@ -3,6 +3,7 @@
 part proofs/greedy
 
 import sorted { SortedMap }
+import ./cost_table { CostTable }
 import ./deadlines { Deadlines }
 import ./jobs { Job, fits, fits_so_far, is_narrowed, is_queue, kind_count }
 import ./rules { Cost }
@@ -43,7 +44,12 @@ type Builder {
   claim are_filed(@not_ready, @ready, @waiting, @order.size, none)
 
 // Returns an allowed order, which may cost more than the original.
-internal fn build(jobs: [Job], cost: pure fn(Int, Int) -> Cost, rule: Rule) -> List<Int> {
+internal fn build(
+  jobs: [Job],
+  table: CostTable,
+  cost: pure fn(Int, Int) -> Cost,
+  rule: Rule,
+) -> List<Int> {
   proved require is_queue(jobs), is_narrowed(jobs)
   claim never panics
   claim terminates
@@ -55,7 +61,7 @@ internal fn build(jobs: [Job], cost: pure fn(Int, Int) -> Cost, rule: Rule) -> L
 
     builder.wake_kinds()
     kind = builder.choose_kind(rule, rule.candidate_count(jobs.size), next => {
-      if last_kind is some(last) { cost(last, next) } else { 1 }
+      if last_kind is some(last) { table.get_or_ask(last, next, cost) } else { 1 }
     })
 
     builder.add_run(kind, if rule is :habit { builder.order.size + 1 } else { jobs.size })

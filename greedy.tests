@@ -1,22 +1,32 @@
-import ./jobs { queue_of, without_long_jumps }
+import ./jobs { without_long_jumps }
 import ./model { Sample, flat_cost, letters, mixed_items, uneven_cost }
-import ./rules { is_allowed }
+import ./numbered { Numbered }
+import ./rules { Item, is_allowed }
+
+fn order_by(rule: Rule, items: [Item<Int>], cost: pure fn(Int, Int) -> Cost) -> List<Int> {
+  queue = Numbered.new(items, cost)
+  build(queue.jobs, queue.table, queue.cost, rule)
+}
 
 test "a greedy order is always allowed" (sample: Sample, rule: Rule, is_limited: Bool) {
-  all = queue_of(sample.items()).jobs
-  order =
-    build(if is_limited { without_long_jumps(all) } else { all }, (a, b) => sample.cost(a, b), rule)
+  queue = Numbered.new(sample.items(), (a, b) => sample.cost(a, b))
+  order = build(
+    if is_limited { without_long_jumps(queue.jobs) } else { queue.jobs },
+    queue.table,
+    queue.cost,
+    rule,
+  )
   expect model.allowed_orders(sample.items()).has(order)
 }
 
 test "a greedy order of a long queue with mixed limits is allowed" {
   items = mixed_items(1, 500, each(2, 7, 200), each(3, 40, 1_000))
-  expect is_allowed(items, build(queue_of(items).jobs, uneven_cost, each(Rule.all)))
+  expect is_allowed(items, order_by(each(Rule.all), items, uneven_cost))
 }
 
 test "a run lasts until another job is due, or the next of its kind isn't ready" {
-  expect build(queue_of(letters("abaaa", 9, 2)).jobs, flat_cost, :most_urgent) == [0, 2, 3, 1, 4]
-  expect build(queue_of(letters("abaca", 1, 9)).jobs, flat_cost, :most_urgent) == [0, 2, 1, 3, 4]
+  expect order_by(:most_urgent, letters("abaaa", 9, 2), flat_cost) == [0, 2, 3, 1, 4]
+  expect order_by(:most_urgent, letters("abaca", 1, 9), flat_cost) == [0, 2, 1, 3, 4]
 }
 
 test "each rule chooses its own next kind" {
@@ -24,10 +34,9 @@ test "each rule chooses its own next kind" {
   var items = letters("abcdd", 9, 9)
   items[0].later = 0
   items[1].later = 1
-  all = queue_of(items).jobs
   costs = [0, 9, 2, 3]
   (rule, second) = each((Rule.most_urgent, 1), (Rule.cheapest, 2), (Rule.cheapest_per_job, 3))
-  expect build(all, (_, to) => costs[to], rule)[1] == second
+  expect order_by(rule, items, (_, to) => costs[to - 'a'])[1] == second
 }
 
 test "the habit takes the cheapest item that some allowed order goes on with" (
@@ -37,8 +46,7 @@ test "the habit takes the cheapest item that some allowed order goes on with" (
   // With only two costs, many switches tie with staying on a kind.
   costs = sample.costs.map(cost => if is_mostly_free { cost % 2 } else { cost })
   items = sample.items()
-  queue = queue_of(items)
-  order = build(queue.jobs, (a, b) => price(costs, queue.kinds[a], queue.kinds[b]), :habit)
+  order = order_by(:habit, items, (a, b) => price(costs, a, b))
 
   var orders = model.allowed_orders(items)
   for place, index in order {
@@ -54,6 +62,5 @@ fn price(costs: [u8], from: Int, to: Int) -> Cost {
 }
 
 test "the habit tells the largest costs apart" {
-  all = queue_of(letters("abc", 9, 9)).jobs
-  expect build(all, (_, to) => Int.max_value() - to, :habit) == [0, 2, 1]
+  expect order_by(:habit, letters("abc", 9, 9), (_, to) => Int.max_value() - to) == [0, 2, 1]
 }

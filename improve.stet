@@ -3,7 +3,7 @@
 // the jobs that were moved for nothing.
 
 import random
-import ./costs { Costs }
+import ./cost_table { CostTable }
 import ./jobs { Job, fits, is_narrowed, is_queue, kind_count }
 import ./run_list { Judge, RunList, Slots }
 import ./rules { Cost }
@@ -56,7 +56,7 @@ fn random_piece(edit rng: random.Rng, run_size: Int) -> Int {
 internal fn anneal(
   jobs: [Job],
   order: [Int],
-  costs: Costs,
+  table: CostTable,
   cost: pure fn(Int, Int) -> Cost,
 ) -> List<Int> {
   proved require is_queue(jobs), is_narrowed(jobs), fits(jobs, order)
@@ -66,14 +66,14 @@ internal fn anneal(
 
   (slots, start) = run_list.of(jobs, order)
   counts = Counts { jobs: jobs.size, kinds: kind_count(jobs) }
-  cheapest_while_cooling(start, slots, counts, costs, cost).order(slots)
+  cheapest_while_cooling(start, slots, counts, table, cost).order(slots)
 }
 
 // Returns an order that costs no more than `order`, and that seldom has needless movement.
 internal fn tidy(
   jobs: [Job],
   order: [Int],
-  costs: Costs,
+  table: CostTable,
   cost: pure fn(Int, Int) -> Cost,
 ) -> List<Int> {
   proved require is_queue(jobs), is_narrowed(jobs), fits(jobs, order)
@@ -90,7 +90,7 @@ internal fn tidy(
     decreases work_left
 
     work_left -= work_of_round(best, counts)
-    best.stir(slots, costs, cost, edit tidier)
+    best.stir(slots, table, cost, edit tidier)
   }
 
   best.order(slots)
@@ -108,7 +108,7 @@ fn cheapest_while_cooling(
   start: RunList,
   slots: Slots,
   counts: Counts,
-  costs: Costs,
+  table: CostTable,
   cost: pure fn(Int, Int) -> Cost,
 ) -> RunList {
   proved require start.is_in(slots)
@@ -116,7 +116,7 @@ fn cheapest_while_cooling(
   claim terminates
   claim result.is_in(slots)
 
-  switch_costs = start.switch_costs(cost)
+  switch_costs = start.switch_costs(table, cost)
   typical_cost = median_above_zero(switch_costs) else return start
 
   var current = copy start, best = start, best_cost = total(switch_costs)
@@ -126,8 +126,8 @@ fn cheapest_while_cooling(
 
     work_left = max(work_left - work_of_round(current, counts), 0)
     annealer.temperature = first_temperature * F64(typical_cost) * F64(work_left) / F64(total_work)
-    current.stir(slots, costs, cost, edit annealer)
-    current_cost = total(current.switch_costs(cost))
+    current.stir(slots, table, cost, edit annealer)
+    current_cost = total(current.switch_costs(table, cost))
     if current_cost < best_cost { (best, best_cost) = (current, current_cost) }
   }
 

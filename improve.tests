@@ -1,41 +1,32 @@
 import ./greedy
-import ./jobs { queue_of }
 import ./model { Sample, flat_cost, letters, random_items, uneven_cost }
+import ./numbered { Numbered }
 import ./rules { is_allowed }
 
-const no_table = Costs.new(0)
-
-fn between(from: Int, to: Int) -> Cost {
-  if from == to { 0 } else { uneven_cost(from, to) }
-}
-
-fn improve(jobs: [Job], order: [Int], cost: pure fn(Int, Int) -> Cost) -> List<Int> {
-  tidy(jobs, anneal(jobs, order, no_table, cost), no_table, cost)
+fn improve(queue: Numbered, order: [Int]) -> List<Int> {
+  tidy(queue.jobs, anneal(queue.jobs, order, queue.table, queue.cost), queue.table, queue.cost)
 }
 
 test "it finds a cheaper order than every greedy rule does" {
   items = random_items(1, 120, 6, 8, 8)
-  all = queue_of(items).jobs
-  numbered = all.map(job => rules.Item<Int> { kind: job.kind, earlier: 8, later: 8 })
-  improved = improve(all, greedy.build(all, between, :most_urgent), between)
+  queue = Numbered.new(items, uneven_cost)
+  improved = improve(queue, greedy.build(queue.jobs, queue.table, queue.cost, :most_urgent))
   expect is_allowed(items, improved)
   for rule in greedy.Rule.all {
-    expect model.cost_of(numbered, improved, between)
-      < model.cost_of(numbered, greedy.build(all, between, rule), between)
+    order = greedy.build(queue.jobs, queue.table, queue.cost, rule)
+    expect model.cost_of(items, improved, uneven_cost) < model.cost_of(items, order, uneven_cost)
   }
 }
 
 test "an order that can't be beaten is left as it is" {
-  all = queue_of(letters("aabbcd", 9, 9)).jobs
-  expect improve(all, [0, 1, 2, 3, 4, 5], (a, b) => if a == b { 0 } else { flat_cost(a, b) })
-    == [0, 1, 2, 3, 4, 5]
+  queue = Numbered.new(letters("aabbcd", 9, 9), flat_cost)
+  expect improve(queue, [0, 1, 2, 3, 4, 5]) == [0, 1, 2, 3, 4, 5]
 }
 
 test "jobs aren't left shuffled for nothing" {
   // The only saving is to join the two z's.
   items = letters("abcdefghijklmnopqrstuvwxzyz", 9, 9)
-  all = queue_of(items).jobs
-  order = improve(all, all.map(job => job.index), (a, b) => if a == b { 0 } else { 1 })
+  order = improve(Numbered.new(items, flat_cost), List.filled_by(items.size, index => index))
   expect model.cost_of(items, order, flat_cost) == 25 and model.distance_of(order) == 2
 }
 
@@ -44,17 +35,12 @@ test "neither step returns a dearer order than it was given" (sample: Sample, pi
   items = sample.items()
   orders = model.allowed_orders(items)
   order = orders[Int(pick) % orders.size]
-  queue = queue_of(items)
-  annealed =
-    anneal(queue.jobs, order, no_table, (a, b) => cost_by_number(sample, queue.kinds, a, b))
-  tidied = tidy(queue.jobs, annealed, no_table, (a, b) => cost_by_number(sample, queue.kinds, a, b))
+  queue = Numbered.new(items, (a, b) => sample.cost(a, b))
+  annealed = anneal(queue.jobs, order, queue.table, queue.cost)
+  tidied = tidy(queue.jobs, annealed, queue.table, queue.cost)
 
   expect orders.has(annealed) and orders.has(tidied)
   expect [tidied, annealed, order]
     .map(each_order => model.cost_of(items, each_order, (a, b) => sample.cost(a, b)))
     .is_sorted()
-}
-
-fn cost_by_number(sample: Sample, kinds: [Int], from: Int, to: Int) -> Cost {
-  if from == to { 0 } else { sample.cost(kinds[from], kinds[to]) }
 }

@@ -2,7 +2,7 @@
 
 part proofs/jobs
 
-import ./rules { Cost, Item }
+import ./rules { Cost, Item, call_cost }
 
 // An item's position in the original queue, the number of its kind, and the first and last places
 // that it may take.
@@ -68,8 +68,8 @@ pub spec fn cost_after(from: Int?, to: Int?, cost: pure fn(Int, Int) -> Cost) ->
       and to is some(b)
       and fits_int(a)
       and fits_int(b)
-      and ask(cost, a, b) returns _ {
-    ask(cost, a, b)
+      and call_cost(cost, a, b) returns _ {
+    call_cost(cost, a, b)
   } else {
     0
   }
@@ -77,10 +77,8 @@ pub spec fn cost_after(from: Int?, to: Int?, cost: pure fn(Int, Int) -> Cost) ->
 
 // Asking about this switch doesn't panic.
 pub spec fn has_cost(from: Int, to: Int, cost: pure fn(Int, Int) -> Cost) -> Bool {
-  fits_int(from) and fits_int(to) and ask(cost, from, to) returns _
+  fits_int(from) and fits_int(to) and call_cost(cost, from, to) returns _
 }
-
-fn ask(cost: pure fn(Int, Int) -> Cost, from: Int, to: Int) -> Cost { cost(from, to) }
 
 spec fn fits_int(n: Int) -> Bool { Int.min_value() <= n <= Int.max_value() }
 

@@ -82,6 +82,11 @@ pub spec fn movement(order: [Int]) -> Int {
   movement(order[..order.size - 1]) + (order.size - 1 - last).abs()
 }
 
+// A claim can only ask whether a named function returns, so it calls a closure through this.
+pub fn call_cost<Kind>(cost: pure fn(Kind, Kind) -> Cost, from: Kind, to: Kind) -> Cost {
+  cost(from, to)
+}
+
 // The cost of running some kinds one after another.
 pub spec fn switching_cost<Kind: Equal>(
   kinds: [Kind],

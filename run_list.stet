@@ -3,7 +3,7 @@
 
 part proofs/run_list
 
-import ./costs { Costs }
+import ./cost_table { CostTable }
 import ./jobs { Job, fits, fits_so_far, is_narrowed, is_queue }
 import ./rules { Cost }
 
@@ -43,6 +43,9 @@ pub spec fn RunList.is_in(self, slots: Slots) -> Bool { is_whole(slots.forward, 
 
 // Moves the last `size` jobs of a run to just after `rest[behind]`.
 type Move { size: Int, behind: Int }
+
+// In the mirror image of an order, each switch is really made the other way.
+type Direction = forward | backward
 
 // Decides which moves are made.
 pub trait Judge {
@@ -179,16 +182,19 @@ pub spec fn is_listing(slots: Slots, order: [Int]) -> Bool {
 
 pub fn RunList.run_count(self) -> Int { @runs.size }
 
-pub fn RunList.switch_costs(self, cost: pure fn(Int, Int) -> Cost) -> List<Cost> {
-  List.filled_by(max(@runs.size - 1, 0), at => cost(@runs[at + 1].kind, @runs[at].kind))
+pub fn RunList.switch_costs(self, table: CostTable, cost: pure fn(Int, Int) -> Cost) -> List<Cost> {
+  List.filled_by(
+    max(@runs.size - 1, 0),
+    at => table.get_or_ask(@runs[at + 1].kind, @runs[at].kind, cost),
+  )
 }
 
 // Offers the judge moves of the end of each run to a later place, and then of the start of each run
-// to an earlier one. `costs` is the table that `cost` reads, which is only here to be prefetched.
+// to an earlier one.
 internal fn RunList.stir(
   edit self,
   slots: Slots,
-  costs: Costs,
+  table: CostTable,
   cost: pure fn(Int, Int) -> Cost,
   edit judge: any Judge,
 ) {
@@ -197,24 +203,27 @@ internal fn RunList.stir(
   claim terminates
   claim @is_in(slots)
 
-  mirrored = sweep(@runs.take(), slots.forward, proof_only(slots.mirrored), costs, cost, edit judge)
-  @runs = sweep(
-    mirrored,
-    slots.mirrored,
-    proof_only(slots.forward),
-    costs,
-    (from, to) => cost(to, from),
+  mirrored = sweep(
+    @runs.take(),
+    :forward,
+    slots.forward,
+    proof_only(slots.mirrored),
+    table,
+    cost,
     edit judge,
   )
+  @runs =
+    sweep(mirrored, :backward, slots.mirrored, proof_only(slots.forward), table, cost, edit judge)
 }
 
 // Only moves jobs later. It returns the mirror image of the new order, so a second sweep moves jobs
 // earlier, and turns the order back around.
 fn sweep(
   take runs: List<Run>,
+  direction: Direction,
   slots: [Slot],
   mirrored: ProofOnly<List<Slot>>,
-  costs: Costs,
+  table: CostTable,
   cost: pure fn(Int, Int) -> Cost,
   edit judge: any Judge,
 ) -> List<Run> {
@@ -233,9 +242,10 @@ fn sweep(
     spec unswept = rest
     run = pop_first(edit rest)
     proof pop_keeps_tail(slots, unswept, rest, run)
-    if costs.is_large() { prefetch(costs, rest) }
+    if table.is_large() { prefetch(table, rest) }
     var kept = copy run
-    if best_move(run, place, done.last()?.kind, rest, slots, cost, edit judge) is some(move) {
+    if best_move(run, place, done.last()?.kind, rest, direction, slots, table, cost, edit judge)
+        is some(move) {
       kept.end -= move.size
       piece = Run { ..run, start: kept.end }
       spec unmoved = rest
@@ -265,9 +275,9 @@ fn sweep(
 }
 
 // Loads the switches that the next run's moves will need.
-inline fn prefetch(costs: Costs, rest: [Run]) {
+inline fn prefetch(table: CostTable, rest: [Run]) {
   next = rest.last() else return
-  for other in rest.last_items(max_runs_passed + 2) { costs.prefetch(next.kind, other.kind) }
+  for other in rest.last_items(max_runs_passed + 2) { table.prefetch(next.kind, other.kind) }
 }
 
 // `run` starts at `place`, follows the kind `before`, and is followed by `rest`, from last to
@@ -277,7 +287,9 @@ fn best_move(
   place: Int,
   before: Int?,
   rest: [Run],
+  direction: Direction,
   slots: [Slot],
+  table: CostTable,
   cost: pure fn(Int, Int) -> Cost,
   edit judge: any Judge,
 ) -> Move? {
@@ -286,7 +298,7 @@ fn best_move(
   claim never panics
   claim if result is some(move) { is_move(move, run, rest, slots) }
 
-  saved_if_emptied = detour_cost(before, run.kind, rest.last()?.kind, cost)
+  saved_if_emptied = detour_cost(before, run.kind, rest.last()?.kind, direction, table, cost)
   var size = judge.piece_size(run.size()), best: Move? = none, best_score = 0.0
   var passed = 0, passed_index_sum: i128 = 0
   for at in reverse max(rest.size - max_runs_passed, 0)..rest.size {
@@ -316,7 +328,7 @@ fn best_move(
     if size == 0 { break }
     prove can_pass(run.kind, size, rest, at, slots)
 
-    added = detour_cost(other.kind, run.kind, rest.get(at - 1)?.kind, cost)
+    added = detour_cost(other.kind, run.kind, rest.get(at - 1)?.kind, direction, table, cost)
     cost_change = if size == run.size() { added - saved_if_emptied } else { added }
 
     // It's homeward if the piece's mean index is above that of the jobs that it passes.
@@ -331,11 +343,25 @@ fn best_move(
 }
 
 // What it adds to the cost to run `kind` between two others. None is an end of the order.
-fn detour_cost(before: Int?, kind: Int, after: Int?, cost: pure fn(Int, Int) -> Cost) -> i128 {
-  match (before, after) {
-    (some(from), some(to)) => i128(cost(from, kind)) + cost(kind, to) - cost(from, to)
-    (some(from), none) => cost(from, kind)
-    (none, some(to)) => cost(kind, to)
+inline fn detour_cost(
+  before: Int?,
+  kind: Int,
+  after: Int?,
+  direction: Direction,
+  table: CostTable,
+  cost: pure fn(Int, Int) -> Cost,
+) -> i128 {
+  neighbors = match direction {
+    :forward => (before, after)
+    :backward => (after, before)
+  }
+
+  match neighbors {
+    (some(from), some(to)) => i128(table.get_or_ask(from, kind, cost))
+      + table.get_or_ask(kind, to, cost)
+      - table.get_or_ask(from, to, cost)
+    (some(from), none) => table.get_or_ask(from, kind, cost)
+    (none, some(to)) => table.get_or_ask(kind, to, cost)
     (none, none) => 0
   }
 }

@@ -1,6 +1,6 @@
 import random
-import ./jobs { queue_of }
 import ./model { Sample, flat_cost, letters, mixed_items, uneven_cost }
+import ./numbered { Numbered }
 import ./rules { is_allowed }
 
 type Reckless { rng: random.Rng }
@@ -27,11 +27,11 @@ OneMove is Judge {
 
 test "any moves at all keep the order allowed" {
   items = mixed_items(1, 200, each(2, 5, 60), each(2, 10, 300))
-  queue = queue_of(items)
+  queue = Numbered.new(items, uneven_cost)
   (slots, start) = of(queue.jobs, queue.jobs.map(job => job.index))
   var list = start, judge = Reckless { rng: random.new(2) }
   for _ in 0..20 {
-    list.stir(slots, Costs.new(0), uneven_cost, edit judge)
+    list.stir(slots, queue.table, queue.cost, edit judge)
     expect is_allowed(items, list.order(slots))
     expect list.runs.size == list.order(slots).chunks_by(index => items[index].kind).size
   }
@@ -47,28 +47,23 @@ test "a move does what the judge was told" (sample: Sample, pick: u16, skip: mod
   items = sample.items()
   orders = model.allowed_orders(items)
   order = orders[Int(pick) % orders.size]
-  queue = queue_of(items)
+  queue = Numbered.new(items, (a, b) => sample.cost(a, b))
   (slots, start) = of(queue.jobs, order)
   expect start.order(slots) == order
 
   var list = start, judge = OneMove { skip }
-  list.stir(
-    slots,
-    Costs.new(0),
-    (a, b) => if a == b { 0 } else { sample.cost(queue.kinds[a], queue.kinds[b]) },
-    edit judge,
-  )
+  list.stir(slots, queue.table, queue.cost, edit judge)
   new_cost = model.cost_of(items, list.order(slots), (a, b) => sample.cost(a, b))
   expect orders.has(list.order(slots))
   expect new_cost - model.cost_of(items, order, (a, b) => sample.cost(a, b)) == judge.cost_change
   expect (squared_distance(list.order(slots)) < squared_distance(order)) == judge.is_homeward
-  expect list.switch_costs((a, b) => sample.cost(queue.kinds[a], queue.kinds[b])).sum() == new_cost
+  expect list.switch_costs(queue.table, queue.cost).sum() == new_cost
 }
 
 test "as much of a run moves as the limits allow" {
-  queue = queue_of(letters("aaab", 2, 9))
+  queue = Numbered.new(letters("aaab", 2, 9), flat_cost)
   (slots, start) = of(queue.jobs, [0, 1, 2, 3])
   var list = start, judge = OneMove { skip: 0 }
-  list.stir(slots, Costs.new(0), flat_cost, edit judge)
+  list.stir(slots, queue.table, queue.cost, edit judge)
   expect list.order(slots) == [0, 3, 1, 2]
 }

@@ -4,7 +4,7 @@ part proofs/solver
 
 import ./blocks
 import ./changeover { CostOverflow }
-import ./costs { Costs, by_number }
+import ./cost_table { CostTable, by_number }
 import ./exact
 import ./greedy
 import ./improve
@@ -12,7 +12,7 @@ import ./jobs {
   Job, Queue, are_numbered, cost_after, fits, has_cost, is_narrowed, is_queue, is_tighter,
   kind_count, last_kind, order_cost, queue_of, with_limits_cut, without_long_jumps,
 }
-import ./rules { Cost, Item, is_original }
+import ./rules { Cost, Item, call_cost, is_original }
 
 // With its limits cut to `cut_limit`, no queue takes more than `cut_budget` to search exactly.
 pub const cut_limit = 5
@@ -66,12 +66,8 @@ pub spec fn always_returns<Kind: Equal>(
   switch_cost: pure fn(Kind, Kind) -> Cost,
 ) -> Bool {
   every from in kinds {
-    every to in kinds { from == to or ask(switch_cost, from, to) returns _ }
+    every to in kinds { from == to or call_cost(switch_cost, from, to) returns _ }
   }
-}
-
-fn ask<Kind>(switch_cost: pure fn(Kind, Kind) -> Cost, from: Kind, to: Kind) -> Cost {
-  switch_cost(from, to)
 }
 
 // `numbers` says in which order the items arrived. It may be empty if they stand in that order.
@@ -129,16 +125,16 @@ fn solve_for<Kind: Key + Copy>(
     last exact.search returned found and found == some(result.order)
   }
 
-  var costs = Costs.new(Size(kind_count(jobs)))
-  total = cost_of(jobs, jobs.map(job => job.index), edit costs, cost)
+  var table = CostTable.new(Size(kind_count(jobs)))
+  total = cost_of(jobs, jobs.map(job => job.index), edit table, cost)
   proof if agree_where_priced(jobs, items, cost, switch_cost) {
     same_original_cost(jobs, items, cost, switch_cost)
   }
 
   original_cost = Int.of(total) else fail CostOverflow {}
-  Found { order, is_exact } = solve_both_ways(items, numbers, jobs, edit costs, cost, budget)
+  Found { order, is_exact } = solve_both_ways(items, numbers, jobs, edit table, cost, budget)
   solution = Solution {
-    cost: cost_of(jobs, order, edit costs, cost),
+    cost: cost_of(jobs, order, edit table, cost),
     order,
     is_exact,
     original_cost,
@@ -162,26 +158,26 @@ fn solve_both_ways<Kind: Key + Copy>(
   items: [Item<Kind>],
   numbers: [Int],
   jobs: [Job],
-  edit costs: Costs,
+  edit table: CostTable,
   cost: pure fn(Int, Int) -> Cost,
   budget: Size,
 ) -> Found {
-  proved require are_jobs_of(jobs, items), costs.is_for(cost)
+  proved require are_jobs_of(jobs, items), table.is_for(cost)
   claim never panics
   claim terminates
-  claim costs.is_for(cost) and is_found(jobs, result, cost, budget)
+  claim table.is_for(cost) and is_found(jobs, result, cost, budget)
   claim if result.is_exact {
     last exact.search returned found and found == some(result.order)
   }
 
-  first = solve_jobs(items, jobs, edit costs, cost, budget)
+  first = solve_jobs(items, jobs, edit table, cost, budget)
   if first.is_exact or numbers.is_sorted() { return first }
   arrival = order_of_arrival(numbers)
   if not rules.is_allowed(items, arrival) { return first }
 
   // Even an exact search from there may not move the items least from where they stand.
-  second = solve_from(arrival, items, jobs, edit costs, cost, budget)
-  Found { order: better(jobs, first.order, second, edit costs, cost), is_exact: false }
+  second = solve_from(arrival, items, jobs, edit table, cost, budget)
+  Found { order: better(jobs, first.order, second, edit table, cost), is_exact: false }
 }
 
 fn order_of_arrival(numbers: [Int]) -> List<Int> {
@@ -197,19 +193,19 @@ fn solve_from<Kind: Key + Copy>(
   start: [Int],
   items: [Item<Kind>],
   jobs: [Job],
-  edit costs: Costs,
+  edit table: CostTable,
   cost: pure fn(Int, Int) -> Cost,
   budget: Size,
 ) -> List<Int> {
-  proved require are_jobs_of(jobs, items), rules.keeps_rules(items, start), costs.is_for(cost)
+  proved require are_jobs_of(jobs, items), rules.keeps_rules(items, start), table.is_for(cost)
   claim never panics
   claim terminates
-  claim costs.is_for(cost) and fits(jobs, result)
+  claim table.is_for(cost) and fits(jobs, result)
 
   moved_items = items_in_order(items, start)
   moved_jobs = jobs_in_order(jobs, start)
   proof moving_keeps_jobs(jobs, items, start, moved_jobs, moved_items)
-  found = solve_jobs(moved_items, moved_jobs, edit costs, cost, budget)
+  found = solve_jobs(moved_items, moved_jobs, edit table, cost, budget)
   proof moved_fits(jobs, start, moved_jobs, found.order)
   found.order.map(place => start[place])
 }
@@ -242,53 +238,57 @@ fn jobs_in_order(jobs: [Job], order: [Int]) -> List<Job> {
 fn solve_jobs<Kind: Equal>(
   items: [Item<Kind>],
   jobs: [Job],
-  edit costs: Costs,
+  edit table: CostTable,
   cost: pure fn(Int, Int) -> Cost,
   budget: Size,
 ) -> Found {
-  proved require are_jobs_of(jobs, items), costs.is_for(cost)
+  proved require are_jobs_of(jobs, items), table.is_for(cost)
   claim never panics
   claim terminates
-  claim costs.is_for(cost) and is_found(jobs, result, cost, budget)
+  claim table.is_for(cost) and is_found(jobs, result, cost, budget)
   claim if result.is_exact {
     last exact.search returned found and found == some(result.order)
   }
 
   claim if budget < cut_budget { best_cut_order never called }
 
-  if exact.search(jobs, edit costs, cost, budget, max_search_bytes) is some(order) {
+  if exact.search(jobs, edit table, cost, budget, max_search_bytes) is some(order) {
     return Found { order, is_exact: true }
   }
 
   // The other searches ask far more questions than there are pairs of kinds.
-  costs.fill(cost)
-  var best = best_greedy_order(jobs, edit costs, cost)
+  table.fill(cost)
+  var best = best_greedy_order(jobs, edit table, cost)
   if budget >= cut_budget {
-    cut = best_cut_order(jobs, edit costs, cost)
-    best = better(jobs, best, cut, edit costs, cost)
+    cut = best_cut_order(jobs, edit table, cost)
+    best = better(jobs, best, cut, edit table, cost)
   }
 
-  annealed = improve.anneal(jobs, best, costs, (from, to) => costs.look_up(from, to, cost))
-  best = better(jobs, best, annealed, edit costs, cost)
+  annealed = improve.anneal(jobs, best, table, cost)
+  best = better(jobs, best, annealed, edit table, cost)
 
   // These are poor starts for annealing, which seldom finds its way out of them.
-  sorted = best_sorted_order(items, jobs, edit costs, cost)
-  best = better(jobs, best, sorted, edit costs, cost)
-  by_habit = greedy_order(jobs, costs, cost, :habit)
-  best = better(jobs, best, by_habit, edit costs, cost)
+  sorted = best_sorted_order(items, jobs, edit table, cost)
+  best = better(jobs, best, sorted, edit table, cost)
+  by_habit = greedy.build(jobs, table, cost, :habit)
+  best = better(jobs, best, by_habit, edit table, cost)
 
   // Tidying never adds to the cost, but now and then it adds to the movement.
-  tidied = improve.tidy(jobs, best, costs, (from, to) => costs.look_up(from, to, cost))
-  Found { order: better(jobs, best, tidied, edit costs, cost), is_exact: false }
+  tidied = improve.tidy(jobs, best, table, cost)
+  Found { order: better(jobs, best, tidied, edit table, cost), is_exact: false }
 }
 
 // One wide limit can put the exact search out of reach of a whole queue. This is what it would have
 // found with narrower ones.
-fn best_cut_order(jobs: [Job], edit costs: Costs, cost: pure fn(Int, Int) -> Cost) -> List<Int> {
-  proved require is_queue(jobs), costs.is_for(cost)
+fn best_cut_order(
+  jobs: [Job],
+  edit table: CostTable,
+  cost: pure fn(Int, Int) -> Cost,
+) -> List<Int> {
+  proved require is_queue(jobs), table.is_for(cost)
   claim never panics
   claim terminates
-  claim costs.is_for(cost)
+  claim table.is_for(cost)
   claim fits(jobs, result) and beats_cut_orders(jobs, result, cost)
 
   cut = with_limits_cut(jobs, cut_limit)
@@ -298,17 +298,21 @@ fn best_cut_order(jobs: [Job], edit costs: Costs, cost: pure fn(Int, Int) -> Cos
     tighter_costs_the_same(cut, jobs, order, cost)
   }
 
-  exact.search(cut, edit costs, cost, exact.unlimited, exact.unlimited)
+  exact.search(cut, edit table, cost, exact.unlimited, exact.unlimited)
     else panic("with narrow limits and no budget to run out, the exact search finishes")
 }
 
 // No rule suits every queue, so this tries several. It returns the original order if none is
 // cheaper.
-fn best_greedy_order(jobs: [Job], edit costs: Costs, cost: pure fn(Int, Int) -> Cost) -> List<Int> {
-  proved require is_queue(jobs), is_narrowed(jobs), costs.is_for(cost)
+fn best_greedy_order(
+  jobs: [Job],
+  edit table: CostTable,
+  cost: pure fn(Int, Int) -> Cost,
+) -> List<Int> {
+  proved require is_queue(jobs), is_narrowed(jobs), table.is_for(cost)
   claim never panics
   claim terminates
-  claim costs.is_for(cost)
+  claim table.is_for(cost)
   claim fits(jobs, result) and is_as_good(jobs, result, original_of(jobs), cost)
 
   // A job that's pulled far forward delays all those that it passes. That can leave a long stretch
@@ -320,42 +324,31 @@ fn best_greedy_order(jobs: [Job], edit costs: Costs, cost: pure fn(Int, Int) -> 
   var best = jobs.map(job => job.index)
   for variant in variants {
     for rule in [greedy.Rule.most_urgent, :cheapest, :cheapest_per_job] {
-      order = greedy_order(variant, costs, cost, rule)
-      best = better(jobs, best, order, edit costs, cost)
+      order = greedy.build(variant, table, cost, rule)
+      best = better(jobs, best, order, edit table, cost)
     }
   }
 
   best
 }
 
-fn greedy_order(
-  jobs: [Job],
-  costs: Costs,
-  cost: pure fn(Int, Int) -> Cost,
-  rule: greedy.Rule,
-) -> List<Int> {
-  proved require is_queue(jobs), is_narrowed(jobs)
-
-  greedy.build(jobs, (from, to) => costs.look_up(from, to, cost), rule)
-}
-
 // Nothing says which end of the range of kinds is the better one to start at, so this tries both.
 fn best_sorted_order<Kind: Equal>(
   items: [Item<Kind>],
   jobs: [Job],
-  edit costs: Costs,
+  edit table: CostTable,
   cost: pure fn(Int, Int) -> Cost,
 ) -> List<Int> {
-  proved require are_jobs_of(jobs, items), costs.is_for(cost)
+  proved require are_jobs_of(jobs, items), table.is_for(cost)
   claim never panics
   claim terminates
-  claim costs.is_for(cost)
+  claim table.is_for(cost)
   claim fits(jobs, result)
 
-  distances = blocks.kind_distances(jobs, (from, to) => costs.look_up(from, to, cost))
+  distances = blocks.kind_distances(jobs, table, cost)
   rising = blocks.sort(items, jobs, distances, starts_rising: true)
   falling = blocks.sort(items, jobs, distances, starts_rising: false)
-  better(jobs, rising, falling, edit costs, cost)
+  better(jobs, rising, falling, edit table, cost)
 }
 
 // Returns the cheaper order, or if they cost the same, the one that moves the jobs less.
@@ -363,17 +356,17 @@ fn better(
   jobs: [Job],
   take first: List<Int>,
   take second: List<Int>,
-  edit costs: Costs,
+  edit table: CostTable,
   cost: pure fn(Int, Int) -> Cost,
 ) -> List<Int> {
-  proved require fits(jobs, first), fits(jobs, second), costs.is_for(cost)
+  proved require fits(jobs, first), fits(jobs, second), table.is_for(cost)
   claim never panics
-  claim costs.is_for(cost)
+  claim table.is_for(cost)
   claim fits(jobs, result)
   claim is_as_good(jobs, result, first, cost) and is_as_good(jobs, result, second, cost)
 
-  first_score = (cost_of(jobs, first, edit costs, cost), movement_of(first))
-  second_score = (cost_of(jobs, second, edit costs, cost), movement_of(second))
+  first_score = (cost_of(jobs, first, edit table, cost), movement_of(first))
+  second_score = (cost_of(jobs, second, edit table, cost), movement_of(second))
   if first_score <= second_score { first } else { second }
 }
 
@@ -387,10 +380,15 @@ fn movement_of(order: [Int]) -> i128 {
   total
 }
 
-fn cost_of(jobs: [Job], order: [Int], edit costs: Costs, cost: pure fn(Int, Int) -> Cost) -> i128 {
-  proved require fits(jobs, order), costs.is_for(cost)
+fn cost_of(
+  jobs: [Job],
+  order: [Int],
+  edit table: CostTable,
+  cost: pure fn(Int, Int) -> Cost,
+) -> i128 {
+  proved require fits(jobs, order), table.is_for(cost)
   claim never panics
-  claim costs.is_for(cost)
+  claim table.is_for(cost)
   claim result == order_cost(jobs, order, cost) and has_costs(jobs, order, cost)
 
   var total: i128 = 0, last: Int? = none
@@ -400,7 +398,7 @@ fn cost_of(jobs: [Job], order: [Int], edit costs: Costs, cost: pure fn(Int, Int)
     invariant last == last_kind(jobs, order[..place]) and has_costs(jobs, order[..place], cost)
 
     kind = jobs[index].kind
-    if last is some(from) { total += costs.between(from, kind, cost) }
+    if last is some(from) { total += table.get_or_store(from, kind, cost) }
     last = kind
   }
 

@@ -54,7 +54,7 @@ spec fn agree_where_priced<Kind: Equal>(
   jobs.size == items.size and every a, from in items {
     every b, to in items {
       if has_cost(jobs[a].kind, jobs[b].kind, cost) {
-        (from.kind == to.kind or ask(switch_cost, from.kind, to.kind) returns _)
+        (from.kind == to.kind or call_cost(switch_cost, from.kind, to.kind) returns _)
           and cost_after(jobs[a].kind, jobs[b].kind, cost)
             == if from.kind == to.kind { 0 } else { switch_cost(from.kind, to.kind) }
       }

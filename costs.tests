@@ -1,33 +1,0 @@
-// Each pair has a cost of its own, and the largest and the smallest are among them.
-fn cost(from: Int, to: Int) -> Cost {
-  if from == 1 { Int.max_value() - to } else { 10 * from + to }
-}
-
-type Kind = Int where 0 <= it < 5
-
-test "a cost is the same however it's asked for, with a table or without" (
-  questions: List<(Kind, Kind)>,
-  is_tabled: Bool,
-) {
-  var costs = Costs.new(if is_tabled { 5 } else { max_tabled_kinds + 1 })
-  for (from, to) in questions {
-    expect costs.look_up(from, to, cost) == cost(from, to)
-    expect costs.between(from, to, cost) == cost(from, to)
-  }
-
-  costs.fill(cost)
-  expect questions.all(((from, to)) => costs.look_up(from, to, cost) == cost(from, to))
-}
-
-fn never_asked(_from: Int, _to: Int) -> Cost { panic("this was asked about before") }
-
-test "once there have been many questions, none is asked twice" {
-  var costs = Costs.new(4)
-  for _ in 0..4 { _ = costs.between(2, 3, cost) }
-  expect costs.table.is_empty()
-
-  expect costs.between(0, 0, cost) == 0 and costs.between(0, 0, never_asked) == 0
-  costs.fill(cost)
-  costs.fill(never_asked)
-  expect costs.look_up(3, 2, never_asked) == 32
-}

@@ -12,8 +12,9 @@ import ./jobs {
   Job, are_within, cost_after, fits, fits_so_far, has_every_job, is_last_of_kind, is_queue,
   last_kind, order_cost, previous_of_kind,
 }
+import ./memory { Meter, make_room }
 import ./rules { Cost, movement }
-import ./trail { Trail, make_room }
+import ./trail { Trail }
 
 // The most jobs that a set can span. One bit of a u64 is spare, so that a shift can drop them all.
 const max_span = 63
@@ -26,14 +27,6 @@ const places_to_prefetch = 3
 
 // No list can be longer than this, so as a budget or a number of bytes, it never runs out.
 pub const unlimited: Size = 1 << 56
-
-// The search may take `max_bytes` for each this many places that it has begun. The default budget
-// needs less than that, so a long queue isn't cut short.
-const places_per_memory_limit = 2_048
-
-// The least that each takes in a native build.
-const bytes_per_state = 56
-const bytes_per_set = 32
 
 // The best partial order for one set of jobs and one last kind.
 type State {
@@ -49,8 +42,7 @@ type State {
 
 // All the states that have filled the same number of places. Bit i of a set stands for the job
 // that's i after the first open one. `sets` leads to one state, and its siblings to the rest.
-type Layer { sets: Map<u64, Int?> = Map(), states: List<State> = [], bytes_kept: Int = 0 }
-  claim 0 <= @bytes_kept <= (bytes_per_state + bytes_per_set) * Size.max_items()
+type Layer { sets: Map<u64, Int?> = Map(), states: List<State> = [] }
   claim every state in @states { @sets.has(state.placed) }
   claim every set, last in @sets {
     last is not none and is_last_with(@states, set, @states.size, last)
@@ -79,7 +71,7 @@ internal fn search(
   edit table: CostTable,
   cost: pure fn(Int, Int) -> Cost,
   budget: Size,
-  max_bytes: Size,
+  max_bytes: Size = memory.search_limit,
 ) -> List<Int>? {
   proved require is_queue(jobs), table.is_for(cost)
   claim never panics
@@ -96,7 +88,8 @@ internal fn search(
 
   previous = previous_of_kind(jobs)
   max_allowance = budget.saturating_mul(places_saved_up)
-  var allowance = max_allowance, trail = Trail.new(), layer = Layer {}, next = Layer {}
+  var allowance = max_allowance, meter = Meter.new()
+  var trail = Trail.new(), layer = Layer {}, next = Layer {}
   layer.add(0, State {
     cost: 0,
     distance: 0,
@@ -119,7 +112,7 @@ internal fn search(
     }
 
     frame = frame_at(jobs, first_open, span, place)
-    bytes_left = max_bytes.saturating_mul(1 + place / places_per_memory_limit) - layer.bytes()
+    meter.begin_place(place, max_bytes)
     for placed, states in layer.sets {
       invariant next.states.size <= allowance
       invariant every set, _ in layer.sets {
@@ -136,7 +129,8 @@ internal fn search(
         stays_extended(before, next.states, layer.states, set, jobs, frame, cost)
       }
 
-      if next.states.size > allowance or next.bytes() + trail.bytes() > bytes_left { return none }
+      meter.record(next.states.size, next.sets.size, trail.step_count())
+      if next.states.size > allowance or meter.is_over_limit() { return none }
     }
 
     proof still_beat_all(layer.states, next.states, jobs, frame, cost)
@@ -318,13 +312,7 @@ inline fn Layer.add(edit self, placed: u64, state: State) {
   @states.push(State { ..state, sibling, placed: proof_only(placed) })
 }
 
-// A layer keeps its memory when it's cleared, so this is the most that it has needed.
-fn Layer.bytes(self) -> Int {
-  max(@bytes_kept, bytes_per_state * @states.size + bytes_per_set * @sets.size)
-}
-
 fn Layer.clear(edit self) {
-  @bytes_kept = @bytes()
   @sets.clear()
   @states.clear()
 }

@@ -18,10 +18,6 @@ import ./rules { Cost, Item, call_cost, is_original }
 pub const cut_limit = 5
 pub const cut_budget = 2_000
 
-// With what pruning takes, the exact search then stays below 2 GB, even in a development build,
-// whose records are larger.
-const max_search_bytes = 1 << 30
-
 data Found { order: List<Int>, is_exact: Bool }
 
 pub data Solution { order: List<Int>, is_exact: Bool, cost: i128, original_cost: Int }
@@ -252,7 +248,7 @@ fn solve_jobs<Kind: Equal>(
 
   claim if budget < cut_budget { best_cut_order never called }
 
-  if exact.search(jobs, edit table, cost, budget, max_search_bytes) is some(order) {
+  if exact.search(jobs, edit table, cost, budget) is some(order) {
     return Found { order, is_exact: true }
   }
 

@@ -4,17 +4,13 @@
 // Orders needn't share much: if a queue repeats a pattern, dozens can differ from start to end. So
 // a place is kept in one byte, and a step holds many places.
 
+import ./memory { make_room }
+
 // A Trail with fewer steps than this isn't worth pruning.
 const min_steps_to_prune = 10_000
 
 // How many places a step can hold. With their count, that makes 32 bytes.
 const max_shifts = 31
-
-// What a step takes in a native build.
-const bytes_per_step = 40
-
-// A long list grows by this many items at a time.
-const items_per_growth = 1 << 20
 
 // An index less its place in the order.
 type Shift = i8
@@ -22,8 +18,7 @@ type Shift = i8
 // The last `size` places of an order. `before` has the places before those, and `order` has all.
 type Step { before: Int?, shifts: [Shift; max_shifts], size: u8, order: ProofOnly<List<Int>> }
 
-pub type Trail { steps: List<Step>, prune_at: Int, most_steps: Size = 0 }
-  claim @most_steps <= Size.max_items()
+pub type Trail { steps: List<Step>, prune_at: Int }
   claim every at in 0..@steps.size { is_linked(@steps, at) }
 
 // A step adds its indexes to the order of an earlier step.
@@ -48,16 +43,6 @@ pub spec fn Trail.order_of(self, last: Int?) -> List<Int>? {
   at = last else return some([])
   step = try @steps.get(at)
   some(step.order)
-}
-
-// Call this before each push. A list that doubled could reserve twice the memory that it uses, and
-// a limit on memory would count it all.
-pub inline fn make_room<T>(edit list: List<T>) {
-  claim identical(list, old list)
-
-  if list.size % items_per_growth == 0 and not list.is_empty() {
-    list.reserve_exact(items_per_growth)
-  }
 }
 
 pub fn Trail.new() -> Trail { Trail { steps: [], prune_at: min_steps_to_prune } }
@@ -115,8 +100,7 @@ internal fn Trail.order_up_to(self, last: Int?) -> List<Int> {
   List.filled_by(from_end.size, place => place + from_end[from_end.size - 1 - place])
 }
 
-// Pruning frees no memory, so this is the most that the steps have needed.
-pub fn Trail.bytes(self) -> Int { bytes_per_step * max(@most_steps, @steps.size) }
+pub fn Trail.step_count(self) -> Size { @steps.size }
 
 // Pruning only when this is true takes constant time for each step that was added.
 pub fn Trail.is_overgrown(self) -> Bool { @steps.size >= @prune_at }
@@ -150,7 +134,6 @@ internal fn Trail.prune(edit self, ends: [Int?]) -> List<Int?> {
     kept += 1
   }
 
-  @most_steps = max(@most_steps, @steps.size)
   @steps.truncate(kept)
   @prune_at = max(2 * kept, min_steps_to_prune)
   ends.map(end => end.map(at => new_number[at]))

@@ -16,21 +16,14 @@ const max_candidates = 32
 // fewer, so that it takes no longer in all.
 const max_jobs_for_whole_habit = 2_048
 
-// How to choose the next kind. The first three stay with a kind for as long as the limits allow,
-// and ties go to the one that's due first. The habit is an operator's: it chooses again after each
-// job, and takes the cheapest, with ties going to the earliest.
-pub type Rule = most_urgent | cheapest | cheapest_per_job | habit
+// How to choose the next kind. Ties go to the one that's due first.
+pub type Rule = most_urgent | cheapest | cheapest_per_job
 
-fn Rule.candidate_count(self, job_count: Int) -> Int {
-  require job_count > 0
-  claim result > 0
+// A job that can go next, and still leave an allowed order for the rest.
+type Choice { kind: Int, index: Int }
 
-  if self is not :habit { return max_candidates }
-  max(max_jobs_for_whole_habit.pow(2) / job_count, max_candidates)
-}
-
-// Each kind that still has jobs, apart from the one being run, is in `not_ready` or in `ready`.
-// They only have keys, but a SortedSet has no claims to prove anything from.
+// Each kind that still has jobs, apart from the one that's `running`, is in `not_ready` or in
+// `ready`. They only have keys, but a SortedSet has no claims to prove anything from.
 type Builder {
   order: List<Int>,
   deadlines: Deadlines,
@@ -38,12 +31,14 @@ type Builder {
   not_ready: SortedMap<(Int, Int), ()>,   // The earliest place of a kind's next job, and the kind.
   ready: SortedMap<(Int, Int, Int), ()>,  // The `urgency` of a kind's next job.
   jobs: ProofOnly<List<Job>>,
+  running: ProofOnly<Int?>,
 }
   claim is_queue(@jobs) and is_narrowed(@jobs)
   claim is_progress(@jobs, @order, @deadlines, @waiting)
-  claim are_filed(@not_ready, @ready, @waiting, @order.size, none)
+  claim are_filed(@not_ready, @ready, @waiting, @order.size, @running)
 
-// Returns an allowed order, which may cost more than the original.
+// Stays with each kind for as long as the limits allow. Returns an allowed order, which may cost
+// more than the original.
 internal fn build(
   jobs: [Job],
   table: CostTable,
@@ -60,15 +55,72 @@ internal fn build(
     decreases jobs.size - builder.order.size
 
     builder.wake_kinds()
-    kind = builder.choose_kind(rule, rule.candidate_count(jobs.size), next => {
-      if last_kind is some(last) { table.get_or_ask(last, next, cost) } else { 1 }
-    })
+    kind = match rule {
+      :most_urgent => builder.choices(1)[0].kind
+      :cheapest => best_kind(
+        builder.choices(max_candidates),
+        next => F64(cost_to(next, last_kind, table, cost)),
+      )
+      :cheapest_per_job => {
+        tight = builder.deadlines.first_tight_place()
+        best_kind(builder.choices(max_candidates), next => {
+          F64(cost_to(next, last_kind, table, cost)) / F64(builder.longest_run(next.kind, tight))
+        })
+      }
+    }
 
-    builder.add_run(kind, if rule is :habit { builder.order.size + 1 } else { jobs.size })
+    builder.start_run(kind)
+    builder.extend_run(kind)
+    builder.end_run(kind)
     last_kind = kind
   }
 
   builder.order
+}
+
+// An operator's habit is to choose again after each job, and take the cheapest, or of those the
+// earliest. Returns an allowed order, which may cost more than the original.
+internal fn follow_habit(
+  jobs: [Job],
+  table: CostTable,
+  cost: pure fn(Int, Int) -> Cost,
+) -> List<Int> {
+  proved require is_queue(jobs), is_narrowed(jobs)
+  claim never panics
+  claim terminates
+  claim fits(jobs, result)
+
+  var builder = Builder.new(jobs), last_kind: Int? = none
+  while builder.order.size < jobs.size {
+    decreases jobs.size - builder.order.size
+
+    builder.wake_kinds()
+    candidates = max(max_jobs_for_whole_habit.pow(2) / jobs.size, max_candidates)
+    kind = best_kind(
+      builder.choices(candidates),
+      next => (cost_to(next, last_kind, table, cost), next.index),
+    )
+    builder.start_run(kind)
+    builder.end_run(kind)
+    last_kind = kind
+  }
+
+  builder.order
+}
+
+inline fn best_kind<Score: Ordered>(choices: [Choice], score_of: fn(Choice) -> Score) -> Int {
+  choices.min_by(score_of)?.kind else panic("there's always a choice")
+}
+
+// At the start every kind costs the same. That's 1 and not 0, so that a longer run costs less per
+// job.
+inline fn cost_to(
+  next: Choice,
+  last_kind: Int?,
+  table: CostTable,
+  cost: pure fn(Int, Int) -> Cost,
+) -> Cost {
+  if last_kind is some(last) { table.get_or_ask(last, next.kind, cost) } else { 1 }
 }
 
 // Sorts jobs by when they're due, and then by their original order.
@@ -78,7 +130,7 @@ fn Builder.new(jobs: [Job]) -> Builder {
   proved require is_queue(jobs), is_narrowed(jobs)
   claim never panics
   claim terminates
-  claim result.jobs == jobs
+  claim result.jobs == jobs and result.running is none
 
   var waiting = List.filled_by(kind_count(jobs), _ => Deque<Job>())
   for at, job in jobs {
@@ -113,13 +165,15 @@ fn Builder.new(jobs: [Job]) -> Builder {
     not_ready,
     ready: SortedMap.new(),
     jobs: proof_only(jobs),
+    running: proof_only(none),
   }
 }
 
 fn Builder.wake_kinds(edit self) {
+  proved require @running is none
   claim never panics
   claim terminates
-  claim @jobs == old @jobs and @order == old @order and @is_awake()
+  claim @jobs == old @jobs and @order == old @order and @running is none and @is_awake()
 
   while @not_ready.first()?.key is some((earliest, kind)) and earliest <= @order.size {
     invariant are_filed(@not_ready, @ready, @waiting, @order.size, none)
@@ -130,42 +184,30 @@ fn Builder.wake_kinds(edit self) {
   }
 }
 
-fn Builder.choose_kind(self, rule: Rule, candidates: Int, cost_to: fn(Int) -> Cost) -> Int {
-  proved require @order.size < @jobs.size, @is_awake(), candidates > 0
+// Returns the most urgent choices, up to `count` of them.
+fn Builder.choices(self, count: Int) -> List<Choice> {
+  proved require @order.size < @jobs.size, @running is none, @is_awake(), count > 0
   claim never panics
   claim terminates
-  claim @can_run(result)
+  claim result.size > 0 and every choice in result { @can_run(choice.kind) }
 
   tight = @deadlines.first_tight_place()
   proof some_kind_is_due(self, tight)
-  var best: Int? = none, best_score = (0.0, 0, 0), compared = 0
+  var choices = List<Choice>()
+  choices.reserve(Size(min(count, @ready.size)))
   for entry in @ready.iter() {
-    invariant if best is some(kind) {
-      @can_run(kind)
-    } else {
-      compared == 0 and _rest.entries() == @ready.entries()
-    }
-
-    invariant best is not none or (_rest.entries().size > 0 and _rest.entries()[0].key.0 <= tight)
+    invariant every choice in choices { @can_run(choice.kind) }
+    invariant choices.size > 0 or _rest.entries() == @ready.entries()
+    invariant choices.size > 0 or (_rest.entries().size > 0 and _rest.entries()[0].key.0 <= tight)
     invariant every other in _rest.entries() { @ready.entries().has(other) }
 
     (latest, index, kind) = entry.key
-    if latest > tight or compared == candidates { break }
+    if latest > tight or choices.size == count { break }
     prove @can_run(kind)
-    compared += 1
-
-    // The habit has to tell any two costs apart, which a float can't.
-    score: (F64, Int, Int) = match rule {
-      :most_urgent => return kind
-      :cheapest => (F64(cost_to(kind)), 0, 0)
-      :cheapest_per_job => (F64(cost_to(kind)) / F64(@longest_run(kind, tight)), 0, 0)
-      :habit => (0.0, cost_to(kind), index)
-    }
-
-    if best is none or score < best_score { (best, best_score) = (kind, score) }
+    choices.push(Choice { kind, index })
   }
 
-  best else panic("every job that's placed leaves a queue that can be finished")
+  choices
 }
 
 // An upper bound on the run of a kind whose next job can go now, found by binary search.
@@ -188,39 +230,68 @@ fn Builder.longest_run(self, kind: Int, tight: Int) -> Int {
   low
 }
 
-// The run stops before the place `end`, if the limits haven't stopped it by then.
-fn Builder.add_run(edit self, kind: Int, end: Int) {
-  proved require @can_run(kind), @order.size < end
+// Places the kind's next job.
+fn Builder.start_run(edit self, kind: Int) {
+  proved require @running is none, @can_run(kind)
   claim never panics
   claim terminates
-  claim @jobs == old @jobs and @order.size > old @order.size
+  claim @jobs == old @jobs and @order.size > old @order.size and @is_running(kind)
+
+  _ = @ready.remove(urgency(@waiting[kind][0]))
+  @running = proof_only(kind)
+  @place_next(kind)
+}
+
+// Places more of the kind's jobs, until the next isn't ready or another kind's is due.
+fn Builder.extend_run(edit self, kind: Int) {
+  proved require @is_running(kind)
+  claim never panics
+  claim terminates
+  claim @jobs == old @jobs and @order.size >= old @order.size and @is_running(kind)
 
   spec count = @jobs.size
-  _ = @ready.remove(urgency(@waiting[kind][0]))
   while @waiting[kind].first() is some(job) {
-    invariant are_filed(@not_ready, @ready, @waiting, @order.size, kind)
-
-    // The first job is sure to go, so a run is never empty.
-    invariant @order.size > old @order.size or can_go(@waiting, kind, @deadlines)
     decreases count - @order.size
 
     prove next_job(@waiting, kind) == job
     proof next_is_waiting(@jobs, @order, @deadlines, @waiting, kind)
-    if @order.size == end
-        or job.earliest > @order.size
-        or job.latest > @deadlines.first_tight_place() {
-      add_key(edit @not_ready, (job.earliest, kind))
-      return
-    }
-
-    spec order = @order
-    spec deadlines = @deadlines
-    spec waiting = @waiting
-    @deadlines.fill(@order.size, job)
-    @order.push(job.index)
-    _ = @waiting[kind].pop_front()
-    proof placing_is_progress(@jobs, order, deadlines, waiting, kind, @deadlines, @waiting)
+    if job.earliest > @order.size or job.latest > @deadlines.first_tight_place() { return }
+    @place_next(kind)
   }
+}
+
+fn Builder.end_run(edit self, kind: Int) {
+  proved require @is_running(kind)
+  claim never panics
+  claim terminates
+  claim @jobs == old @jobs and @order == old @order and @running is none
+
+  proof next_is_waiting(@jobs, @order, @deadlines, @waiting, kind)
+  if @waiting[kind].first() is some(job) { add_key(edit @not_ready, (job.earliest, kind)) }
+  @running = proof_only(none)
+}
+
+fn Builder.place_next(edit self, kind: Int) {
+  proved require @is_running(kind), can_go(@waiting, kind, @deadlines)
+  claim never panics
+  claim terminates
+  claim @jobs == old @jobs and @order.size == old @order.size + 1 and @is_running(kind)
+
+  job = @waiting[kind][0]
+  prove next_job(@waiting, kind) == job
+  proof next_is_waiting(@jobs, @order, @deadlines, @waiting, kind)
+  @deadlines.fill(@order.size, job)
+  @order.push(job.index)
+  _ = @waiting[kind].pop_front()
+  proof placing_is_progress(
+    @jobs,
+    old @order,
+    old @deadlines,
+    old @waiting,
+    kind,
+    @deadlines,
+    @waiting,
+  )
 }
 
 // The `require` shows the prover that the map isn't full.

@@ -12,8 +12,8 @@ test "it finds a cheaper order than every greedy rule does" {
   queue = Numbered.new(items, uneven_cost)
   improved = improve(queue, greedy.build(queue.jobs, queue.table, queue.cost, :most_urgent))
   expect is_allowed(items, improved)
-  for rule in greedy.Rule.all {
-    order = greedy.build(queue.jobs, queue.table, queue.cost, rule)
+  by_rule = greedy.Rule.all.map(rule => greedy.build(queue.jobs, queue.table, queue.cost, rule))
+  for order in by_rule + [greedy.follow_habit(queue.jobs, queue.table, queue.cost)] {
     expect model.cost_of(items, improved, uneven_cost) < model.cost_of(items, order, uneven_cost)
   }
 }

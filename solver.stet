@@ -266,7 +266,7 @@ fn solve_jobs<Kind: Equal>(
   // These are poor starts for annealing, which seldom finds its way out of them.
   sorted = best_sorted_order(items, jobs, edit table, cost)
   best = better(jobs, best, sorted, edit table, cost)
-  by_habit = greedy.build(jobs, table, cost, :habit)
+  by_habit = greedy.follow_habit(jobs, table, cost)
   best = better(jobs, best, by_habit, edit table, cost)
 
   // Tidying never adds to the cost, but now and then it adds to the movement.
@@ -319,7 +319,7 @@ fn best_greedy_order(
 
   var best = jobs.map(job => job.index)
   for variant in variants {
-    for rule in [greedy.Rule.most_urgent, :cheapest, :cheapest_per_job] {
+    for rule in greedy.Rule.all {
       order = greedy.build(variant, table, cost, rule)
       best = better(jobs, best, order, edit table, cost)
     }

@@ -84,6 +84,10 @@ spec fn can_go(waiting: [Deque<Job>], kind: Int, deadlines: Deadlines) -> Bool {
     and deadlines.has_room_before(job.latest)
 }
 
+spec fn Builder.is_running(self, kind: Int) -> Bool {
+  @running == kind and 0 <= kind < @waiting.size
+}
+
 spec fn Builder.can_run(self, kind: Int) -> Bool {
   can_go(@waiting, kind, @deadlines)
     and next_job(@waiting, kind) is some(job)
@@ -94,7 +98,7 @@ spec fn Builder.can_run(self, kind: Int) -> Bool {
 proof fn some_kind_is_due(builder: Builder, tight: Int) {
   spec dues = builder.deadlines.dues
 
-  require builder.is_awake(), builder.order.size <= tight < dues.size
+  require builder.running is none, builder.is_awake(), builder.order.size <= tight < dues.size
   require any index in 0..builder.order.size + 1 { dues[index] <= tight }
 
   claim builder.ready.entries().size > 0 and builder.ready.entries()[0].key.0 <= tight

@@ -1,12 +1,55 @@
 // Builds an order as a planner would if the kinds were widths. It splits the queue into blocks
 // within which the items may go anywhere, and sorts those up and down in turn.
 
+part proofs/blocks
+
 import ./cost_table { CostTable }
-import ./jobs { Job, are_numbered, is_queue, kind_count }
+import ./jobs { Job, are_jobs_of, are_moved, are_numbered, fits, is_queue, kind_count, moved_fits }
 import ./rules { Cost, Item }
 
 // The cost of going from one kind to another and back, since one way may be free.
 pub type Distance = i128 where it >= 0
+
+// Returns where each block ends, if the items stand in `order`. This goes by the items' own limits,
+// since the jobs' windows are narrowed to less than that.
+internal fn split<Kind>(items: [Item<Kind>], order: [Int]) -> List<Int> {
+  proved require order.size == items.size, rules.keeps_limits(items, order)
+  claim never panics
+  claim terminates
+  claim are_ends(result, items.size) and may_go_anywhere(items, order, result)
+
+  var ends = List<Int>(), start = 0
+  while start < items.size {
+    invariant start <= items.size and are_ends(ends, start) and may_go_anywhere(items, order, ends)
+    decreases items.size - start
+
+    start = end_of_block(items, order, start)
+    ends.push(start)
+  }
+
+  ends
+}
+
+// Finds the longest block from `start` in which every item may take any place.
+fn end_of_block<Kind>(items: [Item<Kind>], order: [Int], start: Int) -> Int {
+  proved require 0 <= start < order.size, order.size == items.size, rules.keeps_limits(items, order)
+  claim never panics
+  claim terminates
+  claim start < result <= items.size
+  claim every at in start..result { may_take(items, order[at], start, result) }
+
+  var end = start, max_end = items.size
+  while end < max_end and order[end] - start <= items[order[end]].earlier {
+    invariant start <= end <= max_end <= items.size
+    invariant every at in start..end { may_take(items, order[at], start, max_end) }
+
+    index = order[end]
+    max_end = index + 1 + min(items[index].later, max_end - index - 1)
+    end += 1
+  }
+
+  end
+}
 
 // Returns how far each kind is from one at an end of their range. If they really lie on one scale,
 // as widths do, the farthest from any of them is at an end, and the distances from there sort them.
@@ -40,27 +83,24 @@ fn distances_from(
   )
 }
 
-// Returns an allowed order, which may cost more than the original. `distances` is from
-// `kind_distances`.
-internal fn sort<Kind: Equal>(
-  items: [Item<Kind>],
+// Returns an allowed order, which may cost more than the original. `ends` is from `split`, and
+// `distances` is from `kind_distances`.
+internal fn sort(
   jobs: [Job],
+  ends: [Int],
   distances: [Distance],
   starts_rising: Bool,
 ) -> List<Int> {
-  proved require is_queue(jobs), are_numbered(jobs, items)
+  proved require is_queue(jobs), are_blocks_of(ends, jobs)
   proved require every job in jobs { job.kind < distances.size }
   claim never panics
   claim terminates
-  claim rules.keeps_rules(items, result)
+  claim fits(jobs, result)
 
   var order = List<Int>(), is_rising = starts_rising
-  while order.size < items.size {
-    // No item has left its block, so the order so far has just the items before the next one.
-    invariant order.size <= items.size and rules.has_each_item_once(order, order.size)
-    decreases items.size - order.size
+  for at, end in ends {
+    invariant order.size == (ends[..at].last() else 0) and only_shuffles(jobs, ends, order)
 
-    end = end_of_block(items, order.size)
     order.append(sort_block(jobs, order.size, end, distances, is_rising))
     is_rising = not is_rising
   }
@@ -88,28 +128,4 @@ fn sort_block(
 
   direction = if is_rising { 1 } else { -1 }
   jobs[start..end].sorted_by(job => direction * distances[job.kind]).map(job => job.index)
-}
-
-// Finds the longest block from `start` in which every item may take any place. This reads the
-// items' own limits, since the jobs' windows are narrowed to less than that.
-fn end_of_block<Kind>(items: [Item<Kind>], start: Int) -> Int {
-  proved require 0 <= start < items.size
-  claim never panics
-  claim terminates
-  claim start < result <= items.size
-  claim every index in start..result {
-    index - items[index].earlier <= start and result - 1 <= index + items[index].later
-  }
-
-  var end = start, max_end = items.size
-  while end < max_end and end - start <= items[end].earlier {
-    invariant every index in start..end {
-      index - items[index].earlier <= start and max_end - 1 <= index + items[index].later
-    }
-
-    max_end = end + 1 + min(items[end].later, max_end - end - 1)
-    end += 1
-  }
-
-  end
 }

@@ -6,8 +6,9 @@ import ./test/support/widths { width_cost }
 // The orders that start at each end of the range of kinds.
 fn both_orders(items: [Item<Int>], cost: pure fn(Int, Int) -> Cost) -> List<List<Int>> {
   queue = Numbered.new(items, cost)
+  ends = split(items, queue.jobs.map(job => job.index))
   distances = kind_distances(queue.jobs, queue.table, queue.cost)
-  [true, false].map(starts_rising => sort(items, queue.jobs, distances, starts_rising))
+  [true, false].map(starts_rising => sort(queue.jobs, ends, distances, starts_rising))
 }
 
 test "sorted blocks are always an allowed order" (sample: Sample) {
@@ -53,4 +54,10 @@ test "a block ends at an item that can't be late, and starts at one that can't b
 test "kinds with the same width are left mixed" {
   expect both_orders(letters("acbdac", 9, 9), (a, b) => width_cost((a - 'a') / 2, (b - 'a') / 2))
     .has([0, 2, 4, 1, 3, 5])
+}
+
+test "an item that stands away from its own place has only what's left of its limits" {
+  items = letters("abcd", 1, 1)
+  expect split(items, [0, 1, 2, 3]) == [2, 4]
+  expect split(items, [0, 2, 1, 3]) == [1, 3, 4]
 }

@@ -128,6 +128,23 @@ pub spec fn are_numbered<Kind: Equal>(jobs: [Job], items: [Item<Kind>]) -> Bool 
   }
 }
 
+// The jobs are ready to search, and allow the same orders as the items do.
+pub spec fn are_jobs_of<Kind: Equal>(jobs: [Job], items: [Item<Kind>]) -> Bool {
+  is_queue(jobs)
+    and is_narrowed(jobs)
+    and are_numbered(jobs, items)
+    and every order: List<Int> { fits(jobs, order) == rules.keeps_rules(items, order) }
+}
+
+// Returns the same jobs, standing in this order.
+internal fn in_order(jobs: [Job], order: [Int]) -> List<Job> {
+  proved require is_queue(jobs), is_narrowed(jobs), fits(jobs, order)
+  claim never panics
+  claim is_queue(result) and is_narrowed(result) and are_moved(result, jobs, order)
+
+  List.filled_by(jobs.size, place => Job { ..jobs[order[place]], index: place })
+}
+
 // Returns the same jobs, with none allowed to move further forward than it may fall back.
 internal fn without_long_jumps(jobs: [Job]) -> List<Job> {
   proved require is_queue(jobs)

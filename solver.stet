@@ -9,8 +9,8 @@ import ./exact
 import ./greedy
 import ./improve
 import ./jobs {
-  Job, Queue, are_numbered, cost_after, fits, has_cost, is_narrowed, is_queue, is_tighter,
-  kind_count, last_kind, order_cost, queue_of, with_limits_cut, without_long_jumps,
+  Job, Queue, are_jobs_of, cost_after, fits, has_cost, in_order, is_narrowed, moved_fits, is_queue,
+  is_tighter, kind_count, last_kind, order_cost, queue_of, with_limits_cut, without_long_jumps,
 }
 import ./rules { Cost, Item, call_cost, is_original }
 
@@ -166,7 +166,9 @@ fn solve_both_ways<Kind: Key + Copy>(
     last exact.search returned found and found == some(result.order)
   }
 
-  first = solve_jobs(items, jobs, edit table, cost, budget)
+  block_ends = blocks.split(items, jobs.map(job => job.index))
+  proof blocks.suit_the_jobs(block_ends, items, jobs, original_of(jobs), jobs)
+  first = solve_jobs(jobs, block_ends, edit table, cost, budget)
   if first.is_exact or numbers.is_sorted() { return first }
   arrival = order_of_arrival(numbers)
   if not rules.is_allowed(items, arrival) { return first }
@@ -198,47 +200,25 @@ fn solve_from<Kind: Key + Copy>(
   claim terminates
   claim table.is_for(cost) and fits(jobs, result)
 
-  moved_items = items_in_order(items, start)
-  moved_jobs = jobs_in_order(jobs, start)
-  proof moving_keeps_jobs(jobs, items, start, moved_jobs, moved_items)
-  found = solve_jobs(moved_items, moved_jobs, edit table, cost, budget)
+  moved_jobs = in_order(jobs, start)
+  block_ends = blocks.split(items, start)
+  proof blocks.suit_the_jobs(block_ends, items, jobs, start, moved_jobs)
+  found = solve_jobs(moved_jobs, block_ends, edit table, cost, budget)
   proof moved_fits(jobs, start, moved_jobs, found.order)
   found.order.map(place => start[place])
 }
 
-// Each item has what's left of its limits, counted from its new place.
-fn items_in_order<Kind: Equal + Copy>(items: [Item<Kind>], order: [Int]) -> List<Item<Kind>> {
-  proved require rules.keeps_rules(items, order)
-  claim never panics
-  claim are_moved_items(result, items, order)
-
-  List.filled_by(items.size, place => {
-    index = order[place]
-    item = items[index]
-    Item {
-      kind: item.kind,
-      earlier: min(item.earlier, index) + (place - index),
-      later: min(item.later, items.size - 1 - index) - (place - index),
-    }
-  })
-}
-
-fn jobs_in_order(jobs: [Job], order: [Int]) -> List<Job> {
-  proved require fits(jobs, order)
-  claim never panics
-  claim are_moved(result, jobs, order)
-
-  List.filled_by(jobs.size, place => Job { ..jobs[order[place]], index: place })
-}
-
-fn solve_jobs<Kind: Equal>(
-  items: [Item<Kind>],
+fn solve_jobs(
   jobs: [Job],
+  block_ends: [Int],
   edit table: CostTable,
   cost: pure fn(Int, Int) -> Cost,
   budget: Size,
 ) -> Found {
-  proved require are_jobs_of(jobs, items), table.is_for(cost)
+  proved require is_queue(jobs),
+    is_narrowed(jobs),
+    blocks.are_blocks_of(block_ends, jobs),
+    table.is_for(cost)
   claim never panics
   claim terminates
   claim table.is_for(cost) and is_found(jobs, result, cost, budget)
@@ -264,7 +244,7 @@ fn solve_jobs<Kind: Equal>(
   best = better(jobs, best, annealed, edit table, cost)
 
   // These are poor starts for annealing, which seldom finds its way out of them.
-  sorted = best_sorted_order(items, jobs, edit table, cost)
+  sorted = best_sorted_order(jobs, block_ends, edit table, cost)
   best = better(jobs, best, sorted, edit table, cost)
   by_habit = greedy.follow_habit(jobs, table, cost)
   best = better(jobs, best, by_habit, edit table, cost)
@@ -329,21 +309,24 @@ fn best_greedy_order(
 }
 
 // Nothing says which end of the range of kinds is the better one to start at, so this tries both.
-fn best_sorted_order<Kind: Equal>(
-  items: [Item<Kind>],
+fn best_sorted_order(
   jobs: [Job],
+  block_ends: [Int],
   edit table: CostTable,
   cost: pure fn(Int, Int) -> Cost,
 ) -> List<Int> {
-  proved require are_jobs_of(jobs, items), table.is_for(cost)
+  proved require is_queue(jobs),
+    is_narrowed(jobs),
+    blocks.are_blocks_of(block_ends, jobs),
+    table.is_for(cost)
   claim never panics
   claim terminates
   claim table.is_for(cost)
   claim fits(jobs, result)
 
   distances = blocks.kind_distances(jobs, table, cost)
-  rising = blocks.sort(items, jobs, distances, starts_rising: true)
-  falling = blocks.sort(items, jobs, distances, starts_rising: false)
+  rising = blocks.sort(jobs, block_ends, distances, starts_rising: true)
+  falling = blocks.sort(jobs, block_ends, distances, starts_rising: false)
   better(jobs, rising, falling, edit table, cost)
 }
 

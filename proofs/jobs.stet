@@ -20,3 +20,18 @@ proof fn keeps_apart(jobs: [Job], order: [Int], first: Int, second: Int) {
 
   has_every_job(jobs, order)
 }
+
+// `moved` has the same jobs, standing in the order `start`.
+pub spec fn are_moved(moved: [Job], jobs: [Job], start: [Int]) -> Bool {
+  fits(jobs, start) and moved.size == jobs.size and every place, job in moved {
+    job.index == place
+      and job.kind == jobs[start[place]].kind
+      and job.earliest == jobs[start[place]].earliest
+      and job.latest == jobs[start[place]].latest
+  }
+}
+
+pub proof fn moved_fits(jobs: [Job], start: [Int], moved: [Job], order: [Int]) {
+  require are_moved(moved, jobs, start), every at in order { 0 <= at < jobs.size }
+  claim fits(moved, order) == fits(jobs, order.map(at => start[at]))
+}

@@ -4,14 +4,6 @@ part of solver
 
 spec fn original_of(jobs: [Job]) -> [Int] { jobs.map(job => job.index) }
 
-// The jobs are ready to search, and allow the same orders as the items do.
-spec fn are_jobs_of<Kind: Equal>(jobs: [Job], items: [Item<Kind>]) -> Bool {
-  is_queue(jobs)
-    and is_narrowed(jobs)
-    and are_numbered(jobs, items)
-    and every order: List<Int> { fits(jobs, order) == rules.keeps_rules(items, order) }
-}
-
 // The order saves something, or else leaves the queue alone.
 spec fn is_worth_it(jobs: [Job], order: [Int], cost: pure fn(Int, Int) -> Cost) -> Bool {
   is_original(order) or order_cost(jobs, order, cost) < order_cost(jobs, original_of(jobs), cost)
@@ -170,63 +162,4 @@ proof fn same_answer<Kind: Equal>(
 
   as_good_is_worth_it(jobs, order, cost)
   same_original_cost(jobs, items, cost, switch_cost)
-}
-
-// `moved` has the same jobs, standing in the order `start`.
-spec fn are_moved(moved: [Job], jobs: [Job], start: [Int]) -> Bool {
-  fits(jobs, start) and moved.size == jobs.size and every place, job in moved {
-    job.index == place
-      and job.kind == jobs[start[place]].kind
-      and job.earliest == jobs[start[place]].earliest
-      and job.latest == jobs[start[place]].latest
-  }
-}
-
-spec fn are_moved_items<Kind: Equal>(
-  moved: [Item<Kind>],
-  items: [Item<Kind>],
-  start: [Int],
-) -> Bool {
-  rules.keeps_rules(items, start) and moved.size == items.size and every place, item in moved {
-    index = start[place]
-    identical(item.kind, items[index].kind)
-      and place - item.earlier == max(index - items[index].earlier, 0)
-      and place + item.later == min(index + items[index].later, items.size - 1)
-  }
-}
-
-proof fn moved_fits(jobs: [Job], start: [Int], moved: [Job], order: [Int]) {
-  require are_moved(moved, jobs, start), every at in order { 0 <= at < jobs.size }
-  claim fits(moved, order) == fits(jobs, order.map(at => start[at]))
-}
-
-proof fn moved_keeps_rules<Kind: Equal>(
-  items: [Item<Kind>],
-  start: [Int],
-  moved: [Item<Kind>],
-  order: [Int],
-) {
-  require are_moved_items(moved, items, start), every at in order { 0 <= at < items.size }
-  claim rules.keeps_rules(moved, order) == rules.keeps_rules(items, order.map(at => start[at]))
-}
-
-proof fn moving_keeps_jobs<Kind: Equal>(
-  jobs: [Job],
-  items: [Item<Kind>],
-  start: [Int],
-  moved_jobs: [Job],
-  moved_items: [Item<Kind>],
-) {
-  require are_jobs_of(jobs, items), are_moved(moved_jobs, jobs, start)
-  require are_moved_items(moved_items, items, start)
-  claim are_jobs_of(moved_jobs, moved_items)
-
-  prove every order: List<Int> {
-    fits(moved_jobs, order) == rules.keeps_rules(moved_items, order)
-  } by {
-    if every at in order { 0 <= at < jobs.size } {
-      moved_fits(jobs, start, moved_jobs, order)
-      moved_keeps_rules(items, start, moved_items, order)
-    }
-  }
 }

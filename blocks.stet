@@ -30,6 +30,19 @@ internal fn split<Kind>(items: [Item<Kind>], order: [Int]) -> List<Int> {
   ends
 }
 
+// The same, for items that stand in their original order.
+internal fn split_as_given<Kind: Equal>(items: [Item<Kind>], jobs: [Job]) -> List<Int> {
+  proved require are_jobs_of(jobs, items)
+  claim never panics
+  claim terminates
+  claim are_blocks_of(result, jobs)
+
+  original = jobs.map(job => job.index)
+  ends = split(items, original)
+  proof suit_the_jobs(ends, items, jobs, original, jobs)
+  ends
+}
+
 // Finds the longest block from `start` in which every item may take any place.
 fn end_of_block<Kind>(items: [Item<Kind>], order: [Int], start: Int) -> Int {
   proved require 0 <= start < order.size, order.size == items.size, rules.keeps_limits(items, order)

@@ -6,7 +6,7 @@ import ./test/support/widths { width_cost }
 // The orders that start at each end of the range of kinds.
 fn both_orders(items: [Item<Int>], cost: pure fn(Int, Int) -> Cost) -> List<List<Int>> {
   queue = Numbered.new(items, cost)
-  ends = split(items, queue.jobs.map(job => job.index))
+  ends = split_as_given(items, queue.jobs)
   distances = kind_distances(queue.jobs, queue.table, queue.cost)
   [true, false].map(starts_rising => sort(queue.jobs, ends, distances, starts_rising))
 }

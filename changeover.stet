@@ -5,8 +5,8 @@ pub module
 
 import ./exact
 import ./live
+import ./planner
 import ./rules
-import ./solver
 
 // A number of places in the queue.
 pub type Places = rules.Places
@@ -96,44 +96,7 @@ pub fn plan<Kind: Key + Copy>(
     rules.is_unbeaten_within(items, result.order, switch_cost, 5)
   }
 
-  plan_numbered(items, [], switch_cost, budget)
-}
-
-// This is `plan`, for items that may not stand in their order of arrival, which `numbers` gives.
-internal fn plan_numbered<Kind: Key + Copy>(
-  items: [Item<Kind>],
-  numbers: [Int],
-  switch_cost: pure fn(Kind, Kind) -> Cost,
-  budget: Size,
-) -> Plan<Kind> fails CostOverflow {
-  claim never panics
-  claim terminates
-  claim fails == (solver.original_cost_of(items, switch_cost) > Int.max_value())
-  claim if succeeds { rules.keeps_rules(items, result.order) }
-  claim if succeeds { is_report_of(result, items, switch_cost) }
-  claim if succeeds { is_unbeaten(result, items, switch_cost, budget) }
-  claim if succeeds and result.saving == 0 { rules.is_original(result.order) }
-  claim if succeeds and result.is_proven_best {
-    last exact.search returned found and found == some(result.order)
-  }
-
-  solver.Solution { order, is_exact, cost, original_cost } =
-    solver.solve(items, numbers, switch_cost, budget)
-
-  // These two checks are proved to pass. They stay for the callers whom the proofs don't cover,
-  // such as one whose kinds have a faulty `==` of their own.
-  if not rules.is_allowed(items, order) { panic("the search found an order that isn't allowed") }
-  if cost > original_cost {
-    panic("the search found an order that costs more than the original")
-  }
-
-  Plan {
-    runs: runs_of(order.map(index => items[index].kind)),
-    order,
-    cost: Int(cost),
-    saving: original_cost - Int(cost),
-    is_proven_best: is_exact,
-  }
+  planner.make_plan(items, switch_cost, budget)
 }
 
 // Returns your own values in the new order. `queue` has one for each item that was planned.
@@ -145,31 +108,6 @@ pub fn Plan.arrange<Kind, Value: Copy>(self, queue: [Value]) -> List<Value> {
   }
 
   @order.map(index => queue[index])
-}
-
-// The cost, the saving and the runs are those of the plan's order.
-spec fn is_report_of<Kind: Equal>(
-  plan: Plan<Kind>,
-  items: [Item<Kind>],
-  switch_cost: pure fn(Kind, Kind) -> Cost,
-) -> Bool {
-  rules.keeps_rules(items, plan.order)
-    and plan.cost == rules.cost_of_order(items, plan.order, switch_cost)
-    and plan.saving == solver.original_cost_of(items, switch_cost) - plan.cost
-    and plan.saving >= 0
-    and are_runs_of(plan.runs, plan.order.map(index => items[index].kind))
-}
-
-internal spec fn is_unbeaten<Kind: Equal>(
-  plan: Plan<Kind>,
-  items: [Item<Kind>],
-  switch_cost: pure fn(Kind, Kind) -> Cost,
-  budget: Size,
-) -> Bool {
-  rules.keeps_rules(items, plan.order)
-    and plan.cost == rules.cost_of_order(items, plan.order, switch_cost)
-    and (if plan.is_proven_best { rules.is_best(items, plan.order, switch_cost) })
-    and if budget >= default_budget { rules.is_unbeaten_within(items, plan.order, switch_cost, 5) }
 }
 
 // The runs follow one another from the first place to the last. Each has items of its kind alone,
@@ -184,18 +122,4 @@ internal spec fn are_runs_of<Kind: Equal>(runs: [Run<Kind>], kinds: [Kind]) -> B
         run.start == runs[at - 1].end and run.kind != runs[at - 1].kind
       }
   }
-}
-
-internal fn runs_of<Kind: Equal + Copy>(kinds: [Kind]) -> List<Run<Kind>> {
-  claim are_runs_of(result, kinds)
-
-  var runs = List<Run<Kind>>(), start = 0
-  for place, kind in kinds {
-    if place + 1 == kinds.size or kinds[place + 1] != kind {
-      runs.push(Run { kind, start, end: place + 1 })
-      start = place + 1
-    }
-  }
-
-  runs
 }

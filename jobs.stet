@@ -47,6 +47,8 @@ pub spec fn fits(jobs: [Job], order: [Int]) -> Bool {
   order.size == jobs.size and fits_so_far(jobs, order)
 }
 
+pub spec fn original_of(jobs: [Job]) -> [Int] { jobs.map(job => job.index) }
+
 // What it costs to run some jobs in this order.
 pub spec fn order_cost(jobs: [Job], order: [Int], cost: pure fn(Int, Int) -> Cost) -> Int {
   claim 0 <= result <= order.size * Int.max_value()

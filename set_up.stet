@@ -2,12 +2,14 @@
 
 part proofs/set_up
 
-import ./changeover {
-  CostOverflow, Plan, are_runs_of, default_budget, is_unbeaten, plan_numbered, runs_of,
-}
+import ./changeover { CostOverflow, Plan, are_runs_of, default_budget }
+import ./planner { is_unbeaten, make_plan, runs_of }
 import ./rules { Cost, Item, cost_from, is_original, keeps_rules, movement, moves_at_most }
 
-// This is `plan_numbered`, but the costs include the switch from `current_kind` to the first item.
+// The line was set up before any item arrived, and those are numbered from 0.
+const set_up_number = -1
+
+// This is `make_plan`, but the costs include the switch from `current_kind` to the first item.
 pub fn plan_after<Kind: Key + Copy>(
   current_kind: Kind?,
   items: [Item<Kind>],
@@ -40,7 +42,7 @@ pub fn plan_after<Kind: Key + Copy>(
   if current_kind is some(kind) and not items.is_empty() {
     // An extra item that can't move stands for the set-up.
     padded = [Item { kind, earlier: 0, later: 0 }] + items
-    plan = plan_numbered(padded, [-1] + numbers, switch_cost, budget)
+    plan = make_plan(padded, switch_cost, budget, [set_up_number] + numbers)
     proof starts_with_padding(padded, items, plan.order)
     order = plan.order[1..].map(index => index - 1)
     prove plan.order == after_padding(order)
@@ -59,7 +61,7 @@ pub fn plan_after<Kind: Key + Copy>(
 
     Plan { ..plan, order, runs: runs_of(order.map(index => items[index].kind)) }
   } else {
-    plan_numbered(items, numbers, switch_cost, budget)
+    make_plan(items, switch_cost, budget, numbers)
   }
 }
 

@@ -1,38 +1,10 @@
 // Carries what's proved of the jobs back to the caller's items and costs.
 
-part of solver
-
-spec fn original_of(jobs: [Job]) -> [Int] { jobs.map(job => job.index) }
+part of planner
 
 // The order saves something, or else leaves the queue alone.
 spec fn is_worth_it(jobs: [Job], order: [Int], cost: pure fn(Int, Int) -> Cost) -> Bool {
   is_original(order) or order_cost(jobs, order, cost) < order_cost(jobs, original_of(jobs), cost)
-}
-
-// The order is cheaper than the other, or is as cheap and moves the jobs no more.
-spec fn is_as_good(
-  jobs: [Job],
-  order: [Int],
-  other: [Int],
-  cost: pure fn(Int, Int) -> Cost,
-) -> Bool {
-  (order_cost(jobs, order, cost), rules.movement(order))
-    <= (order_cost(jobs, other, cost), rules.movement(other))
-}
-
-spec fn beats_cut_orders(jobs: [Job], order: [Int], cost: pure fn(Int, Int) -> Cost) -> Bool {
-  every other: List<Int> {
-    if fits(jobs, other) and rules.moves_at_most(other, cut_limit) {
-      is_as_good(jobs, order, other, cost)
-    }
-  }
-}
-
-spec fn is_found(jobs: [Job], found: Found, cost: pure fn(Int, Int) -> Cost, budget: Int) -> Bool {
-  fits(jobs, found.order)
-    and is_as_good(jobs, found.order, original_of(jobs), cost)
-    and (if found.is_exact { exact.is_best(jobs, found.order, cost) })
-    and if budget >= cut_budget { beats_cut_orders(jobs, found.order, cost) }
 }
 
 // Going from one job to another costs what going from the one item to the other does, if it doesn't
@@ -68,12 +40,6 @@ spec fn are_priced_alike<Kind: Equal>(
     }
 }
 
-spec fn has_costs(jobs: [Job], order: [Int], cost: pure fn(Int, Int) -> Cost) -> Bool {
-  (every index in order { 0 <= index < jobs.size }) and every place in 1..order.size {
-    has_cost(jobs[order[place - 1]].kind, jobs[order[place]].kind, cost)
-  }
-}
-
 proof fn only_original_is_still(order: [Int]) {
   claim (rules.movement(order) == 0) == is_original(order)
 
@@ -85,21 +51,6 @@ proof fn as_good_is_worth_it(jobs: [Job], order: [Int], cost: pure fn(Int, Int) 
   claim is_worth_it(jobs, order, cost)
 
   only_original_is_still(original_of(jobs))
-}
-
-// An order's cost doesn't depend on the jobs' windows.
-proof fn tighter_costs_the_same(
-  jobs: [Job],
-  wider: [Job],
-  order: [Int],
-  cost: pure fn(Int, Int) -> Cost,
-) {
-  require is_tighter(jobs, wider)
-  claim order_cost(jobs, order, cost) == order_cost(wider, order, cost)
-
-  if order.size > 0 {
-    tighter_costs_the_same(jobs, wider, order[..order.size - 1], cost)
-  }
 }
 
 proof fn same_cost<Kind: Equal>(

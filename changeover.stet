@@ -93,7 +93,7 @@ pub fn plan<Kind: Key + Copy>(
 
   claim if succeeds and result.is_proven_best { rules.is_best(items, result.order, switch_cost) }
   claim if succeeds and budget >= default_budget {
-    rules.is_unbeaten_within(items, result.order, switch_cost, 5)
+    rules.is_best_within(items, result.order, switch_cost, 5)
   }
 
   planner.make_plan(items, switch_cost, budget)

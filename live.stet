@@ -4,9 +4,10 @@ part proofs/live
 
 import ./changeover { CostOverflow, Plan, Run, are_runs_of, default_budget }
 import ./jump
+import ./planner { is_cheap_for_items }
 import ./repair
-import ./rules { Cost, Item, cost_from, keeps_rules, movement }
-import ./set_up { is_searched, is_unbeaten_after, plan_after }
+import ./rules { Cost, Item, cost_from, keeps_rules, movement, moves_at_most }
+import ./set_up { plan_after }
 
 // A waiting item, and the first and last places that it may take.
 internal data Entry<Kind> { number: Int, kind: Kind, earliest: Int, latest: Int }
@@ -90,7 +91,8 @@ pub spec fn LiveQueue.is_unbeaten(
 ) -> Bool {
   every other: List<Int> {
     positions = positions_in(@standing(), other)
-    if @allows(other) and is_searched(positions, is_proven_best, budget) {
+    if @allows(other)
+        and (is_proven_best or (budget >= default_budget and moves_at_most(positions, 5))) {
       (cost, movement(positions_in(@standing(), order)))
         <= (@cost_of(other, switch_cost), movement(positions))
     }

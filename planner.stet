@@ -5,84 +5,53 @@ part proofs/planner
 import ./changeover { CostOverflow, Plan, Run, are_runs_of, default_budget }
 import ./cost_table { CostTable, by_number }
 import ./exact
-import ./heuristics { beats_cut_orders, cut_budget, cut_limit }
 import ./jobs {
   Job, Queue, are_jobs_of, cost_after, fits, has_cost, is_queue, kind_count, order_cost,
   original_of, queue_of,
 }
-import ./rules { Cost, Item, call_cost, is_original }
-import ./score { cost_of, has_costs, is_as_good }
-import ./solver { Found }
+import ./rules {
+  Cost, Item, call_cost, cost_from, is_original, keeps_rules, movement, moves_at_most,
+}
+import ./score { cost_of, has_costs }
+import ./solver { Found, is_cheap_for_jobs }
 
 data Solution { order: List<Int>, is_exact: Bool, cost: i128, original_cost: Int }
 
-// The order keeps the rules, and saves something or else leaves the queue alone. An exact one is
-// best, and with enough of a budget, any is as good as the best with the limits cut.
-spec fn is_answer<Kind: Equal>(
-  items: [Item<Kind>],
-  solution: Solution,
-  switch_cost: pure fn(Kind, Kind) -> Cost,
-  budget: Size,
-) -> Bool {
-  order = solution.order
-  is_priced(items, solution, switch_cost)
-    and (is_original(order) or solution.cost < solution.original_cost)
-    and (if solution.is_exact { rules.is_best(items, order, switch_cost) })
-    and if budget >= cut_budget {
-      rules.is_unbeaten_within(items, order, switch_cost, cut_limit)
-    }
-}
-
-spec fn is_priced<Kind: Equal>(
-  items: [Item<Kind>],
-  solution: Solution,
-  switch_cost: pure fn(Kind, Kind) -> Cost,
-) -> Bool {
-  rules.keeps_rules(items, solution.order)
-    and solution.cost == rules.cost_of_order(items, solution.order, switch_cost)
-    and solution.original_cost == original_cost_of(items, switch_cost)
-}
-
-spec fn original_cost_of<Kind: Equal>(
-  items: [Item<Kind>],
-  switch_cost: pure fn(Kind, Kind) -> Cost,
-) -> Int {
-  rules.switching_cost(items.map(item => item.kind), switch_cost)
-}
-
-// `switch_cost` doesn't panic for any two of these kinds.
-spec fn always_returns<Kind: Equal>(
-  kinds: [Kind],
-  switch_cost: pure fn(Kind, Kind) -> Cost,
-) -> Bool {
-  every from in kinds {
-    every to in kinds { from == to or call_cost(switch_cost, from, to) returns _ }
-  }
-}
-
-// The cost, the saving and the runs are those of the plan's order.
-spec fn is_report_of<Kind: Equal>(
+// The plan's cost, saving and runs are those of its order, on a line that may already be on some
+// kind. This says nothing about how cheap the order is, but that it's no dearer than the original.
+pub spec fn is_true_report<Kind: Equal>(
   plan: Plan<Kind>,
+  current_kind: Kind?,
   items: [Item<Kind>],
   switch_cost: pure fn(Kind, Kind) -> Cost,
 ) -> Bool {
-  rules.keeps_rules(items, plan.order)
-    and plan.cost == rules.cost_of_order(items, plan.order, switch_cost)
-    and plan.saving == original_cost_of(items, switch_cost) - plan.cost
+  if not keeps_rules(items, plan.order) { return false }
+  kinds_run = plan.order.map(index => items[index].kind)
+  plan.cost == cost_from(current_kind, kinds_run, switch_cost)
+    and plan.saving
+      == cost_from(current_kind, items.map(item => item.kind), switch_cost) - plan.cost
     and plan.saving >= 0
-    and are_runs_of(plan.runs, plan.order.map(index => items[index].kind))
+    and are_runs_of(plan.runs, kinds_run)
 }
 
-internal spec fn is_unbeaten<Kind: Equal>(
-  plan: Plan<Kind>,
+// If the order is called best, no allowed order is cheaper, or is as cheap and moves the items
+// less. With the default budget, that's so anyway of those that move each item at most 5 places.
+pub spec fn is_cheap_for_items<Kind: Equal>(
+  current_kind: Kind?,
   items: [Item<Kind>],
+  order: [Int],
+  cost: Int,
+  is_proven_best: Bool,
   switch_cost: pure fn(Kind, Kind) -> Cost,
-  budget: Size,
+  budget: Int,
 ) -> Bool {
-  rules.keeps_rules(items, plan.order)
-    and plan.cost == rules.cost_of_order(items, plan.order, switch_cost)
-    and (if plan.is_proven_best { rules.is_best(items, plan.order, switch_cost) })
-    and if budget >= default_budget { rules.is_unbeaten_within(items, plan.order, switch_cost, 5) }
+  every other: List<Int> {
+    if keeps_rules(items, other)
+        and (is_proven_best or (budget >= default_budget and moves_at_most(other, 5))) {
+      kinds = other.map(index => items[index].kind)
+      (cost, movement(order)) <= (cost_from(current_kind, kinds, switch_cost), movement(other))
+    }
+  }
 }
 
 // A live queue's items needn't stand in their order of arrival, so it also passes their `numbers`.
@@ -97,12 +66,17 @@ internal fn make_plan<Kind: Key + Copy>(
   claim never panics
   claim terminates
   claim fails == (original_cost_of(items, switch_cost) > Int.max_value())
-  claim if succeeds { rules.keeps_rules(items, result.order) }
-  claim if succeeds { is_report_of(result, items, switch_cost) }
-  claim if succeeds { is_unbeaten(result, items, switch_cost, budget) }
+  claim if succeeds { keeps_rules(items, result.order) }
+  claim if succeeds { is_true_report(result, none, items, switch_cost) }
+  claim if succeeds {
+    is_cheap_for_items(
+      none, items, result.order, result.cost, result.is_proven_best, switch_cost, budget,
+    )
+  }
+
   claim if succeeds and result.saving == 0 { is_original(result.order) }
   claim if succeeds and result.is_proven_best {
-    last exact.search returned found and found == some(result.order)
+    last exact.search returned best and best == some(result.order)
   }
 
   Queue { jobs, kinds } = queue_of(items)
@@ -146,15 +120,22 @@ fn solve_as_jobs<Kind: Key + Copy>(
   claim terminates
   claim if agree_where_priced(jobs, items, cost, switch_cost) {
     fails == (original_cost_of(items, switch_cost) > Int.max_value())
-      and if succeeds { is_priced(items, result, switch_cost) }
+      and if succeeds {
+        keeps_rules(items, result.order)
+          and result.cost == rules.cost_of_order(items, result.order, switch_cost)
+          and result.original_cost == original_cost_of(items, switch_cost)
+      }
   }
 
   claim if succeeds and are_priced_alike(jobs, items, cost, switch_cost) {
-    is_answer(items, result, switch_cost, budget)
+    (is_original(result.order) or result.cost < result.original_cost)
+      and is_cheap_for_items(
+        none, items, result.order, result.cost, result.is_exact, switch_cost, budget,
+      )
   }
 
   claim if succeeds and result.is_exact {
-    last exact.search returned found and found == some(result.order)
+    last exact.search returned best and best == some(result.order)
   }
 
   var table = CostTable.new(Size(kind_count(jobs)))
@@ -164,24 +145,21 @@ fn solve_as_jobs<Kind: Key + Copy>(
   }
 
   original_cost = Int.of(total) else fail CostOverflow {}
-  Found { order, is_exact } = solver.search(jobs, items, numbers, edit table, cost, budget)
-  solution = Solution {
-    cost: cost_of(jobs, order, edit table, cost),
-    order,
-    is_exact,
-    original_cost,
-  }
+  found = solver.search(jobs, items, numbers, edit table, cost, budget)
+  new_cost = cost_of(jobs, found.order, edit table, cost)
 
   // Only an importer whose costs may panic needs this step.
   proof if agree_where_priced(jobs, items, cost, switch_cost) {
-    same_cost(jobs, items, solution.order, cost, switch_cost)
+    same_cost(jobs, items, found.order, cost, switch_cost)
   }
 
   proof if are_priced_alike(jobs, items, cost, switch_cost) {
-    same_answer(jobs, items, solution, cost, switch_cost, budget)
+    stays_cheap(jobs, items, found, cost, switch_cost, budget)
   }
 
-  solution
+  proof only_original_is_still(original_of(jobs))
+  proof only_original_is_still(found.order)
+  Solution { order: found.order, is_exact: found.is_exact, cost: new_cost, original_cost }
 }
 
 internal fn runs_of<Kind: Equal + Copy>(kinds: [Kind]) -> List<Run<Kind>> {

@@ -137,7 +137,7 @@ pub spec fn moves_at_most(order: [Int], limit: Int) -> Bool {
 }
 
 // No order would be better if every limit above `limit` were cut to that.
-pub spec fn is_unbeaten_within<Kind: Equal>(
+pub spec fn is_best_within<Kind: Equal>(
   items: [Item<Kind>],
   order: [Int],
   switch_cost: pure fn(Kind, Kind) -> Cost,

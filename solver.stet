@@ -11,7 +11,9 @@ import ./score { is_as_good }
 
 pub data Found { order: List<Int>, is_exact: Bool }
 
-pub spec fn is_found(
+// The order is as good as the original. An exact one is best, and with enough of a budget, any is
+// as good as the best with the limits cut. planner.stet turns this into `is_cheap_for_items`.
+pub spec fn is_cheap_for_jobs(
   jobs: [Job],
   found: Found,
   cost: pure fn(Int, Int) -> Cost,
@@ -36,7 +38,7 @@ internal fn search<Kind: Key + Copy>(
   proved require are_jobs_of(jobs, items), table.is_for(cost)
   claim never panics
   claim terminates
-  claim table.is_for(cost) and is_found(jobs, result, cost, budget)
+  claim table.is_for(cost) and is_cheap_for_jobs(jobs, result, cost, budget)
   claim if result.is_exact {
     last exact.search returned found and found == some(result.order)
   }

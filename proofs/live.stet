@@ -187,7 +187,9 @@ proof fn stays_unbeaten<Kind: Key + Copy>(
   require is_all_of(all, queue), positions_in(queue.standing(), order) == plan.order
 
   // An importer whose costs may panic couldn't prove this condition if it were a `require`.
-  claim if is_unbeaten_after(queue.current_kind, all, plan, switch_cost, budget) {
+  claim if is_cheap_for_items(
+    queue.current_kind, all, plan.order, plan.cost, plan.is_proven_best, switch_cost, budget,
+  ) {
     queue.is_unbeaten(order, plan.cost, plan.is_proven_best, switch_cost, budget)
   }
 

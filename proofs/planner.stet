@@ -2,9 +2,21 @@
 
 part of planner
 
-// The order saves something, or else leaves the queue alone.
-spec fn is_worth_it(jobs: [Job], order: [Int], cost: pure fn(Int, Int) -> Cost) -> Bool {
-  is_original(order) or order_cost(jobs, order, cost) < order_cost(jobs, original_of(jobs), cost)
+spec fn original_cost_of<Kind: Equal>(
+  items: [Item<Kind>],
+  switch_cost: pure fn(Kind, Kind) -> Cost,
+) -> Int {
+  rules.switching_cost(items.map(item => item.kind), switch_cost)
+}
+
+// `switch_cost` doesn't panic for any two of these kinds.
+spec fn always_returns<Kind: Equal>(
+  kinds: [Kind],
+  switch_cost: pure fn(Kind, Kind) -> Cost,
+) -> Bool {
+  every from in kinds {
+    every to in kinds { from == to or call_cost(switch_cost, from, to) returns _ }
+  }
 }
 
 // Going from one job to another costs what going from the one item to the other does, if it doesn't
@@ -46,13 +58,6 @@ proof fn only_original_is_still(order: [Int]) {
   if order.size > 0 { only_original_is_still(order[..order.size - 1]) }
 }
 
-proof fn as_good_is_worth_it(jobs: [Job], order: [Int], cost: pure fn(Int, Int) -> Cost) {
-  require is_queue(jobs), jobs.size <= 1 << 48, is_as_good(jobs, order, original_of(jobs), cost)
-  claim is_worth_it(jobs, order, cost)
-
-  only_original_is_still(original_of(jobs))
-}
-
 proof fn same_cost<Kind: Equal>(
   jobs: [Job],
   items: [Item<Kind>],
@@ -82,35 +87,26 @@ proof fn same_original_cost<Kind: Equal>(
   prove original_of(jobs).map(index => items[index].kind) == items.map(item => item.kind)
 }
 
-proof fn same_answer<Kind: Equal>(
+proof fn stays_cheap<Kind: Equal>(
   jobs: [Job],
   items: [Item<Kind>],
-  solution: Solution,
+  found: Found,
   cost: pure fn(Int, Int) -> Cost,
   switch_cost: pure fn(Kind, Kind) -> Cost,
   budget: Size,
 ) {
-  spec order = solution.order
+  spec total = order_cost(jobs, found.order, cost)
 
-  require is_queue(jobs),
-    are_priced_alike(jobs, items, cost, switch_cost),
-    is_as_good(jobs, order, original_of(jobs), cost)
-  require jobs.size <= 1 << 48, solution.cost == order_cost(jobs, order, cost)
-  require solution.original_cost == original_cost_of(items, switch_cost)
-  require every other: List<Int> { fits(jobs, other) == rules.keeps_rules(items, other) }
-  require fits(jobs, order), if solution.is_exact { exact.is_best(jobs, order, cost) }
-  require if budget >= cut_budget { beats_cut_orders(jobs, order, cost) }
+  require are_jobs_of(jobs, items), are_priced_alike(jobs, items, cost, switch_cost)
+  require is_cheap_for_jobs(jobs, found, cost, budget)
 
-  claim is_answer(items, solution, switch_cost, budget)
+  claim is_cheap_for_items(none, items, found.order, total, found.is_exact, switch_cost, budget)
 
   prove every other: List<Int> {
-    if rules.keeps_rules(items, other) {
+    if keeps_rules(items, other) {
       order_cost(jobs, other, cost) == rules.cost_of_order(items, other, switch_cost)
     }
   } by {
     same_cost(jobs, items, other, cost, switch_cost)
   }
-
-  as_good_is_worth_it(jobs, order, cost)
-  same_original_cost(jobs, items, cost, switch_cost)
 }

@@ -36,34 +36,36 @@ proof fn padding_changes_nothing<Kind: Equal>(
   }
 }
 
-proof fn stays_unbeaten<Kind: Equal>(
+proof fn stays_cheap<Kind: Equal>(
   current_kind: Kind?,
   padded: [Item<Kind>],
   items: [Item<Kind>],
   plan: Plan<Kind>,
-  other: [Int],
+  order: [Int],
   switch_cost: pure fn(Kind, Kind) -> Cost,
   budget: Size,
 ) {
   require is_padded(padded, items), current_kind is some(kind) and identical(kind, padded[0].kind)
-  require keeps_rules(items, other), is_searched(other, plan.is_proven_best, budget)
-  require padded.size <= 1 << 48
-  claim if is_unbeaten(plan, padded, switch_cost, budget) {
-    (plan.cost, movement(plan.order))
-      <= (
-        cost_from(current_kind, other.map(index => items[index].kind), switch_cost),
-        movement(other),
-      )
+  require padded.size <= 1 << 48, movement(plan.order) == movement(order)
+  claim if is_cheap_for_items(
+    none, padded, plan.order, plan.cost, plan.is_proven_best, switch_cost, budget,
+  ) {
+    is_cheap_for_items(
+      current_kind, items, order, plan.cost, plan.is_proven_best, switch_cost, budget,
+    )
   }
 
-  // Without these steps, whether the proof is found can hang on the caller's costs.
-  spec longer = after_padding(other)
-  padding_changes_nothing(padded, items, other)
-  prove keeps_rules(padded, longer) and (plan.is_proven_best or moves_at_most(longer, 5))
-  prove rules.cost_of_order(padded, longer, switch_cost)
-    == cost_from(current_kind, other.map(index => items[index].kind), switch_cost)
-  prove if is_unbeaten(plan, padded, switch_cost, budget) {
-    (plan.cost, movement(plan.order))
-      <= (rules.cost_of_order(padded, longer, switch_cost), movement(longer))
+  // Without this step, whether the proof is found can hang on the caller's costs.
+  prove every other: List<Int> {
+    longer = after_padding(other)
+    if keeps_rules(items, other) {
+      keeps_rules(padded, longer)
+        and movement(longer) == movement(other)
+        and moves_at_most(longer, 5) == moves_at_most(other, 5)
+        and cost_from(none, longer.map(index => padded[index].kind), switch_cost)
+          == cost_from(current_kind, other.map(index => items[index].kind), switch_cost)
+    }
+  } by {
+    padding_changes_nothing(padded, items, other)
   }
 }

@@ -55,20 +55,7 @@ internal fn build(
     decreases jobs.size - builder.order.size
 
     builder.wake_kinds()
-    kind = match rule {
-      :most_urgent => builder.choices(1)[0].kind
-      :cheapest => best_kind(
-        builder.choices(max_candidates),
-        next => F64(cost_to(next, last_kind, table, cost)),
-      )
-      :cheapest_per_job => {
-        tight = builder.deadlines.first_tight_place()
-        best_kind(builder.choices(max_candidates), next => {
-          F64(cost_to(next, last_kind, table, cost)) / F64(builder.longest_run(next.kind, tight))
-        })
-      }
-    }
-
+    kind = builder.choose_kind(rule, next => cost_to(next, last_kind, table, cost))
     builder.start_run(kind)
     builder.extend_run(kind)
     builder.end_run(kind)
@@ -208,6 +195,26 @@ fn Builder.choices(self, count: Int) -> List<Choice> {
   }
 
   choices
+}
+
+fn Builder.choose_kind(self, rule: Rule, cost_of: fn(Choice) -> Cost) -> Int {
+  proved require @order.size < @jobs.size, @running is none, @is_awake()
+  claim never panics
+  claim terminates
+  claim @can_run(result)
+
+  match rule {
+    :most_urgent => @choices(1)[0].kind
+    :cheapest => best_kind(@choices(max_candidates), next => F64(cost_of(next)))
+    :cheapest_per_job => {
+      tight = @deadlines.first_tight_place()
+      choices = @choices(max_candidates)
+
+      // Without this step, the proof takes half a minute.
+      prove every next in choices { 0 <= next.kind < @waiting.size }
+      best_kind(choices, next => F64(cost_of(next)) / F64(@longest_run(next.kind, tight)))
+    }
+  }
 }
 
 // An upper bound on the run of a kind whose next job can go now, found by binary search.

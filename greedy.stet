@@ -95,6 +95,7 @@ internal fn follow_habit(
   builder.order
 }
 
+// Of the choices with the lowest score, this takes the first, which is the most urgent.
 inline fn best_kind<Score: Ordered>(choices: [Choice], score_of: fn(Choice) -> Score) -> Int {
   choices.min_by(score_of)?.kind else panic("there's always a choice")
 }

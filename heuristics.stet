@@ -17,6 +17,7 @@ import ./score { better, is_as_good }
 pub const cut_limit = 5
 pub const cut_budget = 2_000
 
+// No order would be better if every limit were cut to `cut_limit`.
 pub spec fn beats_cut_orders(jobs: [Job], order: [Int], cost: pure fn(Int, Int) -> Cost) -> Bool {
   every other: List<Int> {
     if fits(jobs, other) and rules.moves_at_most(other, cut_limit) {
@@ -25,6 +26,7 @@ pub spec fn beats_cut_orders(jobs: [Job], order: [Int], cost: pure fn(Int, Int) 
   }
 }
 
+// `block_ends` is from `blocks.split`.
 internal fn search(
   jobs: [Job],
   block_ends: [Int],
@@ -127,10 +129,7 @@ fn best_sorted_order(
   edit table: CostTable,
   cost: pure fn(Int, Int) -> Cost,
 ) -> List<Int> {
-  proved require is_queue(jobs),
-    is_narrowed(jobs),
-    are_blocks_of(block_ends, jobs),
-    table.is_for(cost)
+  proved require is_queue(jobs), are_blocks_of(block_ends, jobs), table.is_for(cost)
   claim never panics
   claim terminates
   claim table.is_for(cost)

@@ -10,6 +10,7 @@ import ./rules { Cost, Item, cost_from, is_original, keeps_rules, movement, move
 const set_up_number = -1
 
 // This is `make_plan`, but the costs include the switch from `current_kind` to the first item.
+// `numbers` has each item's number, which says in which order they arrived.
 pub fn plan_after<Kind: Key + Copy>(
   current_kind: Kind?,
   items: [Item<Kind>],

@@ -23,12 +23,13 @@ Of a live queue, after any mix of calls:
 
 ## Other rules
 - Among equally cheap orders, fewer runs don't count, so kinds with free switches between them are left mixed. A plan that isn't proven best may still have needless movement.
-- With up to 2,000 items whose kinds are widths, by any names, one limit for all and the default budget, `plan` costs at most a quarter more than sorting blocks by hand.
 - A queue whose original cost doesn't fit in an Int is refused even if another order's would fit. So a switch that's forbidden by a cost of `Int.max_value()` fails the call if the original order makes it and pays for any other.
-- An order that the exact search didn't finish on isn't called best, even if it plainly is, as when it costs nothing.
+- The exact search saves up unused budget, and may spend a thousand items' worth at one place.
+- In a queue of more than 2,048 items, the habit only compares the kinds that are due soonest, and fewer the longer the queue is.
+- An order that the exact search didn't finish on isn't called best, even if it plainly is, as when it costs nothing. Nor is a replan called best just because its search from the order of arrival finished.
 - `switch_cost` may be asked about any two different kinds in the queue, even if no allowed order has that switch, and more than once.
-- A limit that reaches past an end of the queue is fine, so `Int.max_value()` means no limit.
 - `arrange` panics if its list isn't the size of the plan, or if the plan was built by hand with a position outside the list.
+- A replan frees the room that a burst of arrivals left behind.
 - With nothing waiting, a replan is proven best whatever its budget.
 - Naming an item doesn't look at costs. If the others can't keep their standing order, only those that stood ahead of it move.
 - If a change of kind needs a new standing order, that's the order of arrival whenever it's allowed, so what earlier replans saved is lost until the next one.

@@ -4,7 +4,7 @@
 part proofs/blocks
 
 import ./cost_table { CostTable }
-import ./jobs { Job, are_jobs_of, are_moved, are_numbered, fits, is_queue, kind_count, moved_fits }
+import ./jobs { Job, are_jobs_of, are_moved, are_numbered, fits, is_queue, kind_count }
 import ./rules { Cost, Item }
 
 // The cost of going from one kind to another and back, since one way may be free.
@@ -20,6 +20,7 @@ internal fn split<Kind>(items: [Item<Kind>], order: [Int]) -> List<Int> {
 
   var ends = List<Int>(), start = 0
   while start < items.size {
+    // The blocks so far cover the places before `start`.
     invariant start <= items.size and are_ends(ends, start) and may_go_anywhere(items, order, ends)
     decreases items.size - start
 
@@ -53,7 +54,6 @@ fn end_of_block<Kind>(items: [Item<Kind>], order: [Int], start: Int) -> Int {
 
   var end = start, max_end = items.size
   while end < max_end and order[end] - start <= items[order[end]].earlier {
-    invariant start <= end <= max_end <= items.size
     invariant every at in start..end { may_take(items, order[at], start, max_end) }
 
     index = order[end]

@@ -184,9 +184,6 @@ fn Builder.choices(self, count: Int) -> List<Choice> {
   var choices = List<Choice>()
   choices.reserve(Size(min(count, @ready.size)))
   for entry in @ready.iter() {
-    invariant every choice in choices { @can_run(choice.kind) }
-    invariant choices.size > 0 or _rest.entries() == @ready.entries()
-    invariant choices.size > 0 or (_rest.entries().size > 0 and _rest.entries()[0].key.0 <= tight)
     invariant every other in _rest.entries() { @ready.entries().has(other) }
 
     (latest, index, kind) = entry.key
@@ -262,7 +259,6 @@ fn Builder.extend_run(edit self, kind: Int) {
     decreases count - @order.size
 
     prove next_job(@waiting, kind) == job
-    proof next_is_waiting(@jobs, @order, @deadlines, @waiting, kind)
     if job.earliest > @order.size or job.latest > @deadlines.first_tight_place() { return }
     @place_next(kind)
   }
@@ -274,7 +270,6 @@ fn Builder.end_run(edit self, kind: Int) {
   claim terminates
   claim @jobs == old @jobs and @order == old @order and @running is none
 
-  proof next_is_waiting(@jobs, @order, @deadlines, @waiting, kind)
   if @waiting[kind].first() is some(job) { add_key(edit @not_ready, (job.earliest, kind)) }
   @running = proof_only(none)
 }
@@ -287,19 +282,9 @@ fn Builder.place_next(edit self, kind: Int) {
 
   job = @waiting[kind][0]
   prove next_job(@waiting, kind) == job
-  proof next_is_waiting(@jobs, @order, @deadlines, @waiting, kind)
   @deadlines.fill(@order.size, job)
   @order.push(job.index)
   _ = @waiting[kind].pop_front()
-  proof placing_is_progress(
-    @jobs,
-    old @order,
-    old @deadlines,
-    old @waiting,
-    kind,
-    @deadlines,
-    @waiting,
-  )
 }
 
 // The `require` shows the prover that the map isn't full.

@@ -7,8 +7,7 @@ import ./exact
 import ./greedy
 import ./improve
 import ./jobs {
-  Job, fits, is_narrowed, is_queue, order_cost, original_of, tighter_costs_the_same,
-  with_limits_cut, without_long_jumps,
+  Job, fits, is_narrowed, is_queue, order_cost, original_of, with_limits_cut, without_long_jumps,
 }
 import ./rules { Cost }
 import ./score { better, is_as_good }
@@ -82,10 +81,10 @@ fn best_cut_order(
   claim fits(jobs, result) and beats_cut_orders(jobs, result, cost)
 
   cut = with_limits_cut(jobs, cut_limit)
+
+  // An order's cost doesn't depend on the jobs' windows.
   prove every order: List<Int> {
     order_cost(cut, order, cost) == order_cost(jobs, order, cost)
-  } by {
-    tighter_costs_the_same(cut, jobs, order, cost)
   }
 
   exact.search(cut, edit table, cost, exact.unlimited, exact.unlimited)

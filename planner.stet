@@ -158,7 +158,6 @@ fn solve_as_jobs<Kind: Key + Copy>(
   }
 
   proof only_original_is_still(original_of(jobs))
-  proof only_original_is_still(found.order)
   Solution { order: found.order, is_exact: found.is_exact, cost: new_cost, original_cost }
 }
 

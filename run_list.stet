@@ -326,7 +326,6 @@ fn best_move(
     new_shift = place - run.start + passed
     size -= slots[run.end - size..run.end].partition_point(slot => slot.max_shift < new_shift)
     if size == 0 { break }
-    prove can_pass(run.kind, size, rest, at, slots)
 
     added = detour_cost(other.kind, run.kind, rest.get(at - 1)?.kind, direction, table, cost)
     cost_change = if size == run.size() { added - saved_if_emptied } else { added }

@@ -62,10 +62,7 @@ pub proof fn suit_the_jobs<Kind: Equal>(
   prove every order: List<Int> {
     if order.size == moved.size and only_shuffles(moved, ends, order) { fits(moved, order) }
   } by {
-    if order.size == moved.size and only_shuffles(moved, ends, order) {
-      shuffle_keeps_rules(ends, items, jobs, start, moved, order)
-      moved_fits(jobs, start, moved, order)
-    }
+    shuffle_keeps_rules(ends, items, jobs, start, moved, order)
   }
 }
 

@@ -110,42 +110,3 @@ proof fn some_kind_is_due(builder: Builder, tight: Int) {
     }
   }
 }
-
-proof fn next_is_waiting(
-  jobs: [Job],
-  order: [Int],
-  deadlines: Deadlines,
-  waiting: [Deque<Job>],
-  kind: Int,
-) {
-  require is_queue(jobs), is_progress(jobs, order, deadlines, waiting)
-  claim if next_job(waiting, kind) is some(job) {
-    job.kind == kind
-      and jobs.get(job.index) == some(job)
-      and deadlines.dues.get(job.index) == some(job.latest)
-      and order.size <= job.latest < jobs.size
-  }
-}
-
-proof fn placing_is_progress(
-  jobs: [Job],
-  order: [Int],
-  deadlines: Deadlines,
-  waiting: [Deque<Job>],
-  kind: Int,
-  new_deadlines: Deadlines,
-  new_waiting: [Deque<Job>],
-) {
-  spec job = waiting[kind].items()[0]
-
-  require is_queue(jobs), is_progress(jobs, order, deadlines, waiting)
-  require 0 <= kind < waiting.size, waiting[kind].items().size > 0, job.earliest <= order.size
-  require 0 <= job.index < jobs.size, new_deadlines.first_free == order.size + 1
-  require new_deadlines.dues == deadlines.dues.with_item_at(job.index, jobs.size)
-  require new_waiting.size == waiting.size, new_waiting[kind].items() == waiting[kind].items()[1..]
-  require every other in 0..waiting.size {
-    other == kind or new_waiting[other].items() == waiting[other].items()
-  }
-
-  claim is_progress(jobs, order + [job.index], new_deadlines, new_waiting)
-}

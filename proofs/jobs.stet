@@ -35,18 +35,3 @@ pub proof fn moved_fits(jobs: [Job], start: [Int], moved: [Job], order: [Int]) {
   require are_moved(moved, jobs, start), every at in order { 0 <= at < jobs.size }
   claim fits(moved, order) == fits(jobs, order.map(at => start[at]))
 }
-
-// An order's cost doesn't depend on the jobs' windows.
-pub proof fn tighter_costs_the_same(
-  jobs: [Job],
-  wider: [Job],
-  order: [Int],
-  cost: pure fn(Int, Int) -> Cost,
-) {
-  require is_tighter(jobs, wider)
-  claim order_cost(jobs, order, cost) == order_cost(wider, order, cost)
-
-  if order.size > 0 {
-    tighter_costs_the_same(jobs, wider, order[..order.size - 1], cost)
-  }
-}

@@ -65,6 +65,8 @@ pub inline fn CostTable.get_or_ask(
   to: Int,
   cost: pure fn(Int, Int) -> Cost,
 ) -> Cost {
+  // This only saves time, when there are too many kinds for a table.
+  if @side == 0 { return cost(from, to) }
   @get(from, to) else cost(from, to)
 }
 

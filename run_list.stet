@@ -44,7 +44,8 @@ pub spec fn RunList.is_in(self, slots: Slots) -> Bool { is_whole(slots.forward, 
 // Moves the last `size` jobs of a run to just after `rest[behind]`.
 type Move { size: Int, behind: Int }
 
-// In the mirror image of an order, each switch is really made the other way.
+// In the mirror image of an order, each switch is really made the other way. The functions that
+// take this are inline, so that each direction gets code of its own.
 type Direction = forward | backward
 
 // Decides which moves are made.
@@ -218,7 +219,7 @@ internal fn RunList.stir(
 
 // Only moves jobs later. It returns the mirror image of the new order, so a second sweep moves jobs
 // earlier, and turns the order back around.
-fn sweep(
+inline fn sweep(
   take runs: List<Run>,
   direction: Direction,
   slots: [Slot],
@@ -282,7 +283,7 @@ inline fn prefetch(table: CostTable, rest: [Run]) {
 
 // `run` starts at `place`, follows the kind `before`, and is followed by `rest`, from last to
 // first.
-fn best_move(
+inline fn best_move(
   run: Run,
   place: Int,
   before: Int?,
